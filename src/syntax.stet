@@ -1,0 +1,281 @@
+// Reads a grammar's text, and resolves its names. README.md describes the language.
+
+import scan
+import ./product { Comparison, Condition, Kind }
+
+// The smallest piece of a headline. Each product fills it in with some text, or rules it out.
+pub type Part = words(Text) | detail(Text) | only_if(Condition)
+
+// A part or a rule is named by its position in the Syntax.
+pub type Pattern = part(Size) | rule(Size) | sequence(List<Pattern>) | choice(List<Pattern>)
+
+pub data Syntax {
+  kinds: Map<Text, Kind>,
+  parts: List<Part>,
+  rules: List<Pattern>,  // A rule only uses those before it, so there are no cycles.
+  headline: Size,
+}
+
+// How deep brackets and `not` may nest. We recurse on the caller's stack, which may be small.
+const max_nesting = 100
+
+const name_bytes = ascii_set_where(c => c is 'a'..='z' | 'A'..='Z' | '0'..='9' | '_')
+const digits = ascii_set("0123456789")
+const special_in_phrase = ascii_set("\"\\\{}\r\n")
+const keywords: List<Text> = ["text", "number", "flag", "claim", "if", "not", "and", "or"]
+
+type Parser {
+  input: scan.Scanner,
+  kinds: Map<Text, Kind> = Map(),
+  parts: List<Part> = [],
+  rules: List<Pattern> = [],
+  rule_positions: Map<Text, Size> = Map(),
+}
+
+pub fn parse(source: Str) -> Syntax {
+  // Some editors begin a file with a byte order mark.
+  input = scan.new(source.trim_prefix("\u{feff}"), scan.Comments { line: "#" })
+  var parser = Parser { input }
+  while parser.input.skip_to_token() is not none {
+    parser.statement() catch TooDeep(_) {
+      fail parser.input.error("this is nested more than {max_nesting} deep")
+    }
+  }
+
+  headline = parser.rule_positions.get("headline")
+    else fail parser.input.error("there's no rule named `headline`")
+
+  Syntax { kinds: parser.kinds, parts: parser.parts, rules: parser.rules, headline }
+}
+
+fn Parser.statement(edit self) {
+  if Kind.from_name(@peek_name()) is some(kind) {
+    _ = @input.eat_word(name_bytes)
+    loop {
+      name = @new_name()
+      @kinds[name] = kind
+      if not @input.eat_token(",") { return }
+    }
+  }
+
+  name = @new_name()
+  @input.expect_token("=")
+  pattern = choice_of(@options())
+  @rule_positions[name] = @rules.size
+  @rules.push(pattern)
+}
+
+// Names
+
+fn Parser.peek_name(self) -> Text {
+  var ahead = copy @input
+  ahead.eat_word(name_bytes)
+}
+
+// Returns where the next token begins, for an error that's only found after reading it.
+fn Parser.token_start(edit self) -> Size {
+  _ = @input.skip_to_token()
+  @input.offset()
+}
+
+fn Parser.name(edit self) -> Text {
+  start = @token_start()
+  name: Text = @input.eat_word(name_bytes)
+  if name.is_empty() or name[0].is_digit() { fail @input.error_at(start, "expected a name") }
+  if keywords.has(name) {
+    fail @input.error_at(start, "`{name}` can't be used as a name")
+  }
+
+  name
+}
+
+fn Parser.new_name(edit self) -> Text {
+  start = @token_start()
+  name = @name()
+  if @kinds.has(name) or @rule_positions.has(name) {
+    fail @input.error_at(start, "`{name}` is already defined")
+  }
+
+  name
+}
+
+// Patterns
+
+// A lone option offers no choice, so it doesn't show up in a headline's choices.
+fn choice_of(take options: List<Pattern>) -> Pattern {
+  if options.size == 1 { options.remove(0) } else { :choice(options) }
+}
+
+fn Parser.add_part(edit self, take part: Part) -> Pattern {
+  @parts.push(part)
+  :part(@parts.size - 1)
+}
+
+fn Parser.options(edit self) -> List<Pattern> {
+  max_depth max_nesting
+
+  var options: List<Pattern> = [@option()]
+  while @input.eat_token("|") { options.push(@option()) }
+  options
+}
+
+fn Parser.option(edit self) -> Pattern {
+  var items = List<Pattern>()
+  while @item() is some(item) { items.push(item) }
+  if items.is_empty() {
+    fail @input.error("expected a phrase in straight quotes, a name, ( or [")
+  }
+
+  if @input.eat_keyword("if", name_bytes) {
+    condition = @condition()
+    items.insert(0, @add_part(:only_if(condition)))
+  }
+
+  :sequence(items)
+}
+
+// Returns none at the end of an option.
+fn Parser.item(edit self) -> Pattern? {
+  if @input.eat_token("\"") { return @phrase() }
+
+  if @input.eat_token("(") {
+    options = @options()
+    @input.expect_token(")")
+    return choice_of(options)
+  }
+
+  if @input.eat_token("[") {
+    var options = @options()
+    @input.expect_token("]")
+    options.push(:sequence([]))
+    return :choice(options)
+  }
+
+  if @is_at_reference() { @reference() } else { none }
+}
+
+// Line breaks mean nothing, so a rule ends where a keyword or the next `name =` begins.
+fn Parser.is_at_reference(self) -> Bool {
+  var ahead = copy @input
+  name = ahead.eat_word(name_bytes)
+  not name.is_empty() and not keywords.has(name) and not ahead.eat_token("=")
+}
+
+fn Parser.reference(edit self) -> Pattern {
+  start = @token_start()
+  name = @name()
+  if @rule_positions.get(name) is some(position) { return :rule(position) }
+
+  kind = @kinds.get(name) else fail @input.error_at(start, "`{name}` isn't defined above")
+  if kind is :flag {
+    fail @input.error_at(start, "`{name}` is a flag, which has no wording")
+  }
+
+  @add_part(:detail(name))
+}
+
+// Reads what follows an opening quote.
+fn Parser.phrase(edit self) -> Pattern {
+  var items = List<Pattern>()
+  loop {
+    words = @words()
+    if not words.is_empty() { items.push(@add_part(:words(words))) }
+    if @input.eat("\"") { return :sequence(items) }
+    if @input.peek() == '}' { fail @input.error(`write \} for a brace`) }
+    if not @input.eat("\{") { fail @input.error("the phrase has no closing quote") }
+
+    items.push(@reference())
+    @input.expect_token("}")
+  }
+}
+
+// Reads a phrase's own text, up to a quote, a brace or the end of the line.
+fn Parser.words(edit self) -> Text {
+  var words = ""
+  loop {
+    words.add(@input.eat_until_one_of(special_in_phrase))
+    start = @input.offset()
+    if not @input.eat("\\") { return words }
+
+    match @input.next() {
+      some(escaped) if escaped is '"' | '\\' | '{' | '}' => words.push_char(escaped)
+      else => fail @input.error_at(start, `only " \ { or } can follow a backslash`)
+    }
+  }
+}
+
+// Conditions
+
+fn Parser.condition(edit self) -> Condition {
+  var terms: List<Condition> = [@conjunction()]
+  while @input.eat_keyword("or", name_bytes) { terms.push(@conjunction()) }
+  if terms.size == 1 { terms.remove(0) } else { :any_of(terms) }
+}
+
+fn Parser.conjunction(edit self) -> Condition {
+  var terms: List<Condition> = [@term()]
+  while @input.eat_keyword("and", name_bytes) { terms.push(@term()) }
+  if terms.size == 1 { terms.remove(0) } else { :all_of(terms) }
+}
+
+fn Parser.term(edit self) -> Condition {
+  max_depth max_nesting
+
+  if @input.eat_keyword("not", name_bytes) { return :opposite(@term()) }
+
+  if @input.eat_token("(") {
+    condition = @condition()
+    @input.expect_token(")")
+    return condition
+  }
+
+  start = @token_start()
+  name = @name()
+  kind = @kinds.get(name)
+    else fail @input.error_at(start, "`{name}` isn't a text, number or flag declared above")
+
+  match kind {
+    :flag => :is_set(name)
+    :text => @text_test(name)
+    :number => @number_test(name)
+  }
+}
+
+fn Parser.text_test(edit self, name: Str) -> Condition {
+  if @input.eat_token("==") { return :has_text(name, @quoted_text()) }
+  if @input.eat_token("!=") { return :opposite(:has_text(name, @quoted_text())) }
+  fail @input.error("`{name}` is a text, so it needs == or !=")
+}
+
+fn Parser.quoted_text(edit self) -> Text {
+  @input.expect_token("\"")
+  text = @words()
+  if not @input.eat("\"") { fail @input.error("expected a closing quote") }
+  text
+}
+
+// A sign comes before any that it begins with.
+const signs: List<(Text, Comparison)> = [
+  ("<=", :at_most),
+  (">=", :at_least),
+  ("<", :below),
+  (">", :above),
+  ("==", :equal),
+]
+
+fn Parser.number_test(edit self, name: Str) -> Condition {
+  if @input.eat_token("!=") { return :opposite(:compares(name, :equal, @number())) }
+  for (sign, comparison) in signs {
+    if @input.eat_token(sign) { return :compares(name, comparison, @number()) }
+  }
+
+  fail @input.error("`{name}` is a number, so it needs <, <=, ==, !=, >= or >")
+}
+
+fn Parser.number(edit self) -> Int {
+  start = @token_start()
+  _ = @input.eat("-")
+  @input.skip_while(digits)
+  if @input.text_since(start).to_int() is some(number) and @input.peek() != '.' { return number }
+  fail @input.error_at(start, "expected a whole number that fits in 64 bits")
+}

@@ -1,0 +1,70 @@
+const details = "text name, brand number stock flag a, b, c\n"
+
+fn condition_of(source: Str) -> Condition {
+  :only_if(condition) = parse(details + `headline = "" if ` + source).parts[0]
+    else panic("an empty phrase has no parts")
+
+  condition
+}
+
+// Returns what's wrong with a grammar's second line, after the column where it is.
+fn mistake_in(line: Str) -> Text {
+  _ = parse(details + line) catch error { return "{error.column}: {error.message}" }
+  "nothing"
+}
+
+test "a phrase is split into words and details" {
+  syntax = parse(details + `headline = "#1 \"{name}\" \{é\} \\" stock  # A comment`)
+  expect syntax.parts == [:words(`#1 "`), :detail("name"), :words(`" {é} \`), :detail("stock")]
+}
+
+test "a rule ends where the next begins, and square brackets add an empty option" {
+  syntax = parse("\u{feff}" + `verb = "Shop" headline = verb` + "\r\n | [verb]")
+  verb: Pattern = :sequence([:rule(0)])
+  expect syntax.headline == 1
+  expect syntax.rules[1] == :choice([verb, :sequence([:choice([verb, :sequence([])])])])
+}
+
+test "not binds tightest, then and, then or" {
+  expect condition_of("a or not b and c")
+    == :any_of([:is_set("a"), :all_of([:opposite(:is_set("b")), :is_set("c")])])
+
+  expect condition_of("not (a or b)") == :opposite(:any_of([:is_set("a"), :is_set("b")]))
+}
+
+test condition_of {
+  "stock < 1"    => :compares("stock", :below, 1)
+  "stock<=-1"    => :compares("stock", :at_most, -1)
+  "stock == 2"   => :compares("stock", :equal, 2)
+  "stock != 2"   => :opposite(:compares("stock", :equal, 2))
+  "stock >= 3"   => :compares("stock", :at_least, 3)
+  "stock > 4"    => :compares("stock", :above, 4)
+  `brand == "X"` => :has_text("brand", "X")
+  `brand != "X"` => :opposite(:has_text("brand", "X"))
+}
+
+test mistake_in {
+  `x = "a"`                  => "8: there's no rule named `headline`"
+  `x = "a" x`                => "9: `x` isn't defined above"
+  `x = "{nmae}"`             => "7: `nmae` isn't defined above"
+  `x = "{a}"`                => "7: `a` is a flag, which has no wording"
+  `name = "a"`               => "1: `name` is already defined"
+  `x = "a" x = "b"`          => "9: `x` is already defined"
+  `flag if`                  => "6: `if` can't be used as a name"
+  `x = "a" |`                => "10: expected a phrase in straight quotes, a name, ( or ["
+  `x = “a”`                  => "5: expected a phrase in straight quotes, a name, ( or ["
+  "x = \"a\n\""              => "7: the phrase has no closing quote"
+  `x = "name}"`              => `10: write \} for a brace`
+  `x = "\n"`                 => `6: only " \ { or } can follow a backslash`
+  `x = "a" if a "b"`         => "14: expected a name"
+  `x = "a" if d`             => "12: `d` isn't a text, number or flag declared above"
+  `x = "a" if name`          => "16: `name` is a text, so it needs == or !="
+  `x = "a" if name == "{x}"` => "21: expected a closing quote"
+  `x = "a" if stock`         => "17: `stock` is a number, so it needs <, <=, ==, !=, >= or >"
+  `x = "a" if stock > 4.99`  => "20: expected a whole number that fits in 64 bits"
+}
+
+test "deep nesting is refused" {
+  line = each("x = " + "(".repeat(5000), `x = "" if ` + "not ".repeat(5000))
+  expect mistake_in(line).ends_with("this is nested more than 100 deep")
+}
