@@ -14,21 +14,21 @@ pub data Graph { steps: List<Step>, start: Size }
 
 pub data TooLarge {}
 
-// Fails if that takes more than `max_steps`, as a few lines can when each rule uses the last twice.
-pub fn Graph.of(syntax: Syntax, max_steps: Size) -> Graph {
-  var builder = Builder { rules: syntax.rules, max_steps, steps: [:end] }
+// Fails after `max_size` patterns, which a few lines can reach if each rule uses the last twice.
+pub fn Graph.of(syntax: Syntax, max_size: Size) -> Graph {
+  var builder = Builder { rules: syntax.rules, max_size, steps: [:end] }
   start = builder.add(:rule(syntax.headline), 0)
   Graph { steps: builder.steps, start }
 }
 
-type Builder { rules: [Pattern], max_steps: Size, steps: List<Step>, patterns_added: Size = 0 }
+type Builder { rules: [Pattern], max_size: Size, steps: List<Step>, patterns_added: Size = 0 }
 
 // Adds steps that go through the pattern and on to `next`, and returns the first of them.
 fn Builder.add(edit self, pattern: Pattern, next: Size) -> Size {
   max_depth 1000  // A rule inside another takes up to four levels.
 
   // Patterns are counted, and not steps, since even one that adds no step takes time.
-  if @patterns_added >= @max_steps { fail TooLarge {} }
+  if @patterns_added >= @max_size { fail TooLarge {} }
   @patterns_added += 1
 
   match pattern {

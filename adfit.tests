@@ -1,0 +1,76 @@
+import ./src/product { Value }
+
+const shop = """
+  text name, brand
+  number stock
+  flag on_sale
+  verb = "Shop" | "Save on" if on_sale
+  headline = "\{verb} " ["\{brand} "] name [", \{stock} left" if stock > 0 and stock < 10]
+  """
+
+fn product_with(details: [(Text, Value)]) -> Product { Product { details: Map.of_pairs(details) } }
+
+fn mug() -> Product { product_with([("name", :text("Mug"))]) }
+
+fn texts(source: Str, item: Product, limit: Size) -> List<Text> {
+  headlines = Grammar.compile(source).headlines(item, limit)
+  List.filled_by(headlines.count(), number => headlines.variant(number)?.text else "(none)")
+}
+
+test "headlines are numbered in the order that they're written" {
+  item = product_with([("name", :text("Mug")), ("on_sale", :flag(true)), ("stock", :number(3))])
+  expect texts(shop, item, 30)
+    == ["Shop Mug, 3 left", "Shop Mug", "Save on Mug, 3 left", "Save on Mug"]
+
+  expect Grammar.compile(shop).headlines(item, 30).variant(2)
+    == Variant { number: 2, text: "Save on Mug, 3 left", choices: [1, 1, 0] }
+}
+
+test "a phrase is left out if its condition or its detail is missing" {
+  expect texts(shop, mug(), 30) == ["Shop Mug"]
+  expect texts(shop, product_with([]), 30).is_empty()
+}
+
+test "the limit counts characters, after the details are filled in" {
+  item = product_with([("name", :text("Café☕")), ("brand", :text("Ō"))])
+  expect texts(shop, item, each(12, 1 << 56)) == ["Shop Ō Café☕", "Shop Café☕"]
+  expect texts(shop, item, each(10, 11)) == ["Shop Café☕"]
+  expect texts(shop, item, each(0, 9)).is_empty()
+}
+
+test "a number outside the count has no headline" {
+  headlines = Grammar.compile(shop).headlines(mug(), 30)
+  expect headlines.variant(each(-1, 1, Int.min_value(), Int.max_value())) is none
+}
+
+test "a detail of the wrong kind is refused, and one that isn't declared is ignored" {
+  expect texts(shop, product_with([("on_sale", :text("false"))]), 30) fails ProductError.wrong_kind(
+    WrongKind { name: "on_sale", declared: :flag }
+  )
+
+  expect texts(shop, product_with([("name", :text("Mug")), ("sku", :number(1))]), 30).size == 1
+}
+
+test "a huge count is exact, or else refused" {
+  headlines = Grammar.compile("headline =" + ` ("0" | "1")`.repeat(62)).headlines(mug(), 62)
+  number = each(0, 1_234_567_890_123_456_789, (1 << 62) - 1)
+  expect headlines.count() == 1 << 62
+  expect headlines.variant(number)?.text == number.to_radix(2, 62)
+
+  larger = Grammar.compile("headline =" + ` ("0" | "1")`.repeat(63))
+  expect larger.headlines(mug(), 63) fails :too_many
+}
+
+test "a count is exact even if a part of the grammar has too many ways by itself" {
+  source = `headline = "` + "x".repeat(98) + `"` + ` ["a"]`.repeat(100)
+  expect texts(source, mug(), 100).size == 1 + 100 + 100 * 99 / 2
+}
+
+test "a refusal says where or why" {
+  _ = Grammar.compile("flag a\nheadline = b") catch error {
+    expect "{error}" == "line 2, column 12: `b` isn't defined above"
+  }
+
+  expect Grammar.compile("flag a\nheadline = b") fails :invalid(_)
+  expect Grammar.compile_within(shop, 10) fails :too_large(10)
+}
