@@ -5,6 +5,7 @@ import scan
 import ./src/graph { Graph }
 import ./src/numbering { Numbering, Paths, Variant }
 import ./src/product { Kind, Product }
+import ./src/sample
 import ./src/syntax { Part }
 import ./src/tally
 
@@ -94,4 +95,10 @@ export fn Headlines.count(self) -> Int { @numbering.count() }
 // Returns the headline with this number, or none unless it's at least 0 and below the count.
 export fn Headlines.variant(self, number: Int) -> Variant? {
   if 0 <= number < @count() { @numbering.variant(number) } else { none }
+}
+
+// Returns `size` headlines at random without repeats, or all of them if there are fewer. The same
+// seed gives the same ones in the same order, and a larger sample begins with a smaller one.
+export fn Headlines.sample(self, size: Size, seed: u64) -> List<Variant> {
+  sample.draw(@count(), size, seed).map(number => @numbering.variant(number))
 }

@@ -74,3 +74,17 @@ test "a refusal says where or why" {
   expect Grammar.compile("flag a\nheadline = b") fails :invalid(_)
   expect Grammar.compile_within(shop, 10) fails :too_large(10)
 }
+
+test "a sample has different headlines, which are those with their numbers" (seed: u64) {
+  headlines = Grammar.compile("headline =" + ` ("a" | "bb")`.repeat(4)).headlines(mug(), 6)
+  for size in [0, 5, 11, 1 << 56] {
+    drawn = headlines.sample(size, seed)
+    expect drawn.size == min(size, 11)
+    expect Set.of(drawn.map(variant => variant.text)).size == drawn.size
+    expect drawn.all(variant => headlines.variant(variant.number) == variant)
+  }
+}
+
+test "a sample is empty if nothing fits" {
+  expect Grammar.compile(shop).headlines(mug(), 3).sample(5, 1).is_empty()
+}
