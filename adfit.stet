@@ -6,7 +6,9 @@ import ./src/graph { Graph }
 import ./src/numbering { Numbering, Paths, Variant }
 import ./src/product { Kind, Product }
 import ./src/sample
-import ./src/syntax { Part }
+import ./src/screening
+import ./src/spotter { Spotter }
+import ./src/syntax { Claim, Part }
 import ./src/tally
 
 // Why a grammar was refused.
@@ -39,7 +41,13 @@ ProductError is Shown {
 }
 
 // A compiled grammar. Compile it once, and use it for every product.
-pub type Grammar { kinds: Map<Text, Kind>, parts: List<Part>, graph: Graph }
+pub type Grammar {
+  kinds: Map<Text, Kind>,
+  claims: List<Claim>,
+  spotter: Spotter,
+  parts: List<Part>,
+  graph: Graph,
+}
 
 // The headlines that one product may have within one limit.
 pub type Headlines { numbering: Numbering }
@@ -63,7 +71,13 @@ export fn Grammar.compile_within(source: Str, max_size: Size) -> Grammar fails G
     }
   }
 
-  Grammar { kinds: parsed.kinds, parts: parsed.parts, graph: written_out }
+  Grammar {
+    kinds: parsed.kinds,
+    claims: parsed.claims,
+    spotter: Spotter.new(parsed.claims.map(declared => declared.words)),
+    parts: parsed.parts,
+    graph: written_out,
+  }
 }
 
 // Finds the product's headlines that have at most `limit` characters (Unicode code points).
@@ -75,7 +89,9 @@ export fn Grammar.headlines(self, product: Product, limit: Size) -> Headlines fa
   }
 
   wordings = @parts.map(part => wording_of(part, product))
-  numbered = Numbering.new(Paths { graph: @graph, wordings }, limit)
+  is_supported = @claims.map(declared => product.supports(declared.condition))
+  allowed = screening.screen(Paths { graph: @graph, wordings }, @spotter, is_supported)
+  numbered = Numbering.new(allowed, limit)
   if numbered.count() == tally.ceiling { fail :too_many }
   Headlines { numbering: numbered }
 }

@@ -2,6 +2,7 @@
 
 import scan
 import ./product { Comparison, Condition, Kind }
+import ./spotter
 
 // The smallest piece of a headline. Each product fills it in with some text, or rules it out.
 pub type Part = words(Text) | detail(Text) | only_if(Condition)
@@ -9,8 +10,12 @@ pub type Part = words(Text) | detail(Text) | only_if(Condition)
 // A part or a rule is named by its position in the Syntax.
 pub type Pattern = part(Size) | rule(Size) | sequence(List<Pattern>) | choice(List<Pattern>)
 
+// Words that a headline may only contain if the product's data supports the condition.
+pub data Claim { words: Text, condition: Condition }
+
 pub data Syntax {
   kinds: Map<Text, Kind>,
+  claims: List<Claim>,
   parts: List<Part>,
   rules: List<Pattern>,  // A rule only uses those before it, so there are no cycles.
   headline: Size,
@@ -27,6 +32,7 @@ const keywords: List<Text> = ["text", "number", "flag", "claim", "if", "not", "a
 type Parser {
   input: scan.Scanner,
   kinds: Map<Text, Kind> = Map(),
+  claims: List<Claim> = [],
   parts: List<Part> = [],
   rules: List<Pattern> = [],
   rule_positions: Map<Text, Size> = Map(),
@@ -45,10 +51,18 @@ pub fn parse(source: Str) -> Syntax {
   headline = parser.rule_positions.get("headline")
     else fail parser.input.error("there's no rule named `headline`")
 
-  Syntax { kinds: parser.kinds, parts: parser.parts, rules: parser.rules, headline }
+  Syntax {
+    kinds: parser.kinds,
+    claims: parser.claims,
+    parts: parser.parts,
+    rules: parser.rules,
+    headline,
+  }
 }
 
 fn Parser.statement(edit self) {
+  if @input.eat_keyword("claim", name_bytes) { return @claim_statement() }
+
   if Kind.from_name(@peek_name()) is some(kind) {
     _ = @input.eat_word(name_bytes)
     loop {
@@ -63,6 +77,22 @@ fn Parser.statement(edit self) {
   pattern = choice_of(@options())
   @rule_positions[name] = @rules.size
   @rules.push(pattern)
+}
+
+fn Parser.claim_statement(edit self) {
+  var wordings: List<Text> = [@claimed_words()]
+  while @input.eat_token(",") { wordings.push(@claimed_words()) }
+  if not @input.eat_keyword("if", name_bytes) { fail @input.error("a claim needs an `if`") }
+
+  condition = @condition()
+  for words in wordings { @claims.push(Claim { words, condition }) }
+}
+
+fn Parser.claimed_words(edit self) -> Text {
+  start = @token_start()
+  words = @quoted_text()
+  if not spotter.has_a_word(words) { fail @input.error_at(start, "a claim needs a word") }
+  words
 }
 
 // Names

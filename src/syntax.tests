@@ -44,6 +44,8 @@ test condition_of {
 }
 
 test mistake_in {
+  `claim "sale"`             => "13: a claim needs an `if`"
+  `claim "a", "!" if a`      => "12: a claim needs a word"
   `x = "a"`                  => "8: there's no rule named `headline`"
   `x = "a" x`                => "9: `x` isn't defined above"
   `x = "{nmae}"`             => "7: `nmae` isn't defined above"

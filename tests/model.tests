@@ -5,7 +5,7 @@ import random
 import /adfit { Grammar }
 import /src/product { Product, Value }
 
-type Name = mug | accented | long | blank
+type Name = mug | accented | boastful | suggestive | blank
 
 // What the catalog knows about a product.
 data Facts { name: Name?, on_sale: Bool?, stock: u8? }
@@ -16,13 +16,16 @@ data Listed { text: Text, choices: List<Size> }
 data Piece { source: Text, listing: List<Listed> }
 
 table spelling(name: Name) -> Str {
-  :mug      => "Mug"
-  :accented => "Thé☕"
-  :long     => "Free Shipping Box"
-  :blank    => " "
+  :mug        => "Mug"
+  :accented   => "Thé☕"
+  :boastful   => "Free Shipping Box"
+  :suggestive => "Sugar-Free "
+  :blank      => " "
 }
 
-const phrases: List<Text> = ["", " ", "-", "é", "Free", "free ", "ship", "ping", "shipping", "Sale"]
+const phrases: List<Text> = [
+  "", " ", "-", "é", "Free", "free ", "ship", "ping", "shipping", " shipping ", "Sale",
+]
 
 fn product_of(facts: Facts) -> Product {
   var details = Map<Text, Value>()
@@ -109,9 +112,9 @@ fn Writer.piece(edit self, depth: Size) -> Piece {
   }
 }
 
-fn random_grammar(facts: Facts, seed: Int) -> Piece {
+fn random_grammar(facts: Facts, seed: Int, declarations: Str) -> Piece {
   var writer = Writer { facts, rng: random.new(seed) }
-  var source = "text name\nnumber stock\nflag on_sale\n"
+  var source = "text name\nnumber stock\nflag on_sale\n{declarations}\n"
   for rule in 0..2 {
     piece = writer.piece(1)
     source.add("rule{rule} = {piece.source}\n")
@@ -133,10 +136,38 @@ fn fetch_all(source: Str, facts: Facts, limit: Size) -> List<Listed> {
 
 test "the headlines are those in a full listing that fit" (facts: Facts, seed: u32) {
   for round in 0..5 {
-    grammar = random_grammar(facts, Int(seed) * 5 + round)
+    grammar = random_grammar(facts, Int(seed) * 5 + round, "")
     for limit in [0, 1, 4, 5, 8, 9, 13, 20, 1000] {
       fitting = grammar.listing.filter(listed => listed.text.char_list().size <= limit)
       expect fetch_all(grammar.source, facts, limit) == fitting
     }
   }
+}
+
+const claims = `claim "sale" if on_sale  claim "free shipping" if stock > 3`
+
+// Spaces, hyphens and the cup are all that come between words in these grammars.
+fn is_honest(text: Str, facts: Facts) -> Bool {
+  spaced = text.lower_ascii().replace("-", " ").replace("☕", " ")
+  words = " {spaced.words().list().join(" ")} "
+  (facts.on_sale == true or not words.contains(" sale "))
+    and ((facts.stock else 0) > 3 or not words.contains(" free shipping "))
+}
+
+test "claims remove the dishonest headlines, and no others" (facts: Facts, seed: u32) {
+  for round in 0..20 {
+    grammar = random_grammar(facts, Int(seed) * 20 + round, claims)
+    honest = grammar.listing.filter(listed => is_honest(listed.text, facts))
+    for limit in [4, 13, 20, 1000] {
+      fitting = honest.filter(listed => listed.text.char_list().size <= limit)
+      expect fetch_all(grammar.source, facts, limit) == fitting
+    }
+  }
+}
+
+test "the random grammars often put a claim together from several phrases" {
+  facts = Facts { name: :suggestive, on_sale: true, stock: 1 }
+  grammars = List.filled_by(100, seed => random_grammar(facts, seed, claims))
+  expect grammars.count(grammar => grammar.listing.any(listed => not is_honest(listed.text, facts)))
+    >= 10
 }

@@ -1,0 +1,88 @@
+// Removes the paths whose text makes an unsupported claim. A claim can run across phrases and
+// details, so whether a step is safe depends on what came before it. We make a copy of each step
+// for each state that the spotter can be in on reaching it. Every copy keeps the same options in
+// the same order, so the paths that remain keep their choices.
+
+import ./graph { Graph, Step }
+import ./numbering { Paths }
+import ./spotter { Spotter, State }
+
+// One way of reaching a step.
+data Visit {
+  before: State,
+  after: State?,  // None if the step completes an unsupported claim.
+}
+
+pub fn screen(take paths: Paths, claims: Spotter, is_supported: [Bool]) -> Paths {
+  if not is_supported.has(false) { return paths }
+
+  visits = find_visits(paths, claims, is_supported)
+  Paths {
+    graph: copy_for_each_visit(paths.graph, visits, claims.start()),
+    wordings: paths.wordings,
+  }
+}
+
+// Returns the visits to each step.
+fn find_visits(paths: Paths, claims: Spotter, is_supported: [Bool]) -> List<List<Visit>> {
+  steps = paths.graph.steps
+  var visits = List.filled(steps.size, List<Visit>())
+  var arrivals = List.filled(steps.size, List<State>())
+  arrivals[paths.graph.start].push(claims.start())
+
+  // Steps only lead downward, so each has all its arrivals by the time that we get to it.
+  for at, step in reverse steps {
+    states = replace(edit arrivals[at], [])
+    match step {
+      :end => visits[at] = states.map(before => {
+        Visit { before, after: if claims.may_end(before, is_supported) { before } else { none } }
+      })
+      :say(part, next) if paths.wordings[part] is some(words) => {
+        text = spotter.simplified(words)
+        for before in states {
+          after = claims.advance(before, text, is_supported)
+          visits[at].push(Visit { before, after })
+          if after is some(state) { _ = arrivals[next].push_unique(state) }
+        }
+      }
+      :say(_, _) => visits[at] = states.map(before => Visit { before, after: none })
+      :choose(options) => {
+        for before in states {
+          visits[at].push(Visit { before, after: before })
+          for option in options { _ = arrivals[option].push_unique(before) }
+        }
+      }
+    }
+  }
+
+  visits
+}
+
+fn copy_for_each_visit(original: Graph, visits: [List<Visit>], first_state: State) -> Graph {
+  var steps = List<Step>(), copies = Copies { positions: Map() }
+  for at, step in original.steps {
+    for visit in visits[at] {
+      steps.push(copies.relinked(step, visit.after))
+      copies.positions[(at, visit.before)] = steps.size - 1
+    }
+  }
+
+  Graph { steps, start: copies.find(original.start, first_state) }
+}
+
+// Where each step's copy for each state is.
+type Copies { positions: Map<(Size, State), Size> }
+
+fn Copies.find(self, at: Size, state: State) -> Size {
+  @positions.get((at, state)) else panic("each visit leads to steps that have been copied")
+}
+
+// Returns a copy of the step that leads to other copies. A choice of nothing is a dead end.
+fn Copies.relinked(self, step: Step, after: State?) -> Step {
+  state = after else return :choose([])
+  match step {
+    :end => :end
+    :say(part, next) => :say(part, @find(next, state))
+    :choose(options) => :choose(options.map(option => @find(option, state)))
+  }
+}
