@@ -1,0 +1,61 @@
+//! A small campaign job. It picks some ads for each product, and prints what it would submit.
+
+mod catalog;
+
+use std::error::Error;
+use std::io::{self, BufWriter, Write};
+use std::process::ExitCode;
+use std::{env, fs};
+
+use stet_adfit::Grammar;
+
+const USAGE: &str = "usage: campaign GRAMMAR CATALOG LIMIT ADS_PER_PRODUCT SEED";
+
+fn main() -> ExitCode {
+    match run() {
+        Ok(()) => ExitCode::SUCCESS,
+        Err(error) => {
+            eprintln!("{error}");
+            ExitCode::FAILURE
+        }
+    }
+}
+
+fn run() -> Result<(), Box<dyn Error>> {
+    let args: Vec<String> = env::args().skip(1).collect();
+    let [grammar_path, catalog_path, limit, ads, seed] = &args[..] else {
+        return Err(USAGE.into());
+    };
+    let (Ok(limit), Ok(ads), Ok(seed)) = (limit.parse(), ads.parse(), seed.parse::<u64>()) else {
+        return Err(USAGE.into());
+    };
+
+    let grammar = load(grammar_path, Grammar::compile)?;
+    let mut output = BufWriter::new(io::stdout().lock());
+    for item in load(catalog_path, catalog::parse)? {
+        let headlines = grammar
+            .headlines(&item.product, limit)
+            .map_err(|error| format!("{}: {error}", item.sku))?;
+
+        let count = headlines.count()?;
+        if count == 0 {
+            eprintln!("{}: no allowed headline fits", item.sku);
+        }
+
+        // Each product has its own seed, or similar products would all get the same choices.
+        for ad in headlines.sample(ads, seed.rotate_left(32) ^ item.sku)? {
+            writeln!(
+                output,
+                "{}\t#{} of {count}\t{}",
+                item.sku, ad.number, ad.text
+            )?;
+        }
+    }
+
+    Ok(output.flush()?)
+}
+
+fn load<T, E: std::fmt::Display>(path: &str, parse: fn(&str) -> Result<T, E>) -> Result<T, String> {
+    let text = fs::read_to_string(path).map_err(|error| format!("{path}: {error}"))?;
+    parse(&text).map_err(|error| format!("{path}: {error}"))
+}
