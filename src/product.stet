@@ -39,11 +39,26 @@ pub fn Product.wording(self, name: Str) -> Text? {
 }
 
 // Returns whether the product's data shows that the condition is true.
-pub fn Product.supports(self, condition: Condition) -> Bool { @shows(condition, true) }
+pub fn Product.supports(self, condition: Condition) -> Bool {
+  // It's true of the real product, whatever the details that are missing turn out to be.
+  claim if result {
+    every real: Product {
+      if @describes(real) { is_true(condition, real) }
+    }
+  }
+
+  @shows(condition, true)
+}
 
 // Returns whether the data shows that the condition has this outcome. A missing detail shows
 // neither outcome, so `not` can't turn a gap in the catalog into support.
 fn Product.shows(self, condition: Condition, outcome: Bool) -> Bool {
+  claim if result {
+    every real: Product {
+      if @describes(real) { is_true(condition, real) == outcome }
+    }
+  }
+
   match condition {
     :is_set(name) => @details.get(name) is some(:flag(flag)) and flag == outcome
     :has_text(name, wanted) =>
@@ -65,5 +80,27 @@ fn Comparison.holds(self, number: Int, bound: Int) -> Bool {
     :equal => number == bound
     :at_least => number >= bound
     :above => number > bound
+  }
+}
+
+// Whether the real product has every detail that this one gives.
+pub spec fn Product.describes(self, real: Product) -> Bool {
+  every name, value in @details { real.details.get(name) == value }
+}
+
+// What a condition means, in ordinary logic.
+pub spec fn is_true(condition: Condition, real: Product) -> Bool {
+  match condition {
+    :is_set(name) => real.details.get(name) is some(:flag(true))
+    :has_text(name, wanted) => real.details.get(name) is some(:text(text)) and text == wanted
+    :compares(name, comparison, bound) => {
+      some(:number(number)) = real.details.get(name) else return false
+      if number < bound { return comparison is :below | :at_most }
+      if number > bound { return comparison is :above | :at_least }
+      comparison is :at_most | :equal | :at_least
+    }
+    :opposite(inner) => not is_true(inner, real)
+    :all_of(terms) => every term in terms { is_true(term, real) }
+    :any_of(terms) => any term in terms { is_true(term, real) }
   }
 }
