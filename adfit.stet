@@ -3,7 +3,8 @@
 
 import scan
 import ./src/graph { Graph }
-import ./src/numbering { Numbering, Paths, Variant }
+import ./src/numbering { Numbering, Variant }
+import ./src/paths { Paths }
 import ./src/product { Kind, Product }
 import ./src/sample
 import ./src/screening

@@ -1,6 +1,8 @@
 // Numbers the paths through a graph that fit a limit, in the order that their options are written.
 
-import ./graph { Graph }
+part numbering_proof
+
+import ./paths { Combination, Paths, text_from }
 import ./tally { Count, Tally }
 
 pub data Variant {
@@ -11,47 +13,105 @@ pub data Variant {
   choices: List<Size>,
 }
 
-// A grammar as it applies to one product.
-pub data Paths {
-  graph: Graph,
-  wordings: List<Text?>,  // What each part says, or none if the product rules that part out.
-}
-
-pub type Numbering { paths: Paths, limit: Size, tallies: List<Tally> }
+pub type Numbering { pub readonly paths: Paths, pub readonly limit: Size, tallies: List<Tally> }
+  claim @tallies.size == @paths.graph.steps.size and has_tallies(@paths, @limit, @tallies)
 
 pub fn Numbering.new(take paths: Paths, limit: Size) -> Numbering {
   var tallies = List<Tally>()
-  for step in paths.graph.steps {
-    tallies.push(match step {
-      :end => Tally.one()
-      :say(part, next) if paths.wordings[part] is some(words) =>
-        tallies[next].after(words.char_count())
-      :say(_, _) => Tally.zero()
-      :choose(options) => Tally.of_choice(tallies, options, limit)
-    })
+  for at in 0..paths.graph.steps.size {
+    invariant tallies.size == at and has_tallies(paths, limit, tallies)
+
+    tallies.push(next_tally(paths, limit, tallies))
   }
 
   Numbering { paths, limit, tallies }
 }
 
-pub fn Numbering.count(self) -> Count { @tallies[@paths.graph.start].within(@limit) }
+// Works out a step's tally from those of all the steps below it.
+fn next_tally(paths: Paths, limit: Size, tallies: [Tally]) -> Tally {
+  proved require has_tallies(paths, limit, tallies)
+  claim leads_down(paths, tallies.size) and is_tallied(paths, tallies.size, limit, result)
+
+  match paths.graph.steps[tallies.size] {
+    :end => Tally.one()
+    :say(part, next) if paths.wordings[part] is some(words) => {
+      prove if next < tallies.size { is_tallied(paths, next, limit, tallies[next]) }
+      tallies[next].after(words.char_count())
+    }
+    :say(_, _) => Tally.zero()
+    :choose(options) => {
+      sum = Tally.of_choice(tallies, options, limit)
+      prove every room in 0..=limit {
+        sum.at(room) == min(ways(paths, tallies.size, room), tally.ceiling)
+      } by {
+        tallies_add(paths, limit, tallies, tallies.size, options, options.size, room)
+      }
+
+      sum
+    }
+  }
+}
+
+pub fn Numbering.count(self) -> Count {
+  claim result == min(ways(@paths, @paths.graph.start, @limit), tally.ceiling)
+
+  @tallies[@paths.graph.start].within(@limit)
+}
+
+// The number that belongs to these choices, if they fit.
+pub spec fn Numbering.number_of(self, choices: [Size]) -> Int {
+  rank(@paths, @paths.graph.start, @limit, choices)
+}
 
 pub fn Numbering.variant(self, number: Int) -> Variant {
   require 0 <= number < @count()
+  claim result.number == number and @number_of(result.choices) == number
+  claim @paths.headline(result.choices) == some(result.text.bytes)
+  claim result.text.char_count() <= @limit
 
   var text = "", choices = List<Size>()
   var at = @paths.graph.start, room: Int = @limit, to_skip = number
+  proof arrives_at_start(@paths, @limit)
   loop {
+    invariant room == @limit - text.bytes.char_count()
+    invariant 0 <= to_skip <= number and to_skip < ways(@paths, at, room)
+    invariant arrives(@paths, @limit, choices, text.bytes, number - to_skip, at)
+
+    prove leads_down(@paths, at)
     match @paths.graph.steps[at] {
-      :end => return Variant { number, text, choices }
+      :end => {
+        proof arrives_at_end(@paths, @limit, choices, text.bytes, number - to_skip, at)
+        return Variant { number, text, choices }
+      }
       :say(part, next) => {
         words = @paths.wordings[part] else panic("a part that's ruled out counts for nothing")
+        proof lengths_add(text.bytes, words.bytes)
+        proof arrives_by_saying(
+          @paths,
+          @limit,
+          choices,
+          text.bytes,
+          number - to_skip,
+          at,
+          words,
+          next,
+        )
         text.add(words)
         room -= words.char_count()
         at = next
       }
       :choose(options) => {
-        (choice, skipped) = @find_option(options, room, to_skip)
+        (choice, skipped) = @find_option(proof_only(at), options, room, to_skip)
+        proof arrives_by_choosing(
+          @paths,
+          @limit,
+          choices,
+          text.bytes,
+          number - to_skip,
+          at,
+          options,
+          choice,
+        )
         choices.push(choice)
         to_skip -= skipped
         at = options[choice]
@@ -62,13 +122,45 @@ pub fn Numbering.variant(self, number: Int) -> Variant {
 
 // Returns the option that has the path with this number, and how many paths come before that
 // option.
-fn Numbering.find_option(self, options: [Size], room: Int, number: Int) -> (Size, Int) {
+fn Numbering.find_option(
+  self,
+  at: ProofOnly<Size>,
+  options: [Size],
+  room: Int,
+  number: Int,
+) -> (Size, Int) {
+  proved require at < @tallies.size and every option in options { option < at }
+  proved require 0 <= room <= @limit
+  proved require 0
+    <= number
+    < min(ways_before(@paths, at, options, options.size, room), tally.ceiling)
+  claim never panics
+  claim result.0 < options.size and result.1 == ways_before(@paths, at, options, result.0, room)
+  claim 0 <= number - result.1 < ways(@paths, options[result.0], room)
+
   var skipped = 0
   for choice, option in options {
+    invariant skipped == ways_before(@paths, at, options, choice, room) and skipped <= number
+
+    prove is_tallied(@paths, option, @limit, @tallies[option])
     count = @tallies[option].within(room)
     if number - skipped < count { return (choice, skipped) }
     skipped += count
   }
 
   panic("a choice has as many paths as its options do")
+}
+
+// The count misses nothing: each path that fits is the variant for some number below it.
+pub proof fn every_fit_has_a_number(numbered: Numbering, choices: [Size], number: Int) {
+  require numbered.paths.headline(choices) is some(text) and text.char_count() <= numbered.limit
+  require numbered.count() < tally.ceiling, number == numbered.number_of(choices)
+  claim 0 <= number < numbered.count()
+  claim if numbered.variant(number) returns found { found.choices == choices }
+
+  start = numbered.paths.graph.start
+  rank_is_below_ways(numbered.paths, start, numbered.limit, choices)
+  if numbered.variant(number) returns found {
+    ranks_differ(numbered.paths, start, numbered.limit, choices, found.choices)
+  }
 }

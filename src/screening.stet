@@ -4,7 +4,7 @@
 // the same order, so the paths that remain keep their choices.
 
 import ./graph { Graph, Step }
-import ./numbering { Paths }
+import ./paths { Paths }
 import ./spotter { Spotter, State }
 
 // One way of reaching a step.

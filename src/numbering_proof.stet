@@ -1,0 +1,270 @@
+// Why the numbering is right. `rank` gives each path that fits its own number below `ways`. The
+// tallies hold `ways`, and `variant` finds the path whose rank is the number that it's given.
+
+part of numbering
+
+// Whether the choices are a path from this step to the end, which says at most `room` characters.
+spec fn fits(paths: Paths, at: Size, room: Int, choices: [Size]) -> Bool {
+  text_from(paths.graph.steps, paths.wordings, at, choices) is some(text)
+    and text.char_count() <= room
+}
+
+// How many paths from this step fit, with no ceiling.
+spec fn ways(paths: Paths, at: Size, room: Int) -> Int {
+  decreases (at, 1, 0)
+  claim result >= 0
+
+  if room < 0 or at >= paths.graph.steps.size { return 0 }
+  match paths.graph.steps[at] {
+    :end => 1
+    :say(part, next) => {
+      some(some(words)) = paths.wordings.get(part) else return 0
+      if next < at { ways(paths, next, room - words.bytes.char_count()) } else { 0 }
+    }
+    :choose(options) => ways_before(paths, at, options, options.size, room)
+  }
+}
+
+// How many paths that fit take an earlier option than this choice.
+spec fn ways_before(paths: Paths, at: Size, options: [Size], choice: Int, room: Int) -> Int {
+  decreases (at, 0, max(choice, 0))
+  claim result >= 0
+
+  if not 0 < choice <= options.size { return 0 }
+  next = options[choice - 1]
+  ways_before(paths, at, options, choice - 1, room)
+    + (if next < at { ways(paths, next, room) } else { 0 })
+}
+
+// How many paths that fit come before the one with these choices.
+spec fn rank(paths: Paths, at: Size, room: Int, choices: [Size]) -> Int {
+  decreases at
+
+  if at >= paths.graph.steps.size { return 0 }
+  match paths.graph.steps[at] {
+    :end => 0
+    :say(part, next) => {
+      some(some(words)) = paths.wordings.get(part) else return 0
+      if next < at { rank(paths, next, room - words.bytes.char_count(), choices) } else { 0 }
+    }
+    :choose(options) => {
+      choice = choices.first() else return 0
+      next = options.get(choice) else return 0
+      if next >= at { return 0 }
+      ways_before(paths, at, options, choice, room) + rank(paths, next, room, choices[1..])
+    }
+  }
+}
+
+spec fn is_tallied(paths: Paths, at: Size, limit: Size, counts: Tally) -> Bool {
+  every room in 0..=limit { counts.at(room) == min(ways(paths, at, room), tally.ceiling) }
+}
+
+spec fn leads_down(paths: Paths, at: Size) -> Bool {
+  match paths.graph.steps.get(at) {
+    some(:say(part, next)) => next < at or paths.wordings.get(part) is not some(some(_))
+    some(:choose(options)) => every option in options { option < at }
+    else => true
+  }
+}
+
+spec fn has_tallies(paths: Paths, limit: Size, tallies: [Tally]) -> Bool {
+  tallies.size <= paths.graph.steps.size and every at in 0..tallies.size {
+    leads_down(paths, at) and is_tallied(paths, at, limit, tallies[at])
+  }
+}
+
+proof fn lengths_add(a: [u8], b: [u8]) {
+  claim (a + b).char_count() == a.char_count() + b.char_count()
+
+  if b.size > 0 {
+    lengths_add(a, b[..b.size - 1])
+    prove (a + b)[..a.size + b.size - 1] == a + b[..b.size - 1]
+  }
+}
+
+proof fn tallies_add(
+  paths: Paths,
+  limit: Size,
+  tallies: [Tally],
+  at: Size,
+  options: [Size],
+  done: Int,
+  room: Int,
+) {
+  require has_tallies(paths, limit, tallies), at <= tallies.size
+  require every option in options { option < at }
+  require 0 <= done <= options.size, 0 <= room <= limit
+  decreases done
+  claim min(tally.total(tallies, options[..done], room), tally.ceiling)
+    == min(ways_before(paths, at, options, done, room), tally.ceiling)
+
+  if done > 0 {
+    tallies_add(paths, limit, tallies, at, options, done - 1, room)
+    prove options[..done][..done - 1] == options[..done - 1]
+    prove is_tallied(paths, options[done - 1], limit, tallies[options[done - 1]])
+  }
+}
+
+proof fn ways_before_grows(paths: Paths, at: Size, options: [Size], a: Int, b: Int, room: Int) {
+  require 0 <= a <= b <= options.size
+  decreases b
+  claim ways_before(paths, at, options, a, room) <= ways_before(paths, at, options, b, room)
+
+  if a < b { ways_before_grows(paths, at, options, a, b - 1, room) }
+}
+
+proof fn rank_is_below_ways(paths: Paths, at: Size, room: Int, choices: [Size]) {
+  require fits(paths, at, room, choices)
+  decreases at
+  claim 0 <= rank(paths, at, room, choices) < ways(paths, at, room)
+
+  match paths.graph.steps[at] {
+    :end => {}
+    :say(part, next) => {
+      if paths.wordings[part] is some(words)
+          and text_from(paths.graph.steps, paths.wordings, next, choices) is some(rest) {
+        lengths_add(words.bytes, rest)
+        rank_is_below_ways(paths, next, room - words.bytes.char_count(), choices)
+      }
+    }
+    :choose(options) => {
+      rank_is_below_ways(paths, options[choices[0]], room, choices[1..])
+      ways_before_grows(paths, at, options, choices[0] + 1, options.size, room)
+    }
+  }
+}
+
+proof fn ranks_differ(paths: Paths, at: Size, room: Int, a: [Size], b: [Size]) {
+  require fits(paths, at, room, a), fits(paths, at, room, b)
+  decreases at
+  claim if rank(paths, at, room, a) == rank(paths, at, room, b) { a == b }
+
+  match paths.graph.steps[at] {
+    :end => {}
+    :say(part, next) => {
+      if paths.wordings[part] is some(words) {
+        if text_from(paths.graph.steps, paths.wordings, next, a) is some(rest) {
+          lengths_add(words.bytes, rest)
+        }
+
+        if text_from(paths.graph.steps, paths.wordings, next, b) is some(rest) {
+          lengths_add(words.bytes, rest)
+        }
+
+        ranks_differ(paths, next, room - words.bytes.char_count(), a, b)
+      }
+    }
+    :choose(options) => {
+      if a[0] == b[0] {
+        ranks_differ(paths, options[a[0]], room, a[1..], b[1..])
+        prove a == [a[0]] + a[1..] and b == [b[0]] + b[1..]
+      } else {
+        rank_is_below_ways(paths, options[a[0]], room, a[1..])
+        rank_is_below_ways(paths, options[b[0]], room, b[1..])
+        ways_before_grows(paths, at, options, min(a[0], b[0]) + 1, max(a[0], b[0]), room)
+      }
+    }
+  }
+}
+
+// Whether `choices` lead from the start to this step, saying `text` and passing over `skipped`
+// paths.
+spec fn arrives(
+  paths: Paths,
+  limit: Size,
+  choices: [Size],
+  text: [u8],
+  skipped: Int,
+  at: Size,
+) -> Bool {
+  opaque
+  every rest: Combination { continues(paths, limit, choices, text, skipped, at, rest) }
+}
+
+spec fn continues(
+  paths: Paths,
+  limit: Size,
+  choices: [Size],
+  text: [u8],
+  skipped: Int,
+  at: Size,
+  rest: Combination,
+) -> Bool {
+  ending = text_from(paths.graph.steps, paths.wordings, at, rest.choices) else return true
+  paths.headline(choices + rest.choices) == some(text + ending)
+    and rank(paths, paths.graph.start, limit, choices + rest.choices)
+      == skipped + rank(paths, at, limit - text.char_count(), rest.choices)
+}
+
+proof fn arrives_at_start(paths: Paths, limit: Size) {
+  claim arrives(paths, limit, [], [], 0, paths.graph.start)
+}
+
+proof fn arrives_by_saying(
+  paths: Paths,
+  limit: Size,
+  choices: [Size],
+  text: [u8],
+  skipped: Int,
+  at: Size,
+  words: Text,
+  next: Size,
+) {
+  require arrives(paths, limit, choices, text, skipped, at), next < at
+  require paths.graph.steps.get(at) is some(:say(part, to))
+    and to == next
+    and paths.wordings.get(part) == some(some(words))
+  claim arrives(paths, limit, choices, text + words.bytes, skipped, next)
+
+  lengths_add(text, words.bytes)
+  prove every rest: Combination {
+    continues(paths, limit, choices, text + words.bytes, skipped, next, rest)
+  } by {
+    prove continues(paths, limit, choices, text, skipped, at, rest)
+  }
+}
+
+proof fn arrives_by_choosing(
+  paths: Paths,
+  limit: Size,
+  choices: [Size],
+  text: [u8],
+  skipped: Int,
+  at: Size,
+  options: [Size],
+  choice: Size,
+) {
+  require arrives(paths, limit, choices, text, skipped, at)
+  require paths.graph.steps.get(at) is some(:choose(all)) and all == options
+  require choice < options.size and options[choice] < at
+
+  spec passed = skipped + ways_before(paths, at, options, choice, limit - text.char_count())
+  claim arrives(paths, limit, choices + [choice], text, passed, options[choice])
+
+  prove every rest: Combination {
+    continues(paths, limit, choices + [choice], text, passed, options[choice], rest)
+  } by {
+    prove continues(paths, limit, choices, text, skipped, at, Combination {
+      choices: [choice] + rest.choices,
+    })
+
+    prove ([choice] + rest.choices)[1..] == rest.choices
+    prove choices + ([choice] + rest.choices) == choices + [choice] + rest.choices
+  }
+}
+
+proof fn arrives_at_end(
+  paths: Paths,
+  limit: Size,
+  choices: [Size],
+  text: [u8],
+  skipped: Int,
+  at: Size,
+) {
+  require arrives(paths, limit, choices, text, skipped, at), paths.graph.steps.get(at) is some(:end)
+  claim paths.headline(choices) == some(text)
+  claim rank(paths, paths.graph.start, limit, choices) == skipped
+
+  prove continues(paths, limit, choices, text, skipped, at, Combination { choices: [] })
+}

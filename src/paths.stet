@@ -1,0 +1,36 @@
+// A grammar as it applies to one product, and the definition of what a list of choices says in it.
+
+import ./graph { Graph, Step }
+
+pub data Paths {
+  graph: Graph,
+  wordings: List<Text?>,  // What each part says, or none if the product rules that part out.
+}
+
+// Lets a claim speak of every list of choices, of any length.
+pub spec data Combination { choices: List<Size> }
+
+// The headline that these choices build, or none if they aren't a whole path, or if they use a part
+// that's ruled out.
+pub spec fn Paths.headline(self, choices: [Size]) -> [u8]? {
+  text_from(@graph.steps, @wordings, @graph.start, choices)
+}
+
+pub spec fn text_from(steps: [Step], wordings: [Text?], at: Size, choices: [Size]) -> [u8]? {
+  decreases at
+
+  match try steps.get(at) {
+    :end => if choices.size == 0 { some([]) } else { none }
+    :say(part, next) => {
+      some(some(words)) = wordings.get(part) else return none
+      if next >= at { return none }
+      rest = try text_from(steps, wordings, next, choices)
+      words.bytes + rest
+    }
+    :choose(options) => {
+      next = try options.get(try choices.first())
+      if next >= at { return none }
+      text_from(steps, wordings, next, choices[1..])
+    }
+  }
+}
