@@ -4,13 +4,22 @@
 
 import ./syntax { Pattern, Syntax }
 
-// A step names those that can follow it by their positions, which are always below its own.
+// A step names those that can follow it by their positions.
 pub type Step =
   | end
   | say(Size, Size)     // A part, and the next step.
   | choose(List<Size>)  // The first step of each option.
 
 pub data Graph { steps: List<Step>, start: Size }
+  where every at, step in steps { step.leads_below(at) }
+
+pub fn Step.leads_below(self, at: Size) -> Bool {
+  match self {
+    :end => true
+    :say(_, next) => next < at
+    :choose(options) => options.all(option => option < at)
+  }
+}
 
 pub data TooLarge {}
 

@@ -30,7 +30,7 @@ pub fn Numbering.new(take paths: Paths, limit: Size) -> Numbering {
 // Works out a step's tally from those of all the steps below it.
 fn next_tally(paths: Paths, limit: Size, tallies: [Tally]) -> Tally {
   proved require has_tallies(paths, limit, tallies)
-  claim leads_down(paths, tallies.size) and is_tallied(paths, tallies.size, limit, result)
+  claim is_tallied(paths, tallies.size, limit, result)
 
   match paths.graph.steps[tallies.size] {
     :end => Tally.one()
@@ -77,7 +77,6 @@ pub fn Numbering.variant(self, number: Int) -> Variant {
     invariant 0 <= to_skip <= number and to_skip < ways(@paths, at, room)
     invariant arrives(@paths, @limit, choices, text.bytes, number - to_skip, at)
 
-    prove leads_down(@paths, at)
     match @paths.graph.steps[at] {
       :end => {
         proof arrives_at_end(@paths, @limit, choices, text.bytes, number - to_skip, at)

@@ -60,18 +60,9 @@ spec fn is_tallied(paths: Paths, at: Size, limit: Size, counts: Tally) -> Bool {
   every room in 0..=limit { counts.at(room) == min(ways(paths, at, room), tally.ceiling) }
 }
 
-spec fn leads_down(paths: Paths, at: Size) -> Bool {
-  match paths.graph.steps.get(at) {
-    some(:say(part, next)) => next < at or paths.wordings.get(part) is not some(some(_))
-    some(:choose(options)) => every option in options { option < at }
-    else => true
-  }
-}
-
 spec fn has_tallies(paths: Paths, limit: Size, tallies: [Tally]) -> Bool {
-  tallies.size <= paths.graph.steps.size and every at in 0..tallies.size {
-    leads_down(paths, at) and is_tallied(paths, at, limit, tallies[at])
-  }
+  tallies.size <= paths.graph.steps.size
+    and every at in 0..tallies.size { is_tallied(paths, at, limit, tallies[at]) }
 }
 
 proof fn lengths_add(a: [u8], b: [u8]) {

@@ -3,8 +3,10 @@
 // for each state that the spotter can be in on reaching it. Every copy keeps the same options in
 // the same order, so the paths that remain keep their choices.
 
+part screening_proof
+
 import ./graph { Graph, Step }
-import ./paths { Paths }
+import ./paths { Combination, Paths, text_from }
 import ./spotter { Spotter, State }
 
 // One way of reaching a step.
@@ -14,6 +16,15 @@ data Visit {
 }
 
 pub fn screen(take paths: Paths, claims: Spotter, is_supported: [Bool]) -> Paths {
+  // It only removes paths, and those that remain say what they did before.
+  claim result.wordings == (old paths).wordings
+  claim every path: Combination {
+    result.headline(path.choices) is none
+      or result.headline(path.choices) == (old paths).headline(path.choices)
+  }
+
+  claim if not is_supported.has(false) { result == old paths }
+
   if not is_supported.has(false) { return paths }
 
   visits = find_visits(paths, claims, is_supported)
@@ -59,15 +70,27 @@ fn find_visits(paths: Paths, claims: Spotter, is_supported: [Bool]) -> List<List
 }
 
 fn copy_for_each_visit(original: Graph, visits: [List<Visit>], first_state: State) -> Graph {
+  claim any mapping: Origins { is_copy_of(result, original, mapping) }
+
   var steps = List<Step>(), copies = Copies { positions: Map() }
+  spec var origins: [Size] = []
   for at, step in original.steps {
+    invariant are_copies(steps, original.steps, origins) and copies.agree_with(origins)
+
     for visit in visits[at] {
-      steps.push(copies.relinked(step, visit.after))
+      invariant are_copies(steps, original.steps, origins) and copies.agree_with(origins)
+
+      relinked = copies.relinked(step, visit.after)
+      proof one_more_copy(steps, original.steps, origins, relinked, at)
+      steps.push(relinked)
+      spec origins = origins + [at]
       copies.positions[(at, visit.before)] = steps.size - 1
     }
   }
 
-  Graph { steps, start: copies.find(original.start, first_state) }
+  copied = Graph { steps, start: copies.find(original.start, first_state) }
+  prove is_copy_of(copied, original, Origins { origins })
+  copied
 }
 
 // Where each step's copy for each state is.
