@@ -4,7 +4,7 @@
 import scan
 import ./src/graph { Graph }
 import ./src/numbering { Numbering, Variant }
-import ./src/paths { Paths }
+import ./src/paths { Combination, Paths, text_from }
 import ./src/product { Kind, Product }
 import ./src/sample
 import ./src/screening
@@ -45,13 +45,14 @@ ProductError is Shown {
 pub type Grammar {
   kinds: Map<Text, Kind>,
   claims: List<Claim>,
-  spotter: Spotter,
+  spotter: Frozen<Spotter>,
   parts: List<Part>,
   graph: Graph,
 }
 
 // The headlines that one product may have within one limit.
-pub type Headlines { numbering: Numbering }
+pub type Headlines { numbering: Numbering, spotter: Frozen<Spotter>, is_supported: List<Bool> }
+  claim @numbering.count() < tally.ceiling
 
 // Enough for about 300,000 phrases, with each rule written out wherever it's used.
 export const default_max_size: Size = 1_000_000
@@ -75,7 +76,7 @@ export fn Grammar.compile_within(source: Str, max_size: Size) -> Grammar fails G
   Grammar {
     kinds: parsed.kinds,
     claims: parsed.claims,
-    spotter: Spotter.new(parsed.claims.map(declared => declared.words)),
+    spotter: Frozen.of(Spotter.new(parsed.claims.map(declared => declared.words))),
     parts: parsed.parts,
     graph: written_out,
   }
@@ -83,6 +84,35 @@ export fn Grammar.compile_within(source: Str, max_size: Size) -> Grammar fails G
 
 // Finds the product's headlines that have at most `limit` characters (Unicode code points).
 export fn Grammar.headlines(self, product: Product, limit: Size) -> Headlines fails ProductError {
+  claim if succeeds {
+    result.numbering.limit == limit and result.spotter == @spotter
+  }
+
+  claim if succeeds {
+    result.is_supported == @claims.map(declared => product.supports(declared.condition))
+  }
+
+  // Each headline is one that the grammar builds from the parts that this product may use.
+  claim if succeeds { result.numbering.paths.wordings.size == @parts.size }
+  claim if succeeds {
+    every i, part in @parts {
+      is_wording_for(result.numbering.paths.wordings[i], part, product)
+    }
+  }
+
+  claim if succeeds {
+    every path: Combination {
+      result.numbering.paths.headline(path.choices) is none
+        or result.numbering.paths.headline(path.choices)
+          == text_from(@graph.steps, result.numbering.paths.wordings, @graph.start, path.choices)
+    }
+  }
+
+  // None of those is left out unless some claim is unsupported.
+  claim if succeeds {
+    result.is_supported.has(false) or result.numbering.paths.graph == @graph
+  }
+
   for name, declared in @kinds {
     if product.details.get(name) is some(value) and value.kind() != declared {
       fail :wrong_kind(WrongKind { name, declared })
@@ -94,7 +124,7 @@ export fn Grammar.headlines(self, product: Product, limit: Size) -> Headlines fa
   allowed = screening.screen(Paths { graph: @graph, wordings }, @spotter, is_supported)
   numbered = Numbering.new(allowed, limit)
   if numbered.count() == tally.ceiling { fail :too_many }
-  Headlines { numbering: numbered }
+  Headlines { numbering: numbered, spotter: @spotter, is_supported }
 }
 
 // Returns what a part says for this product, or none if no headline for it may use the part.
@@ -106,16 +136,66 @@ fn wording_of(part: Part, product: Product) -> Text? {
   }
 }
 
+// Approved words are used as they are, a detail is the product's own, and a condition lets a
+// headline through only if the product's data supports it.
+spec fn is_wording_for(wording: Text?, part: Part, product: Product) -> Bool {
+  match part {
+    :words(words) => wording == words
+    :detail(name) => wording is none or match product.details.get(name) {
+      some(:text(text)) => wording == text
+      some(:number(number)) => wording is some(digits) and digits.bytes == signed_decimal(number)
+      else => false
+    }
+    :only_if(condition) => if product.supports(condition) { wording == "" } else { wording is none }
+  }
+}
+
 // Returns how many combinations of choices are allowed and fit.
 export fn Headlines.count(self) -> Int { @numbering.count() }
 
 // Returns the headline with this number, or none unless it's at least 0 and below the count.
 export fn Headlines.variant(self, number: Int) -> Variant? {
-  if 0 <= number < @count() { @numbering.variant(number) } else { none }
+  claim (result is not none) == (0 <= number < @count())
+  claim if result is some(found) { found.number == number and @offers(found) }
+
+  if 0 <= number < @count() { @fetch(number) } else { none }
 }
 
 // Returns `size` headlines at random without repeats, or all of them if there are fewer. The same
 // seed gives the same ones in the same order, and a larger sample begins with a smaller one.
 export fn Headlines.sample(self, size: Size, seed: u64) -> List<Variant> {
-  sample.draw(@count(), size, seed).map(number => @numbering.variant(number))
+  claim result.size == min(size, @count())
+  claim every found in result { @offers(found) }
+  claim every j in 0..result.size {
+    every i in 0..j { result[i].choices != result[j].choices }
+  }
+
+  sample.draw(@count(), size, seed).map(number => @fetch(number))
+}
+
+fn Headlines.fetch(self, number: Int) -> Variant {
+  claim result.number == number and @offers(result)
+
+  // That screening misses no claim is only tested, so the finished text is read once more.
+  found = @numbering.variant(number)
+  if not @spotter.value.allows(found.text, @is_supported) {
+    panic("screening let an unsupported claim through")
+  }
+
+  found
+}
+
+// What holds of each headline that leaves the library.
+spec fn Headlines.offers(self, found: Variant) -> Bool {
+  found.text.char_count() <= @numbering.limit
+    and @numbering.paths.headline(found.choices) == some(found.text.bytes)
+    and @numbering.number_of(found.choices) == found.number
+    and @spotter.value.allows(found.text, @is_supported)
+}
+
+pub proof fn numbers_select_different_choices(headlines: Headlines, a: Int, b: Int) {
+  require a != b
+  claim if headlines.variant(a) returns some(first) {
+    if headlines.variant(b) returns some(second) { first.choices != second.choices }
+  }
 }

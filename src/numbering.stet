@@ -65,6 +65,8 @@ pub spec fn Numbering.number_of(self, choices: [Size]) -> Int {
 
 pub fn Numbering.variant(self, number: Int) -> Variant {
   require 0 <= number < @count()
+  claim never panics
+  claim terminates
   claim result.number == number and @number_of(result.choices) == number
   claim @paths.headline(result.choices) == some(result.text.bytes)
   claim result.text.char_count() <= @limit
