@@ -34,10 +34,8 @@ fn next_tally(paths: Paths, limit: Size, tallies: [Tally]) -> Tally {
 
   match paths.graph.steps[tallies.size] {
     :end => Tally.one()
-    :say(part, next) if paths.wordings[part] is some(words) => {
-      prove if next < tallies.size { is_tallied(paths, next, limit, tallies[next]) }
+    :say(part, next) if paths.wordings[part] is some(words) =>
       tallies[next].after(words.char_count())
-    }
     :say(_, _) => Tally.zero()
     :choose(options) => {
       sum = Tally.of_choice(tallies, options, limit)
@@ -73,10 +71,11 @@ pub fn Numbering.variant(self, number: Int) -> Variant {
 
   var text = "", choices = List<Size>()
   var at = @paths.graph.start, room: Int = @limit, to_skip = number
-  proof arrives_at_start(@paths, @limit)
   loop {
     invariant room == @limit - text.bytes.char_count()
     invariant 0 <= to_skip <= number and to_skip < ways(@paths, at, room)
+
+    // The choices so far lead to this step, and pass over all the paths that have been skipped.
     invariant arrives(@paths, @limit, choices, text.bytes, number - to_skip, at)
 
     match @paths.graph.steps[at] {
@@ -86,7 +85,6 @@ pub fn Numbering.variant(self, number: Int) -> Variant {
       }
       :say(part, next) => {
         words = @paths.wordings[part] else panic("a part that's ruled out counts for nothing")
-        proof lengths_add(text.bytes, words.bytes)
         proof arrives_by_saying(
           @paths,
           @limit,
@@ -143,7 +141,6 @@ fn Numbering.find_option(
   for choice, option in options {
     invariant skipped == ways_before(@paths, at, options, choice, room) and skipped <= number
 
-    prove is_tallied(@paths, option, @limit, @tallies[option])
     count = @tallies[option].within(room)
     if number - skipped < count { return (choice, skipped) }
     skipped += count

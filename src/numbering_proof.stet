@@ -65,15 +65,6 @@ spec fn has_tallies(paths: Paths, limit: Size, tallies: [Tally]) -> Bool {
     and every at in 0..tallies.size { is_tallied(paths, at, limit, tallies[at]) }
 }
 
-proof fn lengths_add(a: [u8], b: [u8]) {
-  claim (a + b).char_count() == a.char_count() + b.char_count()
-
-  if b.size > 0 {
-    lengths_add(a, b[..b.size - 1])
-    prove (a + b)[..a.size + b.size - 1] == a + b[..b.size - 1]
-  }
-}
-
 proof fn tallies_add(
   paths: Paths,
   limit: Size,
@@ -92,8 +83,6 @@ proof fn tallies_add(
 
   if done > 0 {
     tallies_add(paths, limit, tallies, at, options, done - 1, room)
-    prove options[..done][..done - 1] == options[..done - 1]
-    prove is_tallied(paths, options[done - 1], limit, tallies[options[done - 1]])
   }
 }
 
@@ -113,15 +102,12 @@ proof fn rank_is_below_ways(paths: Paths, at: Size, room: Int, choices: [Size]) 
   match paths.graph.steps[at] {
     :end => {}
     :say(part, next) => {
-      if paths.wordings[part] is some(words)
-          and text_from(paths.graph.steps, paths.wordings, next, choices) is some(rest) {
-        lengths_add(words.bytes, rest)
+      if paths.wordings[part] is some(words) {
         rank_is_below_ways(paths, next, room - words.bytes.char_count(), choices)
       }
     }
     :choose(options) => {
       rank_is_below_ways(paths, options[choices[0]], room, choices[1..])
-      ways_before_grows(paths, at, options, choices[0] + 1, options.size, room)
     }
   }
 }
@@ -135,24 +121,15 @@ proof fn ranks_differ(paths: Paths, at: Size, room: Int, a: [Size], b: [Size]) {
     :end => {}
     :say(part, next) => {
       if paths.wordings[part] is some(words) {
-        if text_from(paths.graph.steps, paths.wordings, next, a) is some(rest) {
-          lengths_add(words.bytes, rest)
-        }
-
-        if text_from(paths.graph.steps, paths.wordings, next, b) is some(rest) {
-          lengths_add(words.bytes, rest)
-        }
-
         ranks_differ(paths, next, room - words.bytes.char_count(), a, b)
       }
     }
     :choose(options) => {
       if a[0] == b[0] {
         ranks_differ(paths, options[a[0]], room, a[1..], b[1..])
-        prove a == [a[0]] + a[1..] and b == [b[0]] + b[1..]
       } else {
+        // Each option has its own block of ranks, and the blocks don't overlap.
         rank_is_below_ways(paths, options[a[0]], room, a[1..])
-        rank_is_below_ways(paths, options[b[0]], room, b[1..])
         ways_before_grows(paths, at, options, min(a[0], b[0]) + 1, max(a[0], b[0]), room)
       }
     }
@@ -188,10 +165,6 @@ spec fn continues(
       == skipped + rank(paths, at, limit - text.char_count(), rest.choices)
 }
 
-proof fn arrives_at_start(paths: Paths, limit: Size) {
-  claim arrives(paths, limit, [], [], 0, paths.graph.start)
-}
-
 proof fn arrives_by_saying(
   paths: Paths,
   limit: Size,
@@ -207,13 +180,6 @@ proof fn arrives_by_saying(
     and to == next
     and paths.wordings.get(part) == some(some(words))
   claim arrives(paths, limit, choices, text + words.bytes, skipped, next)
-
-  lengths_add(text, words.bytes)
-  prove every rest: Combination {
-    continues(paths, limit, choices, text + words.bytes, skipped, next, rest)
-  } by {
-    prove continues(paths, limit, choices, text, skipped, at, rest)
-  }
 }
 
 proof fn arrives_by_choosing(
@@ -239,9 +205,6 @@ proof fn arrives_by_choosing(
     prove continues(paths, limit, choices, text, skipped, at, Combination {
       choices: [choice] + rest.choices,
     })
-
-    prove ([choice] + rest.choices)[1..] == rest.choices
-    prove choices + ([choice] + rest.choices) == choices + [choice] + rest.choices
   }
 }
 

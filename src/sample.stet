@@ -15,10 +15,6 @@ pub fn draw(count: Int, size: Size, seed: u64) -> List<Int> {
   var rng = random.new(seed), deck = Deck {}, drawn = List<Int>()
   for top in 0..min(size, count) {
     invariant drawn.size == top
-    invariant every number in drawn { 0 <= number < count }
-    invariant every j in 0..top {
-      every i in 0..j { drawn[i] != drawn[j] }
-    }
 
     // The cards that are left are in range, and differ from each other and from those drawn.
     invariant every p in top..count { 0 <= deck.card_at(p) < count }

@@ -80,17 +80,13 @@ fn copy_for_each_visit(original: Graph, visits: [List<Visit>], first_state: Stat
     for visit in visits[at] {
       invariant are_copies(steps, original.steps, origins) and copies.agree_with(origins)
 
-      relinked = copies.relinked(step, visit.after)
-      proof one_more_copy(steps, original.steps, origins, relinked, at)
-      steps.push(relinked)
+      steps.push(copies.relinked(step, visit.after))
       spec origins = origins + [at]
       copies.positions[(at, visit.before)] = steps.size - 1
     }
   }
 
-  copied = Graph { steps, start: copies.find(original.start, first_state) }
-  prove is_copy_of(copied, original, Origins { origins })
-  copied
+  Graph { steps, start: copies.find(original.start, first_state) }
 }
 
 // Where each step's copy for each state is.

@@ -32,15 +32,6 @@ spec fn Copies.agree_with(self, origins: [Size]) -> Bool {
   every key, position in @positions { origins.get(position) == key.0 }
 }
 
-proof fn one_more_copy(copies: [Step], steps: [Step], origins: [Size], copied: Step, at: Size) {
-  require are_copies(copies, steps, origins),
-    at < steps.size and mirrors(copied, steps[at], origins)
-  claim are_copies(copies + [copied], steps, origins + [at])
-
-  prove every i in 0..copies.size { mirrors(copies[i], steps[origins[i]], origins + [at]) }
-  prove mirrors(copied, steps[at], origins + [at])
-}
-
 proof fn says_the_same(
   copies: [Step],
   original: Graph,
@@ -56,7 +47,6 @@ proof fn says_the_same(
   }
 
   if text_from(copies, wordings, at, choices) is not none {
-    prove original.steps[origins[at]].leads_below(origins[at])
     match copies[at] {
       :end => {}
       :say(_, next) => says_the_same(copies, original, origins, wordings, next, choices)
