@@ -199,3 +199,11 @@ pub proof fn numbers_select_different_choices(headlines: Headlines, a: Int, b: I
     if headlines.variant(b) returns some(second) { first.choices != second.choices }
   }
 }
+
+pub proof fn count_misses_nothing(headlines: Headlines, choices: [Size]) {
+  require headlines.numbering.paths.headline(choices) is some(text)
+    and text.char_count() <= headlines.numbering.limit
+  claim 0 <= headlines.numbering.number_of(choices) < headlines.count()
+
+  numbering.every_fit_has_a_number(headlines.numbering, choices)
+}

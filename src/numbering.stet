@@ -150,9 +150,11 @@ fn Numbering.find_option(
 }
 
 // The count misses nothing: each path that fits is the variant for some number below it.
-pub proof fn every_fit_has_a_number(numbered: Numbering, choices: [Size], number: Int) {
+pub proof fn every_fit_has_a_number(numbered: Numbering, choices: [Size]) {
   require numbered.paths.headline(choices) is some(text) and text.char_count() <= numbered.limit
-  require numbered.count() < tally.ceiling, number == numbered.number_of(choices)
+  require numbered.count() < tally.ceiling
+
+  spec number = numbered.number_of(choices)
   claim 0 <= number < numbered.count()
   claim if numbered.variant(number) returns found { found.choices == choices }
 
