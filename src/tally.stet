@@ -57,7 +57,6 @@ pub fn Tally.of_choice(tallies: [Tally], options: [Size], limit: Size) -> Tally 
 
   var shortest = limit, longest: Size = 0
   for done, option in options {
-    invariant shortest <= limit and longest <= limit
     invariant every seen in options[..done] {
       seen < tallies.size and tallies[seen].only_varies(shortest, longest, limit)
     }
