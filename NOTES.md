@@ -20,3 +20,19 @@
 4. Each number below the count gives a different combination of choices.
 5. The count is exact: every allowed combination that fits has a number.
 6. A sample has no repeats, and the same seed gives the same sample.
+
+## Other rules
+- A detail goes into a headline exactly as it's given, with any spaces or control characters. A
+  number is written in plain digits, so pass a price to show as a text.
+- A detail that the grammar doesn't declare is ignored.
+- `==` compares texts exactly, including their case.
+- A missing detail doesn't matter if the others settle the condition, as in `a or b` when `a` is true.
+- If a grammar can say nothing at all, the empty headline is counted like any other.
+- Words that are declared in several claims need all of those conditions.
+- A claim matches across any punctuation, so "Sugar-Free, Shipping Now" counts as "free shipping".
+  It doesn't match words that are run together, as in "FreeShipping".
+- In a claim, `%` and each currency sign is a word, and so is each letter of Chinese, Japanese,
+  Korean, Thai, Lao, Khmer and Burmese. Invisible characters are ignored, and accents aren't.
+- A grammar is refused if its brackets or a condition nest 100 deep, if its rules nest some hundreds
+  deep, or if it has over about 300,000 phrases once each rule is written out wherever it's used.
+  `Grammar::compile_within` changes the last of those limits.
