@@ -118,15 +118,20 @@ fn role_of(char: Char) -> Role {
   if Int(char) < 128 { return :between_words }
   if unicode.is_default_ignorable(char) { return :invisible }
 
-  match unicode.category(char) {
-    :currency_symbol => :whole_word
-    :decimal_number | :nonspacing_mark | :spacing_mark => :in_word
-    _ if not unicode.is_letter(char) => :between_words
-    else => if runs_words_together(unicode.script(char)) { :whole_word } else { :in_word }
-  }
+  category = unicode.category(char)
+  if category is :currency_symbol { return :whole_word }
+  if category is :decimal_number { return :in_word }
+
+  is_mark = category is :nonspacing_mark | :spacing_mark
+  if not (is_mark or unicode.is_letter(char)) { return :between_words }
+  if runs_words_together(char) { :whole_word } else { :in_word }
 }
 
-// In these scripts a word needn't end at a space, so a claim may begin or end at any letter.
-fn runs_words_together(script: unicode.Script) -> Bool {
+// In these scripts a word needn't end at a space, so a claim may begin or end anywhere.
+fn runs_words_together(char: Char) -> Bool {
+  // Unicode gives no script to the signs that several of them share, such as the ー in スーパー.
+  if char is '\u{3000}'..='\u{30ff}' { return true }
+
+  script = unicode.script(char)
   script is :han | :hiragana | :katakana | :hangul | :thai | :lao | :khmer | :myanmar
 }

@@ -22,7 +22,44 @@ test makes {
   "夏のハ\u{3099}ーケ\u{3099}ン", "バーゲン"   => true
   "夏のﾊﾞｰｹﾞﾝ", "バーゲン"                     => true
   "\u{1109}\u{1166}\u{110b}\u{1175}\u{11af}중", "세일" => true
+  "スーパーSALE", "sale"                       => true
+  "値下げ20%", "値下げ"                        => true
+  "ส่งฟรี24ชม", "ส่งฟรี"                           => true
+  "วันนี้ส่งฟรีทั่วไทย", "ส่งฟรี"                       => true
   "", "sale"                                   => false
+}
+
+// Lists the characters that have a Unicode property, as \p{…} names it in a regular expression.
+fn chars_with(property: Str) -> List<Char> {
+  bounds = unicode.property_ranges(property) else panic("there's no such property")
+  var chars = List<Char>()
+  for range in bounds.chunks(2) {
+    for code in range[0]..=range[1] {
+      if Char.of(u32(code)) is some(char) { chars.push(char) }
+    }
+  }
+
+  chars
+}
+
+test "in a script without spaces, a claim may begin or end at any letter or mark" {
+  script = each("Han", "Hiragana", "Katakana", "Hangul", "Thai", "Lao", "Khmer", "Myanmar")
+  spotter = Spotter.new(["sale"])
+  latin = Set.of(chars_with("scx=Latin"))
+  own = chars_with("scx={script}")
+    .filter(char => not latin.has(char) and not unicode.is_digit(char))
+  expect own.size > 50
+  expect own.filter(char => spotter.allows("{char}sale{char}", [false])) == []
+}
+
+test "in other scripts, a letter joins the word that it touches" {
+  script = each("Latin", "Greek", "Cyrillic", "Hebrew", "Devanagari", "Tamil")
+  spotter = Spotter.new(["sale"])
+  letters = chars_with("sc={script}").filter(char => unicode.is_letter(char))
+  apart = letters.filter(char => not spotter.allows("sale{char}", [false]))
+
+  // Unicode defines U+037A as a space with a mark under it.
+  expect apart == if script == "Greek" { ['\u{37a}'] } else { [] }
 }
 
 test "with no claims, anything is allowed" (headline: Text) {
