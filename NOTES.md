@@ -33,7 +33,7 @@
   It doesn't match words that are run together, as in "FreeShipping".
 - In a claim, `%` and each currency sign is a word, and so is each letter or mark of Chinese,
   Japanese, Korean, Thai, Lao, Khmer and Burmese. Invisible characters are ignored, and accents
-  aren't.
+  aren't. A wide form of a letter, a digit or one of those signs matches the usual form.
 - A grammar is refused if its brackets or a condition nest 100 deep, if its rules nest some hundreds
   deep, or if it has over about 300,000 phrases once each rule is written out wherever it's used.
   `Grammar::compile_within` changes the last of those limits.

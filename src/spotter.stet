@@ -89,8 +89,7 @@ pub fn has_a_word(text: Str) -> Bool { simplified(text).any(byte => byte != gap)
 pub fn simplified(text: Str) -> List<u8> {
   var simple = ""
   for char in text.chars {
-    // Only letters and digits are decomposed, or "shipping™" would become "shippingtm".
-    if Int(char) >= 128 and (unicode.is_letter(char) or unicode.is_digit(char)) {
+    if may_have_plainer_form(char) {
       folded = unicode.fold_full(unicode.nfkd("{char}"))
       for plain in folded.chars { add_char(edit simple, plain) }
     } else {
@@ -99,6 +98,15 @@ pub fn simplified(text: Str) -> List<u8> {
   }
 
   simple.into_bytes()
+}
+
+// Other symbols aren't decomposed, or "shipping™" would become "shippingtm".
+fn may_have_plainer_form(char: Char) -> Bool {
+  if Int(char) < 128 { return false }
+  unicode.is_letter(char)
+    or unicode.is_digit(char)
+    or char is '％' | '﹪' | '＄' | '﹩' | '￠' | '￡' | '￥' | '￦'
+    or char is '\u{345}'  // Greek's subscript iota is the one mark that has a case.
 }
 
 fn add_char(edit text: Text, char: Char) {

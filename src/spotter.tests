@@ -1,3 +1,5 @@
+import random
+
 fn makes(headline: Str, wording: Str) -> Bool {
   not Spotter.new([wording]).allows(headline, [false])
 }
@@ -16,6 +18,10 @@ test makes {
   "SOLDE\u{301}", "soldé"                      => true
   "20%off", "% off"                            => true
   "Off-road", "% off"                          => false
+  "20％ off", "% off"                          => true
+  "Save $5", "$5"                              => true
+  "Save 5", "$5"                               => false
+  "Save €5", "$5"                              => false
   "5€ off", "€ off"                            => true
   "今なら送料無料です", "送料無料"             => true
   "夏のｾｰﾙ中", "セール"                        => true
@@ -62,12 +68,97 @@ test "in other scripts, a letter joins the word that it touches" {
   expect apart == if script == "Greek" { ['\u{37a}'] } else { [] }
 }
 
+test "% and each currency sign is a word of its own, which no other sign matches" {
+  for sign in chars_with("Currency_Symbol") + ['%'] {
+    expect makes("5{sign}off", "{sign} off") and makes("5{sign}off", "off")
+    expect not makes("5 off", "{sign} off")
+    expect makes("5£ off", "{sign} off") == (sign is '£' | '￡')
+  }
+}
+
+test "a wide or small form of one of those signs matches the usual form" {
+  signs = Set.of((chars_with("Currency_Symbol") + ['%']).map(sign => "{sign}"))
+  for char in chars_with("Changes_When_NFKC_Casefolded") {
+    usual = unicode.nfkd("{char}")
+    if signs.has(usual) { expect makes("5{char} off", "{usual} off") }
+  }
+}
+
+test "other punctuation, symbols and spaces only come between words" {
+  kind = each("Punctuation", "Math_Symbol", "Modifier_Symbol", "Other_Symbol", "Separator", "Cc")
+  spotter = Spotter.new(["free shipping"])
+  others = chars_with(kind).filter(char => char is not '%' | '％' | '﹪')
+  expect others.filter(char => spotter.allows("a{char}free{char}shipping{char}a", [false])) == []
+}
+
+test "an invisible character can't hide a claim" {
+  spotter = Spotter.new(["sale"])
+  invisible = chars_with("Default_Ignorable_Code_Point")
+  expect invisible.filter(char => spotter.allows("{char}sa{char}le{char}", [false])) == []
+}
+
+test "a letter is the same in either case, and whether or not its accents are typed apart" {
+  for letter in chars_with("Cased_Letter") + chars_with("Hiragana") + chars_with("Katakana") {
+    expect simplified(unicode.lower("{letter}")) == simplified("{letter}")
+    expect simplified(unicode.nfd("{letter}")) == simplified("{letter}")
+  }
+}
+
 test "with no claims, anything is allowed" (headline: Text) {
   expect Spotter.new([]).allows(headline, [])
 }
 
 test "a text is simplified the same way in pieces" (a: Text, b: Text) {
   expect simplified(a + b) == simplified(a) + simplified(b)
+}
+
+// What a reader sees in some text, worked out by hand.
+table Piece    | written: Str | seen: Str {
+  a            | "a"          | "a"
+  capital_a    | "A"          | "a"
+  wide_a       | "Ａ"         | "a"
+  accented     | "É"          | "é"
+  accent_apart | "e\u{301}"   | "é"
+  e            | "e"          | "e"
+  sharp_s      | "ß"          | "ss"
+  capital_s    | "S"          | "s"
+  digit        | "5"          | "5"
+  space        | " "          | " "
+  dashes       | "--"         | " "
+  trademark    | "™"          | " "
+  invisible    | "\u{ad}"     | ""
+  percent      | "%"          | " % "
+  dollar       | "$"          | " $ "
+  wide_dollar  | "＄"         | " $ "
+  han          | "安"         | " 安 "
+  long_vowel   | "ー"         | " ー "
+  thai         | "ฟรี"         | " ฟ ร \u{e35} "
+}
+
+fn as_written(pieces: [Piece]) -> Text { pieces.map(piece => piece.written).join("") }
+
+fn as_seen(pieces: [Piece]) -> Text {
+  words = pieces.map(piece => piece.seen).join("").words().list().join(" ")
+  " {words} "
+}
+
+test "it agrees with a plain search of what a reader sees" (seed: u64) {
+  var rng = random.new(seed)
+  for _ in 0..100 {
+    // Each round uses only a few pieces, so that its claims are often made.
+    few = List.filled_by(4, _ => Piece.all[rng.below(Piece.all.size)])
+    headline = List.filled_by(rng.below(10), _ => few[rng.below(4)])
+    claims = List
+      .filled_by(3, _ => List.filled_by(1 + rng.below(3), _ => few[rng.below(4)]))
+      .filter(pieces => not as_seen(pieces).is_blank())
+
+    spotter = Spotter.new(claims.map(pieces => as_written(pieces)))
+    for unsupported, pieces in claims {
+      is_supported = List.filled_by(claims.size, i => i != unsupported)
+      expect spotter.allows(as_written(headline), is_supported)
+        == not as_seen(headline).contains(as_seen(pieces))
+    }
+  }
 }
 
 // So few words that claims often overlap and contain each other.
