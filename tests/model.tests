@@ -8,7 +8,7 @@ import /src/product { Product, Value }
 type Name = mug | accented | boastful | suggestive | blank
 
 // What the catalog knows about a product.
-data Facts { name: Name?, on_sale: Bool?, stock: u8? }
+data Facts { name: Name?, on_sale: Bool?, ships_free: Bool?, stock: u8? }
 
 data Listed { text: Text, choices: List<Size> }
 
@@ -27,10 +27,13 @@ const phrases: List<Text> = [
   "", " ", "-", "é", "Free", "free ", "ship", "ping", "shipping", " shipping ", "Sale",
 ]
 
+const details_declared = "text name\nnumber stock\nflag on_sale, ships_free"
+
 fn product_of(facts: Facts) -> Product {
   var details = Map<Text, Value>()
   if facts.name is some(name) { details["name"] = :text(spelling(name)) }
   if facts.on_sale is some(on_sale) { details["on_sale"] = :flag(on_sale) }
+  if facts.ships_free is some(ships_free) { details["ships_free"] = :flag(ships_free) }
   if facts.stock is some(stock) { details["stock"] = :number(stock) }
   Product { details }
 }
@@ -64,14 +67,88 @@ fn listing_of_choice(options: [Piece]) -> List<Listed> {
   listing
 }
 
-fn guarded(piece: Piece, condition: Str, is_met: Bool) -> Piece {
+// A condition, and how true the facts make it. So `and` is the least of its terms, and `or` the
+// most.
+data Test { source: Text, truth: Int }
+
+const no = -1
+const unknown = 0
+const yes = 1
+
+fn testing(source: Str, answer: Bool?) -> Test {
+  Test { source, truth: answer.map(is_true => if is_true { yes } else { no }) else unknown }
+}
+
+fn guarded(piece: Piece, condition: Test) -> Piece {
   Piece {
-    source: "({piece.source} if {condition})",
-    listing: if is_met { piece.listing } else { [] },
+    source: "{piece.source} if {condition.source}",
+    listing: if condition.truth == yes { piece.listing } else { [] },
   }
 }
 
 type Writer { facts: Facts, rng: random.Rng, rules: List<Piece> = [] }
+
+// Only the parentheses that `term` adds are written, so the parser's precedence is tested too.
+fn Writer.condition(edit self, depth: Size) -> Test {
+  first = @conjunction(depth)
+  if @rng.below(3) > 0 { return first }
+
+  rest = @condition(depth)
+  Test { source: "{first.source} or {rest.source}", truth: max(first.truth, rest.truth) }
+}
+
+fn Writer.conjunction(edit self, depth: Size) -> Test {
+  first = @term(depth)
+  if @rng.below(4) > 0 { return first }
+
+  rest = @conjunction(depth)
+  Test { source: "{first.source} and {rest.source}", truth: min(first.truth, rest.truth) }
+}
+
+fn Writer.term(edit self, depth: Size) -> Test {
+  match @rng.below(8) {
+    0 | 1 if depth > 0 => {
+      inner = @condition(depth - 1)
+      Test { source: "({inner.source})", truth: inner.truth }
+    }
+    2 | 3 => {
+      inner = @term(depth)
+      Test { source: "not {inner.source}", truth: -inner.truth }
+    }
+    4 => testing("on_sale", @facts.on_sale)
+    5 => testing("ships_free", @facts.ships_free)
+    6 => @name_test()
+    else => @stock_test()
+  }
+}
+
+fn Writer.name_test(edit self) -> Test {
+  wanted = Name.all[@rng.below(Name.all.size)]
+  if @rng.below(2) == 0 {
+    testing("name == \"{spelling(wanted)}\"", @facts.name.map(name => name == wanted))
+  } else {
+    testing("name != \"{spelling(wanted)}\"", @facts.name.map(name => name != wanted))
+  }
+}
+
+fn Writer.stock_test(edit self) -> Test {
+  stock = @facts.stock
+  bound = Int(stock else 0) + @rng.below(3) - 1
+  match @rng.below(6) {
+    0 => testing("stock < {bound}", stock.map(n => n < bound))
+    1 => testing("stock <= {bound}", stock.map(n => n <= bound))
+    2 => testing("stock == {bound}", stock.map(n => n == bound))
+    3 => testing("stock != {bound}", stock.map(n => n != bound))
+    4 => testing("stock >= {bound}", stock.map(n => n >= bound))
+    else => testing("stock > {bound}", stock.map(n => n > bound))
+  }
+}
+
+// An option of a choice, which may have a condition.
+fn Writer.option(edit self, depth: Size) -> Piece {
+  piece = @piece(depth)
+  if @rng.below(5) == 0 { guarded(piece, @condition(2)) } else { piece }
+}
 
 fn Writer.leaf(edit self) -> Piece {
   match @rng.below(10) {
@@ -94,18 +171,18 @@ fn Writer.leaf(edit self) -> Piece {
 fn Writer.piece(edit self, depth: Size) -> Piece {
   if depth == 0 { return @leaf() }
 
-  first = @piece(depth - 1)
-  in_stock = @facts.stock is some(stock) and stock > 0
   match @rng.below(12) {
-    0 => guarded(first, "on_sale or stock > 0", @facts.on_sale == true or in_stock)
-    1 => guarded(first, "not on_sale", @facts.on_sale == false)
-    2 | 3 => Piece {
-      source: "[{first.source}]",
-      listing: listing_of_choice([first, saying("", "")]),
+    0 | 1 => {
+      only = guarded(@piece(depth - 1), @condition(2))
+      Piece { source: "({only.source})", listing: only.listing }
     }
-    4..=7 => joined(first, @piece(depth - 1))
+    2 | 3 => {
+      option = @option(depth - 1)
+      Piece { source: "[{option.source}]", listing: listing_of_choice([option, saying("", "")]) }
+    }
+    4..=7 => joined(@piece(depth - 1), @piece(depth - 1))
     else => {
-      options: List<Piece> = [first, @leaf(), @piece(depth - 1)]
+      options: List<Piece> = [@option(depth - 1), @option(0), @option(depth - 1)]
       source = options.map(option => option.source).join(" | ")
       Piece { source: "({source})", listing: listing_of_choice(options) }
     }
@@ -114,9 +191,9 @@ fn Writer.piece(edit self, depth: Size) -> Piece {
 
 fn random_grammar(facts: Facts, seed: Int, declarations: Str) -> Piece {
   var writer = Writer { facts, rng: random.new(seed) }
-  var source = "text name\nnumber stock\nflag on_sale\n{declarations}\n"
+  var source = "{details_declared}\n{declarations}\n"
   for rule in 0..2 {
-    piece = writer.piece(1)
+    piece = writer.option(1)
     source.add("rule{rule} = {piece.source}\n")
     writer.rules.push(piece)
   }
@@ -147,11 +224,14 @@ test "the headlines are those in a full listing that fit" (facts: Facts, seed: u
 const claims = `claim "sale" if on_sale  claim "free shipping" if stock > 3`
 
 // Spaces, hyphens and the cup are all that come between words in these grammars.
-fn is_honest(text: Str, facts: Facts) -> Bool {
+fn words_of(text: Str) -> Text {
   spaced = text.lower_ascii().replace("-", " ").replace("☕", " ")
-  words = " {spaced.words().list().join(" ")} "
-  (facts.on_sale == true or not words.contains(" sale "))
-    and ((facts.stock else 0) > 3 or not words.contains(" free shipping "))
+  " {spaced.words().list().join(" ")} "
+}
+
+fn is_honest(text: Str, facts: Facts) -> Bool {
+  (facts.on_sale == true or not words_of(text).contains(" sale "))
+    and ((facts.stock else 0) > 3 or not words_of(text).contains(" free shipping "))
 }
 
 test "claims remove the dishonest headlines, and no others" (facts: Facts, seed: u32) {
@@ -166,8 +246,69 @@ test "claims remove the dishonest headlines, and no others" (facts: Facts, seed:
 }
 
 test "the random grammars often put a claim together from several phrases" {
-  facts = Facts { name: :suggestive, on_sale: true, stock: 1 }
+  facts = Facts { name: :suggestive, on_sale: true, ships_free: none, stock: 1 }
   grammars = List.filled_by(100, seed => random_grammar(facts, seed, claims))
   expect grammars.count(grammar => grammar.listing.any(listed => not is_honest(listed.text, facts)))
     >= 10
+}
+
+test "an option is offered just when its condition is met" (facts: Facts, seed: u32) {
+  var writer = Writer { facts, rng: random.new(seed) }
+  for _ in 0..30 {
+    piece = guarded(saying(`"a"`, "a"), writer.condition(3))
+    expect fetch_all("{details_declared} headline = {piece.source}", facts, 1) == piece.listing
+  }
+}
+
+// Some claims, and the words of those that the facts don't support.
+data Claims { source: Text = "", unsupported: List<Text> = [] }
+
+// Takes a few words in a row from one of the headlines, so that the claim is made somewhere.
+fn Writer.wording(edit self, listing: [Listed]) -> Text {
+  listed = @rng.choice(listing) else return "Sale"
+  words = words_of(listed.text).words().map(word => "{word}")
+  if words.is_empty() { return "Sale" }
+
+  run = words[@rng.below(words.size)..].first_items(1 + @rng.below(3))
+  if @rng.below(2) == 0 { run.join(" ") } else { run.join(" - ").upper_ascii() }
+}
+
+fn random_claims(facts: Facts, seed: Int, listing: [Listed]) -> Claims {
+  var writer = Writer { facts, rng: random.new(~seed) }, declared = Claims {}
+  for _ in 0..1 + writer.rng.below(4) {
+    wordings = List.filled_by(1 + writer.rng.below(2), _ => writer.wording(listing))
+    quoted = wordings.map(wording => "\"{wording}\"").join(", ")
+    condition = writer.condition(1)
+    declared.source.add("claim {quoted} if {condition.source}\n")
+    if condition.truth != yes { declared.unsupported.extend(wordings) }
+  }
+
+  declared
+}
+
+fn Claims.allow(self, listed: Listed) -> Bool {
+  not @unsupported.any(wording => words_of(listed.text).contains(words_of(wording)))
+}
+
+test "random claims remove the headlines that make them unsupported" (facts: Facts, seed: u32) {
+  for round in 0..20 {
+    grammar = random_grammar(facts, Int(seed) * 20 + round, "")
+    declared = random_claims(facts, Int(seed) * 20 + round, grammar.listing)
+    honest = grammar.listing.filter(listed => declared.allow(listed))
+    for limit in [8, 1000] {
+      fitting = honest.filter(listed => listed.text.char_list().size <= limit)
+      expect fetch_all(grammar.source + declared.source, facts, limit) == fitting
+    }
+  }
+}
+
+test "the random claims often remove some of a grammar's headlines and leave others" {
+  facts = Facts { name: :suggestive, on_sale: true, ships_free: none, stock: 1 }
+  are_split = List.filled_by(100, seed => {
+    listing = random_grammar(facts, seed, "").listing
+    declared = random_claims(facts, seed, listing)
+    0 < listing.count(listed => declared.allow(listed)) < listing.size
+  })
+
+  expect are_split.count(is_split => is_split) >= 30
 }
