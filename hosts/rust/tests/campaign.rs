@@ -1,0 +1,140 @@
+//! Runs the campaign job itself.
+
+use std::collections::BTreeSet;
+use std::fs;
+use std::path::Path;
+use std::process::Command;
+
+const GRAMMAR: &str = "demo/winter.grammar";
+const CATALOG: &str = "demo/catalog.tsv";
+const HEADER: &str = "sku\tname\tbrand\tstock\tdiscount\tships_free";
+
+/// Returns the job's exit code, its output and its messages.
+fn campaign(args: &[&str]) -> (i32, String, String) {
+    let run = Command::new(env!("CARGO_BIN_EXE_campaign"))
+        .args(args)
+        .output()
+        .unwrap();
+    let text = |bytes| String::from_utf8(bytes).unwrap();
+    (
+        run.status.code().unwrap(),
+        text(run.stdout),
+        text(run.stderr),
+    )
+}
+
+fn saved(name: &str, contents: &str) -> String {
+    let path = Path::new(env!("CARGO_TARGET_TMPDIR")).join(name);
+    fs::write(&path, contents).unwrap();
+    path.to_str().unwrap().into()
+}
+
+/// Returns one product's ads, each as its number, such as "#1 of 4", and its text.
+fn ads_for<'a>(sku: &str, output: &'a str) -> Vec<(&'a str, &'a str)> {
+    output
+        .lines()
+        .filter_map(|line| line.strip_prefix(sku)?.strip_prefix('\t')?.split_once('\t'))
+        .collect()
+}
+
+#[test]
+fn a_product_gets_all_its_headlines_if_it_has_too_few() {
+    let (code, output, messages) = campaign(&[GRAMMAR, CATALOG, "30", "99", "1"]);
+    assert_eq!((code, &*messages), (0, "104: no allowed headline fits\n"));
+    assert_eq!(ads_for("104", &output), []);
+
+    let mut ads = ads_for("102", &output);
+    ads.sort();
+    assert_eq!(
+        ads,
+        [
+            ("#0 of 6", "Shop Café Mug - In Stock"),
+            ("#1 of 6", "Shop Café Mug - Only 3 Left"),
+            ("#2 of 6", "Shop Café Mug"),
+            ("#3 of 6", "Get Café Mug - In Stock"),
+            ("#4 of 6", "Get Café Mug - Only 3 Left"),
+            ("#5 of 6", "Get Café Mug"),
+        ]
+    );
+}
+
+#[test]
+fn an_ad_makes_a_claim_only_if_its_row_backs_it_up() {
+    let mut catalog = format!("{HEADER}\n");
+    let mut rows = Vec::new();
+    for stock in ["", "-1", "0", "9", "10"] {
+        for discount in ["", "0", "15"] {
+            for ships_free in ["", "false", "true"] {
+                let sku = rows.len();
+                catalog += &format!("{sku}\tMug\t\t{stock}\t{discount}\t{ships_free}\r\n");
+                rows.push((sku.to_string(), stock, discount, ships_free));
+            }
+        }
+    }
+
+    let (code, output, _) = campaign(&[GRAMMAR, &saved("all.tsv", &catalog), "30", "99", "1"]);
+    assert_eq!(code, 0);
+    for (sku, stock, discount, ships_free) in rows {
+        let ads = ads_for(&sku, &output);
+        let says = |words| ads.iter().any(|(_, text)| text.contains(words));
+        assert_eq!(says("Free Shipping"), ships_free == "true");
+        assert_eq!(says("In Stock"), matches!(stock, "9" | "10"));
+        assert_eq!(says("Left"), stock == "9");
+        for words in ["Sale", "% Off", "Save on"] {
+            assert_eq!(says(words), discount == "15");
+        }
+
+        assert!(ads.iter().all(|(_, text)| text.chars().count() <= 30));
+    }
+}
+
+#[test]
+fn a_seed_repeats_its_ads_and_like_products_get_different_ones() {
+    let rows: String = (0..20)
+        .map(|sku| format!("{sku}\tMug\tFjell\t5\t10\ttrue\n"))
+        .collect();
+    let catalog = saved("alike.tsv", &format!("{HEADER}\n{rows}"));
+    let run = |seed| campaign(&[GRAMMAR, &catalog, "60", "3", seed]).1;
+
+    let output = run("7");
+    assert_eq!(output, run("7"));
+    assert_ne!(output, run("8"));
+
+    let picks: BTreeSet<_> = (0..20)
+        .map(|sku| ads_for(&sku.to_string(), &output))
+        .collect();
+    assert_eq!(picks.len(), 20);
+    assert!(picks.iter().all(|ads| ads.len() == 3));
+}
+
+#[test]
+fn bad_input_is_named_and_no_ad_is_submitted() {
+    let refusal = |args: &[&str]| {
+        let (code, output, messages) = campaign(args);
+        assert_eq!((code, &*output), (1, ""));
+        messages
+    };
+
+    assert!(refusal(&[]).starts_with("usage: "));
+    assert!(refusal(&[GRAMMAR, CATALOG, "-1", "2", "1"]).starts_with("usage: "));
+    assert!(refusal(&["nowhere", CATALOG, "30", "2", "1"]).starts_with("nowhere: "));
+
+    let typo = saved("typo.grammar", "headline = verb");
+    assert_eq!(
+        refusal(&[&typo, CATALOG, "30", "2", "1"]),
+        format!("{typo}: line 1, column 12: `verb` isn't defined above\n")
+    );
+
+    let rows = format!("{HEADER}\n1\tMug\t\t\t\t\n2\tCup\t\tfew\t\t\n");
+    let bad_row = saved("bad_row.tsv", &rows);
+    assert_eq!(
+        refusal(&[GRAMMAR, &bad_row, "30", "2", "1"]),
+        format!("{bad_row}: line 3: bad stock\n")
+    );
+
+    let wrong_kind = saved("wrong_kind.grammar", r#"flag stock headline = "Shop""#);
+    assert_eq!(
+        refusal(&[&wrong_kind, CATALOG, "30", "2", "1"]),
+        "101: `stock` has to be a flag\n"
+    );
+}
