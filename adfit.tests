@@ -113,3 +113,35 @@ test "a claim that's declared twice needs both conditions" {
   source = `flag a, b  claim "sale" if a  headline = "Sale"  claim "SALE" if b`
   expect texts(source, product_with([("a", :flag(a)), ("b", :flag(b))]), 9).size == Int(a and b)
 }
+
+// Whether a product with this name may be named, if nothing supports the claim.
+fn may_be_named(name: Str, words: Str) -> Bool {
+  source = "text name  flag backed  claim \"{words}\" if backed  headline = name"
+  texts(source, product_with([("name", :text(name))]), 99) == [name]
+}
+
+// These are the examples in README.md and NOTES.md.
+test may_be_named {
+  "FREE-Shipping!", "free shipping"           => false
+  "Sugar-Free, Shipping Now", "free shipping" => false
+  "FreeShipping", "free shipping"             => true
+  "Wholesale", "sale"                         => true
+  "Garage Sale Sign", "sale"                  => false
+}
+
+test "`not recalled` is only met if the data says so" {
+  source = `flag recalled  headline = "Safe" if not recalled`
+  expect texts(source, product_with([("recalled", :flag(false))]), 9) == ["Safe"]
+  expect texts(source, product_with([("recalled", :flag(true))]), 9).is_empty()
+  expect texts(source, mug(), 9).is_empty()
+}
+
+test "a detail goes in exactly as it's given" {
+  item = product_with([("name", :text(" a\t\{b}\n")), ("stock", :number(Int.min_value()))])
+  expect texts(`text name  number stock  headline = name stock`, item, 99)
+    == [" a\t\{b}\n-9223372036854775808"]
+}
+
+test "the empty headline is counted like any other" {
+  expect texts(`headline = ["a"]`, mug(), 0) == [""]
+}
