@@ -141,11 +141,7 @@ fn wording_of(part: Part, product: Product) -> Text? {
 spec fn is_wording_for(wording: Text?, part: Part, product: Product) -> Bool {
   match part {
     :words(words) => wording == words
-    :detail(name) => wording is none or match product.details.get(name) {
-      some(:text(text)) => wording == text
-      some(:number(number)) => wording is some(digits) and digits.bytes == signed_decimal(number)
-      else => false
-    }
+    :detail(name) => wording.map(text => text.bytes) == product.spelling(name)
     :only_if(condition) => if product.supports(condition) { wording == "" } else { wording is none }
   }
 }

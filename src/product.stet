@@ -31,6 +31,11 @@ pub fn Value.kind(self) -> Kind {
 
 // Returns a detail as a headline would show it, or none if that would leave a hole in the headline.
 pub fn Product.wording(self, name: Str) -> Text? {
+  claim match @spelling(name) {
+    some(bytes) => result is some(text) and text.bytes == bytes
+    none => result is none
+  }
+
   match try @details.get(name) {
     :text(text) => if unicode.trim(text).is_empty() { none } else { text }
     :number(number) => "{number}"
@@ -47,12 +52,19 @@ pub fn Product.supports(self, condition: Condition) -> Bool {
     }
   }
 
+  claim result == (@verdict(condition) == true)
+
+  // If no detail is missing, a true condition is never refused.
+  claim if @covers(condition) { result == is_true(condition, self) }
+
+  proof full_data_gives_a_verdict(self, condition)
   @shows(condition, true)
 }
 
 // Returns whether the data shows that the condition has this outcome. A missing detail shows
 // neither outcome, so `not` can't turn a gap in the catalog into support.
 fn Product.shows(self, condition: Condition, outcome: Bool) -> Bool {
+  claim result == (@verdict(condition) == outcome)
   claim if result {
     every real: Product {
       if @describes(real) { is_true(condition, real) == outcome }
@@ -103,4 +115,49 @@ pub spec fn is_true(condition: Condition, real: Product) -> Bool {
     :all_of(terms) => every term in terms { is_true(term, real) }
     :any_of(terms) => any term in terms { is_true(term, real) }
   }
+}
+
+// What a headline says for a detail: a text as it's given, unless it's blank, or a number's digits.
+pub spec fn Product.spelling(self, name: Str) -> [u8]? {
+  match @details.get(name) {
+    some(:text(text)) if unicode.trim(text).size > 0 => text.bytes
+    some(:number(number)) => signed_decimal(number)
+    else => none
+  }
+}
+
+// What a condition means when details may be missing: true, false, or none if the data leaves it
+// open.
+pub spec fn Product.verdict(self, condition: Condition) -> Bool? {
+  match condition {
+    :is_set(_) | :has_text(_, _) | :compares(_, _, _) => if @covers(condition) {
+      is_true(condition, self)
+    } else {
+      none
+    }
+    :opposite(inner) => not try @verdict(inner)
+    :all_of(terms) => {
+      if any term in terms { @verdict(term) == false } { return false }
+      if every term in terms { @verdict(term) == true } { true } else { none }
+    }
+    :any_of(terms) => {
+      if any term in terms { @verdict(term) == true } { return true }
+      if every term in terms { @verdict(term) == false } { false } else { none }
+    }
+  }
+}
+
+// Whether the product has every detail that the condition asks about.
+pub spec fn Product.covers(self, condition: Condition) -> Bool {
+  match condition {
+    :is_set(name) => @details.get(name) is some(:flag(_))
+    :has_text(name, _) => @details.get(name) is some(:text(_))
+    :compares(name, _, _) => @details.get(name) is some(:number(_))
+    :opposite(inner) => @covers(inner)
+    :all_of(terms) | :any_of(terms) => every term in terms { @covers(term) }
+  }
+}
+
+proof fn full_data_gives_a_verdict(product: Product, condition: Condition) {
+  claim if product.covers(condition) { product.verdict(condition) == is_true(condition, product) }
 }
