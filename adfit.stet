@@ -3,13 +3,14 @@
 
 import scan
 import ./src/graph { Graph }
+import ./src/meaning { headline_of }
 import ./src/numbering { Numbering, Variant }
-import ./src/paths { Combination, Paths, text_from }
+import ./src/paths { Combination, Paths }
 import ./src/product { Kind, Product }
 import ./src/sample
 import ./src/screening
 import ./src/spotter { Spotter }
-import ./src/syntax { Claim, Part }
+import ./src/syntax { Claim, Part, Syntax }
 import ./src/tally
 
 // Why a grammar was refused.
@@ -48,7 +49,10 @@ pub type Grammar {
   spotter: Frozen<Spotter>,
   parts: List<Part>,
   graph: Graph,
+  syntax: ProofOnly<Syntax>,
 }
+  claim identical((@kinds, @claims, @parts), (@syntax.kinds, @syntax.claims, @syntax.parts))
+  claim @graph.spells_out(@syntax)
 
 // The headlines that one product may have within one limit.
 pub type Headlines { numbering: Numbering, spotter: Frozen<Spotter>, is_supported: List<Bool> }
@@ -59,12 +63,16 @@ export const default_max_size: Size = 1_000_000
 
 // Compiles a grammar's text.
 export fn Grammar.compile(source: Str) -> Grammar fails GrammarError {
+  claim if succeeds { result.is_from(source) }
+
   Grammar.compile_within(source, default_max_size)
 }
 
 // Like `compile`, with your own limit on how large the grammar may be once its rules are written
 // out.
 export fn Grammar.compile_within(source: Str, max_size: Size) -> Grammar fails GrammarError {
+  claim if succeeds { result.is_from(source) }
+
   parsed = syntax.parse(source) catch error { fail :invalid(error) }
   written_out = Graph.of(parsed, max_size) catch error {
     match error {
@@ -74,12 +82,18 @@ export fn Grammar.compile_within(source: Str, max_size: Size) -> Grammar fails G
   }
 
   Grammar {
+    syntax: proof_only(parsed),
     kinds: parsed.kinds,
     claims: parsed.claims,
     spotter: Frozen.of(Spotter.new(parsed.claims.map(declared => declared.words))),
     parts: parsed.parts,
     graph: written_out,
   }
+}
+
+// The proofs begin with what the parser returns. That it reads the text rightly is only tested.
+spec fn Grammar.is_from(self, source: Str) -> Bool {
+  syntax.parse(source) returns parsed and identical(@syntax, parsed)
 }
 
 // Finds the product's headlines that have at most `limit` characters (Unicode code points).
@@ -92,25 +106,14 @@ export fn Grammar.headlines(self, product: Product, limit: Size) -> Headlines fa
     result.is_supported == @claims.map(declared => product.supports(declared.condition))
   }
 
-  // Each headline is one that the grammar builds from the parts that this product may use.
-  claim if succeeds { result.numbering.paths.wordings.size == @parts.size }
-  claim if succeeds {
-    every i, part in @parts {
-      is_wording_for(result.numbering.paths.wordings[i], part, product)
-    }
-  }
-
+  // Each headline is one that the grammar builds for this product, and none of those is left out
+  // unless some claim is unsupported.
   claim if succeeds {
     every path: Combination {
-      result.numbering.paths.headline(path.choices) is none
-        or result.numbering.paths.headline(path.choices)
-          == text_from(@graph.steps, result.numbering.paths.wordings, @graph.start, path.choices)
+      result.numbering.paths.headline(path.choices) == headline_of(@syntax, product, path.choices)
+        or (result.is_supported.has(false)
+          and result.numbering.paths.headline(path.choices) is none)
     }
-  }
-
-  // None of those is left out unless some claim is unsupported.
-  claim if succeeds {
-    result.is_supported.has(false) or result.numbering.paths.graph == @graph
   }
 
   for name, declared in @kinds {
@@ -121,7 +124,10 @@ export fn Grammar.headlines(self, product: Product, limit: Size) -> Headlines fa
 
   wordings = @parts.map(part => wording_of(part, product))
   is_supported = @claims.map(declared => product.supports(declared.condition))
-  allowed = screening.screen(Paths { graph: @graph, wordings }, @spotter, is_supported)
+  paths = Paths { graph: @graph, wordings }
+  proof graph.paths_are_headlines(paths, @syntax, product)
+
+  allowed = screening.screen(paths, @spotter, is_supported)
   numbered = Numbering.new(allowed, limit)
   if numbered.count() == tally.ceiling { fail :too_many }
   Headlines { numbering: numbered, spotter: @spotter, is_supported }
@@ -133,16 +139,6 @@ fn wording_of(part: Part, product: Product) -> Text? {
     :words(words) => words
     :detail(name) => product.wording(name)
     :only_if(condition) => if product.supports(condition) { "" } else { none }
-  }
-}
-
-// Approved words are used as they are, a detail is the product's own, and a condition lets a
-// headline through only if the product's data supports it.
-spec fn is_wording_for(wording: Text?, part: Part, product: Product) -> Bool {
-  match part {
-    :words(words) => wording == words
-    :detail(name) => wording.map(text => text.bytes) == product.spelling(name)
-    :only_if(condition) => if product.supports(condition) { wording == "" } else { wording is none }
   }
 }
 

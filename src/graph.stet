@@ -2,7 +2,12 @@
 // combination of choices. The options of a choice meet again after it, so the graph stays small
 // however many paths it has.
 
-import ./syntax { Pattern, Syntax }
+part graph_proof
+
+import ./meaning { Reading, are_wordings_for, follow, follow_each, headline_of }
+import ./paths { Combination, Paths, text_from }
+import ./product { Product }
+import ./syntax { Part, Pattern, Syntax }
 
 // A step names those that can follow it by their positions.
 pub type Step =
@@ -25,16 +30,37 @@ pub data TooLarge {}
 
 // Fails after `max_size` patterns, which a few lines can reach if each rule uses the last twice.
 pub fn Graph.of(syntax: Syntax, max_size: Size) -> Graph {
-  var builder = Builder { rules: syntax.rules, max_size, steps: [:end] }
-  start = builder.add(:rule(syntax.headline), 0)
-  Graph { steps: builder.steps, start }
+  claim if succeeds { result.spells_out(syntax) }
+
+  var builder = Builder { max_size, steps: [:end] }
+  start = builder.add(:rule(syntax.headline), syntax.rules, 0)
+  written_out = Graph { steps: builder.steps, start }
+  proof goes_through_headline(written_out, syntax)
+  written_out
 }
 
-type Builder { rules: [Pattern], max_size: Size, steps: List<Step>, patterns_added: Size = 0 }
+// Whether, for every product, each list of choices says in the graph just what it says in the
+// grammar.
+pub spec fn Graph.spells_out(self, syntax: Syntax) -> Bool {
+  every use: Use {
+    if are_wordings_for(use.wordings, syntax.parts, use.product) {
+      text_from(@steps, use.wordings, @start, use.choices)
+        == headline_of(syntax, use.product, use.choices)
+    }
+  }
+}
 
-// Adds steps that go through the pattern and on to `next`, and returns the first of them.
-fn Builder.add(edit self, pattern: Pattern, next: Size) -> Size {
+pub spec data Use { product: Product, wordings: List<Text?>, choices: List<Size> }
+
+type Builder { max_size: Size, steps: List<Step>, patterns_added: Size = 0 }
+
+// Adds steps that go through the pattern and on to `next`, and returns the first of them. `rules`
+// has those that the pattern may use.
+fn Builder.add(edit self, pattern: Pattern, rules: [Pattern], next: Size) -> Size {
   max_depth 1000  // A rule inside another takes up to four levels.
+  proved require next < @steps.size
+  claim if succeeds { (old @steps).is_prefix_of(@steps) and result < @steps.size }
+  claim if succeeds { goes_through(@steps, result, pattern, rules, next) }
 
   // Patterns are counted, and not steps, since even one that adds no step takes time.
   if @patterns_added >= @max_size { fail TooLarge {} }
@@ -42,15 +68,33 @@ fn Builder.add(edit self, pattern: Pattern, next: Size) -> Size {
 
   match pattern {
     :part(part) => @push(:say(part, next))
-    :rule(rule) => @add(@rules[rule], next)
+    :rule(rule) => @add(rules[rule], rules[..rule], next)
     :choice(options) => {
       var firsts = List<Size>()
-      for option in options { firsts.push(@add(option, next)) }
-      @push(:choose(firsts))
+      for done, option in options {
+        invariant (old @steps).is_prefix_of(@steps) and firsts.size == done
+        invariant every i, first in firsts {
+          first < @steps.size and goes_through(@steps, first, options[i], rules, next)
+        }
+
+        firsts.push(@add(option, rules, next))
+      }
+
+      first = @push(:choose(firsts))
+      proof goes_through_choice(@steps, first, pattern, rules, next)
+      first
     }
     :sequence(items) => {
       var first = next
-      for item in reverse items { first = @add(item, first) }
+      for at, item in reverse items {
+        invariant (old @steps).is_prefix_of(@steps) and first < @steps.size
+        invariant goes_through_each(@steps, first, items[at..], rules, next)
+
+        spec second = first
+        first = @add(item, rules, first)
+        proof goes_through_one_more(@steps, first, second, items[at..], rules, next)
+      }
+
       first
     }
   }

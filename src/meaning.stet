@@ -1,0 +1,75 @@
+// What a grammar says about a product, straight from its patterns. Nothing here runs. It's the
+// definition that the graph, and so each count and headline, is proved against.
+
+import ./product { Product }
+import ./syntax { Part, Pattern, Syntax }
+
+// The headline that these choices build, or none if they don't make each of its choices once, or
+// if they need a part that the product rules out.
+pub spec fn headline_of(syntax: Syntax, product: Product, choices: [Size]) -> [u8]? {
+  whole = try follow(:rule(syntax.headline), syntax.rules, syntax.parts, product, choices)
+  if whole.unused.size == 0 { whole.text } else { none }
+}
+
+// What a pattern says, and the choices that are left for those after it.
+pub spec data Reading { text: List<u8>, unused: List<Size> }
+
+pub spec fn follow(
+  pattern: Pattern,
+  rules: [Pattern],
+  parts: [Part],
+  product: Product,
+  choices: [Size],
+) -> Reading? {
+  decreases (rules.size, weight(pattern), 0)
+
+  match pattern {
+    :part(part) => Reading { text: try said_by(try parts.get(part), product), unused: choices }
+    :rule(rule) => follow(try rules.get(rule), rules[..rule], parts, product, choices)
+    :choice(options) =>
+      follow(try options.get(try choices.first()), rules, parts, product, choices[1..])
+    :sequence(items) => follow_each(items, rules, parts, product, choices)
+  }
+}
+
+pub spec fn follow_each(
+  items: [Pattern],
+  rules: [Pattern],
+  parts: [Part],
+  product: Product,
+  choices: [Size],
+) -> Reading? {
+  decreases (rules.size, items.sum(item => weight(item)), 1)
+
+  if items.size == 0 { return Reading { text: [], unused: choices } }
+  first = try follow(items[0], rules, parts, product, choices)
+  rest = try follow_each(items[1..], rules, parts, product, first.unused)
+  Reading { text: first.text + rest.text, unused: rest.unused }
+}
+
+// Approved words are used as they are, a detail is the product's own, and a condition lets a
+// headline through only if the product's data supports it.
+pub spec fn said_by(part: Part, product: Product) -> [u8]? {
+  match part {
+    :words(words) => words.bytes
+    :detail(name) => product.spelling(name)
+    :only_if(condition) => if product.verdict(condition) == true { some([]) } else { none }
+  }
+}
+
+pub spec fn are_wordings_for(wordings: [Text?], parts: [Part], product: Product) -> Bool {
+  wordings.size == parts.size
+    and every i, part in parts { bytes_of(wordings[i]) == said_by(part, product) }
+}
+
+spec fn bytes_of(wording: Text?) -> [u8]? { (try wording).bytes }
+
+// How many patterns this one is made of, which shows that following it comes to an end.
+spec fn weight(pattern: Pattern) -> Int {
+  claim result >= 1
+
+  match pattern {
+    :part(_) | :rule(_) => 1
+    :sequence(inner) | :choice(inner) => 1 + inner.sum(item => weight(item))
+  }
+}
