@@ -8,6 +8,7 @@ part screening_proof
 import ./graph { Graph, Step }
 import ./paths { Combination, Paths, text_from }
 import ./spotter { Spotter, State }
+import ./words { simplified }
 
 // One way of reaching a step.
 data Visit {
@@ -49,7 +50,7 @@ fn find_visits(paths: Paths, claims: Spotter, is_supported: [Bool]) -> List<List
         Visit { before, after: if claims.may_end(before, is_supported) { before } else { none } }
       })
       :say(part, next) if paths.wordings[part] is some(words) => {
-        text = spotter.simplified(words)
+        text = simplified(words)
         for before in states {
           after = claims.advance(before, text, is_supported)
           visits[at].push(Visit { before, after })

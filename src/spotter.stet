@@ -1,7 +1,7 @@
 // Spots claims such as "free shipping" in a headline that's read a piece at a time. Claims match as
 // whole words, whatever their case and whatever punctuation comes between the words.
 
-import unicode
+import ./words { gap, simplified }
 
 // All that has to be remembered about the text so far, which is how much of a claim it ends with.
 pub type State = Size
@@ -13,9 +13,6 @@ type Node {
   next: [State; 256] = [0; 256],
   claims: List<Size> = [],  // Those that have just been made, on reaching this node.
 }
-
-// Stands for any run of spaces and punctuation, and for both ends of the headline.
-const gap: u8 = ' '
 
 pub fn Spotter.new(claims: [Text]) -> Spotter {
   var spotter = Spotter { nodes: [Node {}] }
@@ -80,66 +77,4 @@ pub fn Spotter.may_end(self, state: State, is_supported: [Bool]) -> Bool {
 pub fn Spotter.allows(self, headline: Str, is_supported: [Bool]) -> Bool {
   @advance(@start(), simplified(headline), is_supported) is some(state)
     and @may_end(state, is_supported)
-}
-
-pub fn has_a_word(text: Str) -> Bool { simplified(text).any(byte => byte != gap) }
-
-// Removes the differences that don't change what a text claims. It looks at one character at a
-// time, so simplifying a headline's pieces gives the same bytes as simplifying all of it.
-pub fn simplified(text: Str) -> List<u8> {
-  var simple = ""
-  for char in text.chars {
-    if may_have_plainer_form(char) {
-      folded = unicode.fold_full(unicode.nfkd("{char}"))
-      for plain in folded.chars { add_char(edit simple, plain) }
-    } else {
-      add_char(edit simple, char.lower_ascii())
-    }
-  }
-
-  simple.into_bytes()
-}
-
-// Other symbols aren't decomposed, or "shipping™" would become "shippingtm".
-fn may_have_plainer_form(char: Char) -> Bool {
-  if Int(char) < 128 { return false }
-  unicode.is_letter(char)
-    or unicode.is_digit(char)
-    or char is '％' | '﹪' | '＄' | '﹩' | '￠' | '￡' | '￥' | '￦'
-    or char is '\u{345}'  // Greek's subscript iota is the one mark that has a case.
-}
-
-fn add_char(edit text: Text, char: Char) {
-  match role_of(char) {
-    :invisible => {}
-    :between_words => text.push(gap)
-    :in_word => text.push_char(char)
-    :whole_word => text.add(" {char} ")
-  }
-}
-
-type Role = in_word | whole_word | between_words | invisible
-
-fn role_of(char: Char) -> Role {
-  if char is 'a'..='z' | 'A'..='Z' | '0'..='9' { return :in_word }
-  if char is '%' | '$' { return :whole_word }
-  if Int(char) < 128 { return :between_words }
-  if unicode.is_default_ignorable(char) { return :invisible }
-
-  category = unicode.category(char)
-  if category is :currency_symbol { return :whole_word }
-  if category is :decimal_number { return :in_word }
-
-  is_mark = category is :nonspacing_mark | :spacing_mark
-  if not (is_mark or unicode.is_letter(char)) { return :between_words }
-  if runs_words_together(char) { :whole_word } else { :in_word }
-}
-
-// In these scripts a word needn't end at a space, so a claim may begin or end anywhere.
-fn runs_words_together(char: Char) -> Bool {
-  // Unicode gives no script to the signs that several of them share, such as the ー in スーパー.
-  if char is '\u{3000}'..='\u{30ff}' { return true }
-
-  script = unicode.script(char)
-  script is :han | :hiragana | :katakana | :hangul | :thai | :lao | :khmer | :myanmar
 }

@@ -1,4 +1,5 @@
 import random
+import unicode
 
 fn makes(headline: Str, wording: Str) -> Bool {
   not Spotter.new([wording]).allows(headline, [false])

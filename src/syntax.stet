@@ -2,7 +2,7 @@
 
 import scan
 import ./product { Comparison, Condition, Kind }
-import ./spotter
+import ./words { has_a_word }
 
 // The smallest piece of a headline. Each product fills it in with some text, or rules it out.
 pub type Part = words(Text) | detail(Text) | only_if(Condition)
@@ -91,7 +91,7 @@ fn Parser.claim_statement(edit self) {
 fn Parser.claimed_words(edit self) -> Text {
   start = @token_start()
   words = @quoted_text()
-  if not spotter.has_a_word(words) { fail @input.error_at(start, "a claim needs a word") }
+  if not has_a_word(words) { fail @input.error_at(start, "a claim needs a word") }
   words
 }
 
