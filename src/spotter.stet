@@ -6,7 +6,8 @@ import ./words { gap, simplified }
 // All that has to be remembered about the text so far, which is how much of a claim it ends with.
 pub type State = Size
 
-// An Aho-Corasick automaton over the bytes of simplified text. State 0 has matched nothing.
+// An Aho-Corasick automaton over the bytes of simplified text. It has a state for each way that a
+// claim can begin. State 0 has matched nothing, and state 1 just the gap before a first word.
 pub type Spotter { nodes: List<Node> }
 
 type Node {
@@ -14,46 +15,54 @@ type Node {
   claims: List<Size> = [],  // Those that have just been made, on reaching this node.
 }
 
-pub fn Spotter.new(claims: [Text]) -> Spotter {
-  var spotter = Spotter { nodes: [Node {}] }
-  for position, wording in claims {
-    var state: State = 0
-    for byte in simplified(" {wording} ") { state = spotter.grow(state, byte) }
-    spotter.nodes[state].claims.push(position)
-  }
-
-  spotter.add_fallbacks()
-  spotter
+// What a state has matched.
+type Prefix {
+  size: Size,
+  last: u8,
+  claims: List<Size>,  // Those that begin with it.
+  fallback: State,     // The state for the longest of its endings that has one.
 }
 
-// Returns the state that follows this one in the trie, adding it if it's new.
-fn Spotter.grow(edit self, state: State, byte: u8) -> State {
-  if @nodes[state].next[byte] == 0 {
-    added = @nodes.size
-    @nodes.push(Node {})
-    @nodes[state].next[byte] = added
-    if byte == gap { @nodes[added].next[gap] = added }
-  }
+pub fn Spotter.new(wordings: [Text]) -> Spotter {
+  patterns = wordings.map(wording => words.spaced(wording))
+  var nodes: List<Node> = [Node {}]
+  nodes[0].next[gap] = 1
 
-  @nodes[state].next[byte]
+  var prefixes: List<Prefix> = [
+    Prefix { size: 0, last: 0, claims: [], fallback: 0 },
+    Prefix { size: 1, last: gap, claims: List.filled_by(patterns.size, i => i), fallback: 0 },
+  ]
+
+  // A state's fallback always comes before it, and so has its node already.
+  while nodes.size < prefixes.size { nodes.push(next_node(patterns, nodes, edit prefixes)) }
+  Spotter { nodes }
 }
 
-// Where the trie has no way on, a state does as its longest suffix in the trie does.
-fn Spotter.add_fallbacks(edit self) {
-  var waiting = Deque<(State, State)>()
-  waiting.push_back((@start(), 0))
-  while waiting.pop_front() is some((state, suffix)) {
-    fallback = copy @nodes[suffix]
-    edit node = @nodes[state]
-    node.claims.extend(fallback.claims)
-    for byte in 0..256 {
-      if node.next[byte] == 0 {
-        node.next[byte] = fallback.next[byte]
-      } else if node.next[byte] != state {
-        waiting.push_back((node.next[byte], fallback.next[byte]))
-      }
+// Builds the node of the first state that has none, and adds the states that are one byte longer.
+fn next_node(patterns: [List<u8>], nodes: [Node], edit prefixes: List<Prefix>) -> Node {
+  prefix = copy prefixes[nodes.size]
+
+  // Where no claim goes on, a state does as its fallback does.
+  var node = copy nodes[prefix.fallback]
+  node.claims.extend(prefix.claims.filter(i => patterns[i].size == prefix.size))
+  for code in 0..256 {
+    byte = u8(code)
+    going_on = prefix.claims.filter(i => patterns[i].get(prefix.size) == byte)
+    if byte == gap and prefix.last == gap {
+      node.next[byte] = nodes.size
+    } else if not going_on.is_empty() {
+      prefixes.push(Prefix {
+        size: prefix.size + 1,
+        last: byte,
+        claims: going_on,
+        fallback: node.next[byte],
+      })
+
+      node.next[byte] = prefixes.size - 1
     }
   }
+
+  node
 }
 
 pub fn Spotter.start(self) -> State { @nodes[0].next[gap] }

@@ -9,6 +9,16 @@ pub const gap: u8 = ' '
 
 pub fn has_a_word(text: Str) -> Bool { simplified(text).any(byte => byte != gap) }
 
+// Returns the simplified words, with one gap between them and one at each end.
+pub fn spaced(text: Str) -> List<u8> {
+  var bytes: List<u8> = [gap]
+  for byte in simplified(text) + [gap] {
+    if byte != gap or bytes.last() != gap { bytes.push(byte) }
+  }
+
+  bytes
+}
+
 // Removes the differences that don't change what a text claims. It looks at one character at a
 // time, so simplifying a headline's pieces gives the same bytes as simplifying all of it.
 pub fn simplified(text: Str) -> List<u8> {
