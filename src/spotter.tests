@@ -1,11 +1,11 @@
 import random
 import unicode
 
-fn makes(headline: Str, wording: Str) -> Bool {
+fn is_spotted(headline: Str, wording: Str) -> Bool {
   not Spotter.new([wording]).allows(headline, [false])
 }
 
-test makes {
+test is_spotted {
   "Free shipping", "free shipping"             => true
   "Mug: FREE -- Shipping™!", "free shipping"   => true
   "free\u{a0}ship\u{ad}ping¹", "Free-Shipping" => true
@@ -71,9 +71,9 @@ test "in other scripts, a letter joins the word that it touches" {
 
 test "% and each currency sign is a word of its own, which no other sign matches" {
   for sign in chars_with("Currency_Symbol") + ['%'] {
-    expect makes("5{sign}off", "{sign} off") and makes("5{sign}off", "off")
-    expect not makes("5 off", "{sign} off")
-    expect makes("5£ off", "{sign} off") == (sign is '£' | '￡')
+    expect is_spotted("5{sign}off", "{sign} off") and is_spotted("5{sign}off", "off")
+    expect not is_spotted("5 off", "{sign} off")
+    expect is_spotted("5£ off", "{sign} off") == (sign is '£' | '￡')
   }
 }
 
@@ -81,7 +81,7 @@ test "a wide or small form of one of those signs matches the usual form" {
   signs = Set.of((chars_with("Currency_Symbol") + ['%']).map(sign => "{sign}"))
   for char in chars_with("Changes_When_NFKC_Casefolded") {
     usual = unicode.nfkd("{char}")
-    if signs.has(usual) { expect makes("5{char} off", "{usual} off") }
+    if signs.has(usual) { expect is_spotted("5{char} off", "{usual} off") }
   }
 }
 

@@ -9,10 +9,40 @@ pub const gap: u8 = ' '
 
 pub fn has_a_word(text: Str) -> Bool { simplified(text).any(byte => byte != gap) }
 
+// Whether a headline has a claim's words, whole and in a row. This is what a claim's being made
+// means.
+pub spec fn makes(headline: [u8], wording: [u8]) -> Bool {
+  words_in(headline).contains(words_in(wording))
+}
+
+// The simplified words, with one gap between them and one at each end.
+pub spec fn words_in(text: [u8]) -> [u8] {
+  claim result.first() == gap and result.last() == gap
+
+  extended([gap], simple(text) + [gap])
+}
+
+// Adds some bytes to a text, leaving out each gap that follows another.
+pub spec fn extended(text: [u8], more: [u8]) -> [u8] {
+  claim text.is_prefix_of(result)
+
+  last = more.last() else return text
+  with_byte(extended(text, more[..more.size - 1]), last)
+}
+
+pub spec fn with_byte(text: [u8], byte: u8) -> [u8] {
+  if byte == gap and text.last() == gap { text } else { text + [byte] }
+}
+
 // Returns the simplified words, with one gap between them and one at each end.
 pub fn spaced(text: Str) -> List<u8> {
+  claim result == words_in(text)
+
+  ended = simplified(text) + [gap]
   var bytes: List<u8> = [gap]
-  for byte in simplified(text) + [gap] {
+  for done, byte in ended {
+    invariant bytes == extended([gap], ended[..done])
+
     if byte != gap or bytes.last() != gap { bytes.push(byte) }
   }
 
