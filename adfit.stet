@@ -53,6 +53,7 @@ pub type Grammar {
 }
   claim identical((@kinds, @claims, @parts), (@syntax.kinds, @syntax.claims, @syntax.parts))
   claim @graph.spells_out(@syntax)
+  claim @spotter.wordings == @claims.map(declared => declared.words)
 
 // The headlines that one product may have within one limit.
 pub type Headlines { numbering: Numbering, spotter: Frozen<Spotter>, is_supported: List<Bool> }

@@ -7,8 +7,8 @@ part screening_proof
 
 import ./graph { Graph, Step }
 import ./paths { Combination, Paths, text_from }
-import ./spotter { Spotter, State }
-import ./words { simplified }
+import ./spotter { Spotter, State, is_honest }
+import ./words { gap, simple, simplified }
 
 // One way of reaching a step.
 data Visit {
@@ -17,26 +17,30 @@ data Visit {
 }
 
 pub fn screen(take paths: Paths, claims: Spotter, is_supported: [Bool]) -> Paths {
-  // It only removes paths, and those that remain say what they did before.
-  claim result.wordings == (old paths).wordings
-  claim every path: Combination {
-    result.headline(path.choices) is none
-      or result.headline(path.choices) == (old paths).headline(path.choices)
-  }
+  proved require is_supported.size == claims.wordings.size
 
-  claim if not is_supported.has(false) { result == old paths }
+  // It removes every dishonest headline and no other, and those that remain say what they did.
+  claim every path: Combination {
+    result.headline(path.choices)
+      == if_honest((old paths).headline(path.choices), claims.wordings, is_supported)
+  }
 
   if not is_supported.has(false) { return paths }
 
   visits = find_visits(paths, claims, is_supported)
-  Paths {
-    graph: copy_for_each_visit(paths.graph, visits, claims.start()),
-    wordings: paths.wordings,
-  }
+  copied = copy_for_each_visit(paths.graph, visits, claims.start())
+  proof keeps_the_honest_paths(copied, paths, claims, is_supported, visits)
+  Paths { graph: copied, wordings: paths.wordings }
+}
+
+pub spec fn if_honest(headline: [u8]?, wordings: [Text], is_supported: [Bool]) -> [u8]? {
+  if is_honest(try headline, wordings, is_supported) { headline } else { none }
 }
 
 // Returns the visits to each step.
 fn find_visits(paths: Paths, claims: Spotter, is_supported: [Bool]) -> List<List<Visit>> {
+  claim are_right(result, paths, claims, is_supported)
+
   steps = paths.graph.steps
   var visits = List.filled(steps.size, List<Visit>())
   var arrivals = List.filled(steps.size, List<State>())
@@ -44,6 +48,8 @@ fn find_visits(paths: Paths, claims: Spotter, is_supported: [Bool]) -> List<List
 
   // Steps only lead downward, so each has all its arrivals by the time that we get to it.
   for at, step in reverse steps {
+    invariant are_right(visits, paths, claims, is_supported)
+
     states = replace(edit arrivals[at], [])
     match step {
       :end => visits[at] = states.map(before => {
@@ -52,6 +58,8 @@ fn find_visits(paths: Paths, claims: Spotter, is_supported: [Bool]) -> List<List
       :say(part, next) if paths.wordings[part] is some(words) => {
         text = simplified(words)
         for before in states {
+          invariant are_right(visits, paths, claims, is_supported)
+
           after = claims.advance(before, text, is_supported)
           visits[at].push(Visit { before, after })
           if after is some(state) { _ = arrivals[next].push_unique(state) }
@@ -60,6 +68,8 @@ fn find_visits(paths: Paths, claims: Spotter, is_supported: [Bool]) -> List<List
       :say(_, _) => visits[at] = states.map(before => Visit { before, after: none })
       :choose(options) => {
         for before in states {
+          invariant are_right(visits, paths, claims, is_supported)
+
           visits[at].push(Visit { before, after: before })
           for option in options { _ = arrivals[option].push_unique(before) }
         }
@@ -71,18 +81,18 @@ fn find_visits(paths: Paths, claims: Spotter, is_supported: [Bool]) -> List<List
 }
 
 fn copy_for_each_visit(original: Graph, visits: [List<Visit>], first_state: State) -> Graph {
-  claim any mapping: Origins { is_copy_of(result, original, mapping) }
+  claim any mapping: Origins { is_copy_of(result, original, visits, first_state, mapping) }
 
   var steps = List<Step>(), copies = Copies { positions: Map() }
-  spec var origins: [Size] = []
+  spec var origins: [Origin] = []
   for at, step in original.steps {
-    invariant are_copies(steps, original.steps, origins) and copies.agree_with(origins)
+    invariant are_copies(steps, original.steps, visits, origins) and copies.agree_with(origins)
 
     for visit in visits[at] {
-      invariant are_copies(steps, original.steps, origins) and copies.agree_with(origins)
+      invariant are_copies(steps, original.steps, visits, origins) and copies.agree_with(origins)
 
       steps.push(copies.relinked(step, visit.after))
-      spec origins = origins + [at]
+      spec origins = origins + [Origin { at, visit }]
       copies.positions[(at, visit.before)] = steps.size - 1
     }
   }
