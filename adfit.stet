@@ -3,15 +3,16 @@
 
 import scan
 import ./src/graph { Graph }
-import ./src/meaning { headline_of }
+import ./src/meaning { allowed_headline }
 import ./src/numbering { Numbering, Variant }
 import ./src/paths { Combination, Paths }
-import ./src/product { Kind, Product }
+import ./src/product { Kind, Product, is_true }
 import ./src/sample
 import ./src/screening
 import ./src/spotter { Spotter }
 import ./src/syntax { Claim, Part, Syntax }
 import ./src/tally
+import ./src/words { makes }
 
 // Why a grammar was refused.
 pub type GrammarError = invalid(scan.ParseError) | too_large(Size) | too_deep
@@ -46,7 +47,7 @@ ProductError is Shown {
 pub type Grammar {
   kinds: Map<Text, Kind>,
   claims: List<Claim>,
-  spotter: Frozen<Spotter>,
+  spotter: Spotter,
   parts: List<Part>,
   graph: Graph,
   syntax: ProofOnly<Syntax>,
@@ -56,8 +57,16 @@ pub type Grammar {
   claim @spotter.wordings == @claims.map(declared => declared.words)
 
 // The headlines that one product may have within one limit.
-pub type Headlines { numbering: Numbering, spotter: Frozen<Spotter>, is_supported: List<Bool> }
+pub type Headlines { numbering: Numbering, syntax: ProofOnly<Syntax>, product: ProofOnly<Product> }
   claim @numbering.count() < tally.ceiling
+  claim are_allowed(@numbering.paths, @syntax, @product)
+
+// Whether the paths are all of the headlines that the grammar allows the product, and no others.
+spec fn are_allowed(paths: Paths, parsed: Syntax, item: Product) -> Bool {
+  every path: Combination {
+    paths.headline(path.choices) == allowed_headline(parsed, item, path.choices)
+  }
+}
 
 // Enough for about 300,000 phrases, with each rule written out wherever it's used.
 export const default_max_size: Size = 1_000_000
@@ -86,7 +95,7 @@ export fn Grammar.compile_within(source: Str, max_size: Size) -> Grammar fails G
     syntax: proof_only(parsed),
     kinds: parsed.kinds,
     claims: parsed.claims,
-    spotter: Frozen.of(Spotter.new(parsed.claims.map(declared => declared.words))),
+    spotter: Spotter.new(parsed.claims.map(declared => declared.words)),
     parts: parsed.parts,
     graph: written_out,
   }
@@ -100,20 +109,20 @@ spec fn Grammar.is_from(self, source: Str) -> Bool {
 // Finds the product's headlines that have at most `limit` characters (Unicode code points).
 export fn Grammar.headlines(self, product: Product, limit: Size) -> Headlines fails ProductError {
   claim if succeeds {
-    result.numbering.limit == limit and result.spotter == @spotter
+    result.numbering.limit == limit
+      and identical((result.syntax, result.product), (@syntax, product))
   }
 
-  claim if succeeds {
-    result.is_supported == @claims.map(declared => product.supports(declared.condition))
+  // A product is only refused for a detail of the wrong kind, or for too many headlines that fit.
+  claim (fails :wrong_kind(_)) == any name, declared in @kinds {
+    product.details.get(name) is some(value) and not value.is_of(declared)
   }
 
-  // Each headline is one that the grammar builds for this product, and none of those is left out
-  // unless some claim is unsupported.
-  claim if succeeds {
-    every path: Combination {
-      result.numbering.paths.headline(path.choices) == headline_of(@syntax, product, path.choices)
-        or (result.is_supported.has(false)
-          and result.numbering.paths.headline(path.choices) is none)
+  claim if fails :too_many {
+    any numbered: Numbering {
+      are_allowed(numbered.paths, @syntax, product)
+        and numbered.limit == limit
+        and numbered.count() == Int.max_value()
     }
   }
 
@@ -129,9 +138,11 @@ export fn Grammar.headlines(self, product: Product, limit: Size) -> Headlines fa
   proof graph.paths_are_headlines(paths, @syntax, product)
 
   allowed = screening.screen(paths, @spotter, is_supported)
+  prove are_allowed(allowed, @syntax, product)
+
   numbered = Numbering.new(allowed, limit)
   if numbered.count() == tally.ceiling { fail :too_many }
-  Headlines { numbering: numbered, spotter: @spotter, is_supported }
+  Headlines { numbering: numbered, syntax: @syntax, product: proof_only(product) }
 }
 
 // Returns what a part says for this product, or none if no headline for it may use the part.
@@ -148,10 +159,11 @@ export fn Headlines.count(self) -> Int { @numbering.count() }
 
 // Returns the headline with this number, or none unless it's at least 0 and below the count.
 export fn Headlines.variant(self, number: Int) -> Variant? {
+  claim never panics
   claim (result is not none) == (0 <= number < @count())
   claim if result is some(found) { found.number == number and @offers(found) }
 
-  if 0 <= number < @count() { @fetch(number) } else { none }
+  if 0 <= number < @count() { @numbering.variant(number) } else { none }
 }
 
 // Returns `size` headlines at random without repeats, or all of them if there are fewer. The same
@@ -163,27 +175,24 @@ export fn Headlines.sample(self, size: Size, seed: u64) -> List<Variant> {
     every i in 0..j { result[i].choices != result[j].choices }
   }
 
-  sample.draw(@count(), size, seed).map(number => @fetch(number))
-}
-
-fn Headlines.fetch(self, number: Int) -> Variant {
-  claim result.number == number and @offers(result)
-
-  // That screening misses no claim is only tested, so the finished text is read once more.
-  found = @numbering.variant(number)
-  if not @spotter.value.allows(found.text, @is_supported) {
-    panic("screening let an unsupported claim through")
-  }
-
-  found
+  sample.draw(@count(), size, seed).map(number => @numbering.variant(number))
 }
 
 // What holds of each headline that leaves the library.
 spec fn Headlines.offers(self, found: Variant) -> Bool {
   found.text.char_count() <= @numbering.limit
-    and @numbering.paths.headline(found.choices) == some(found.text.bytes)
+    and allowed_headline(@syntax, @product, found.choices) == some(found.text.bytes)
     and @numbering.number_of(found.choices) == found.number
-    and @spotter.value.allows(found.text, @is_supported)
+}
+
+// No customer reads a declared claim that's false, whatever the catalog has left out.
+pub proof fn no_headline_misleads(headlines: Headlines, found: Variant, real: Product) {
+  require headlines.offers(found), headlines.product.describes(real)
+  claim every declared in headlines.syntax.claims {
+    if makes(found.text, declared.words) { is_true(declared.condition, real) }
+  } by {
+    product.verdict_is_sound(headlines.product, declared.condition, real)
+  }
 }
 
 pub proof fn numbers_select_different_choices(headlines: Headlines, a: Int, b: Int) {
@@ -194,9 +203,14 @@ pub proof fn numbers_select_different_choices(headlines: Headlines, a: Int, b: I
 }
 
 pub proof fn count_misses_nothing(headlines: Headlines, choices: [Size]) {
-  require headlines.numbering.paths.headline(choices) is some(text)
+  require allowed_headline(headlines.syntax, headlines.product, choices) is some(text)
     and text.char_count() <= headlines.numbering.limit
   claim 0 <= headlines.numbering.number_of(choices) < headlines.count()
+  claim if headlines.variant(headlines.numbering.number_of(choices)) returns some(found) {
+    found.choices == choices
+  }
 
+  path = Combination { choices }
+  prove headlines.numbering.paths.headline(path.choices) is not none
   numbering.every_fit_has_a_number(headlines.numbering, choices)
 }

@@ -16,7 +16,7 @@ pub type Step =
   | choose(List<Size>)  // The first step of each option.
 
 pub data Graph { steps: List<Step>, start: Size }
-  where every at, step in steps { step.leads_below(at) }
+  where start < steps.size and every at, step in steps { step.leads_below(at) }
 
 pub fn Step.leads_below(self, at: Size) -> Bool {
   match self {

@@ -3,6 +3,17 @@
 
 import ./product { Product }
 import ./syntax { Part, Pattern, Syntax }
+import ./words { makes }
+
+// The headline that these choices build, unless it makes a claim that the data doesn't support.
+pub spec fn allowed_headline(syntax: Syntax, product: Product, choices: [Size]) -> [u8]? {
+  text = try headline_of(syntax, product, choices)
+  is_unsupported = any declared in syntax.claims {
+    makes(text, declared.words) and product.verdict(declared.condition) != true
+  }
+
+  if is_unsupported { none } else { text }
+}
 
 // The headline that these choices build, or none if they don't make each of its choices once, or
 // if they need a part that the product rules out.

@@ -95,6 +95,10 @@ fn Comparison.holds(self, number: Int, bound: Int) -> Bool {
   }
 }
 
+pub spec fn Value.is_of(self, kind: Kind) -> Bool {
+  (self, kind) is (:text(_), :text) | (:number(_), :number) | (:flag(_), :flag)
+}
+
 // Whether the real product has every detail that this one gives.
 pub spec fn Product.describes(self, real: Product) -> Bool {
   every name, value in @details { real.details.get(name) == value }
@@ -160,4 +164,9 @@ pub spec fn Product.covers(self, condition: Condition) -> Bool {
 
 proof fn full_data_gives_a_verdict(product: Product, condition: Condition) {
   claim if product.covers(condition) { product.verdict(condition) == is_true(condition, product) }
+}
+
+pub proof fn verdict_is_sound(product: Product, condition: Condition, real: Product) {
+  require product.describes(real)
+  claim if product.verdict(condition) is some(outcome) { is_true(condition, real) == outcome }
 }

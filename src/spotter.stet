@@ -3,7 +3,7 @@
 
 part spotter_proof
 
-import ./words { extended, gap, makes, simple, simplified, with_byte, words_in }
+import ./words { extended, gap, makes, simple, with_byte, words_in }
 
 // All that has to be remembered about the text so far, which is how much of a claim it ends with.
 pub type State = Size
@@ -130,16 +130,6 @@ pub fn Spotter.advance(self, from: State, text: [u8], is_supported: [Bool]) -> S
 
 pub fn Spotter.may_end(self, state: State, is_supported: [Bool]) -> Bool {
   @advance(state, [gap], is_supported) is not none
-}
-
-// Returns whether a whole headline makes only claims that are supported.
-pub fn Spotter.allows(self, headline: Str, is_supported: [Bool]) -> Bool {
-  claim result == is_honest(headline, @wordings, is_supported)
-
-  proof agrees_with_a_search(self, headline, is_supported)
-  proof reads_in_pieces(self, @start(), simple(headline), [gap], is_supported)
-  @advance(@start(), simplified(headline), is_supported) is some(state)
-    and @may_end(state, is_supported)
 }
 
 // Whether each claim that a headline makes is supported.

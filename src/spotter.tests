@@ -1,5 +1,12 @@
 import random
 import unicode
+import ./words { simplified }
+
+// Returns whether a whole headline makes only claims that are supported.
+fn Spotter.allows(self, headline: Str, is_supported: [Bool]) -> Bool {
+  @advance(@start(), simplified(headline), is_supported) is some(state)
+    and @may_end(state, is_supported)
+}
 
 fn is_spotted(headline: Str, wording: Str) -> Bool {
   not Spotter.new([wording]).allows(headline, [false])
