@@ -210,7 +210,5 @@ pub proof fn count_misses_nothing(headlines: Headlines, choices: [Size]) {
     found.choices == choices
   }
 
-  path = Combination { choices }
-  prove headlines.numbering.paths.headline(path.choices) is not none
   numbering.every_fit_has_a_number(headlines.numbering, choices)
 }

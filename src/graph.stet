@@ -87,7 +87,7 @@ fn Builder.add(edit self, pattern: Pattern, rules: [Pattern], next: Size) -> Siz
     :sequence(items) => {
       var first = next
       for at, item in reverse items {
-        invariant (old @steps).is_prefix_of(@steps) and first < @steps.size
+        // The steps so far say the items that are done, and then go on to `next`.
         invariant goes_through_each(@steps, first, items[at..], rules, next)
 
         spec second = first

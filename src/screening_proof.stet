@@ -101,6 +101,7 @@ proof fn passes_in_pieces(
       none => none
     }
 
+  // Neither simplifying nor the spotter minds where one phrase ends and the next begins.
   words.simplifies_in_pieces(first, rest)
   spotter.reads_in_pieces(claims, state, simple(first), simple(rest) + [gap], is_supported)
 }

@@ -53,7 +53,8 @@ pub fn Spotter.new(wordings: [Text]) -> Spotter {
   // A state's fallback always comes before it, and so has its node already.
   while nodes.size < prefixes.size {
     invariant 1 <= nodes.size <= prefixes.size and prefixes.size >= 2
-    invariant nodes[0].next[gap] == 1 and prefixes[1].text == [gap]
+
+    // Each node that's been added is finished.
     invariant are_prefixes(patterns, prefixes) and are_nodes(patterns, prefixes, nodes)
 
     nodes.push(next_node(patterns, nodes, edit prefixes))
@@ -75,11 +76,8 @@ fn next_node(patterns: [List<u8>], nodes: [Node], edit prefixes: List<Prefix>) -
   // Where no claim goes on, a state does as its fallback does.
   var node = copy nodes[prefix.fallback]
   node.claims.extend(prefix.claims.filter(i => patterns[i].size == prefix.size))
-  proof claims_of_fallback(patterns, prefix.text, prefixes[prefix.fallback].text)
   for code in 0..256 {
     invariant (old prefixes).is_prefix_of(prefixes) and are_prefixes(patterns, prefixes)
-    invariant has_claims(patterns, prefix.text, node.claims)
-    invariant every b in code..256 { node.next[b] == nodes[prefix.fallback].next[b] }
     invariant every b in 0..code {
       stands_for(patterns, prefixes, node.next[b], with_byte(prefix.text, u8(b)))
     }

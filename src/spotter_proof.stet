@@ -70,15 +70,6 @@ proof fn ends_the_same(patterns: [List<u8>], text: [u8], state: [u8]) {
   claim every pattern in patterns { is_ending(pattern, text) == is_ending(pattern, state) }
 }
 
-proof fn claims_of_fallback(patterns: [List<u8>], text: [u8], fallback: [u8]) {
-  require text.size > 0, is_longest(patterns, fallback, text[1..])
-  claim every pattern in patterns {
-    is_ending(pattern, text) == (pattern == text or is_ending(pattern, fallback))
-  }
-
-  ends_the_same(patterns, text[1..], fallback)
-}
-
 pub proof fn reads_in_pieces(
   spotter: Spotter,
   from: State,
@@ -124,7 +115,6 @@ proof fn follows_the_text(spotter: Spotter, text: [u8], is_supported: [Bool]) {
     none => not is_clean(patterns, so_far, is_supported)
   }
 
-  prove every pattern in patterns { pattern.first() == gap and pattern.last() == gap }
   if text.last() is some(byte) {
     before = text[..text.size - 1]
     follows_the_text(spotter, before, is_supported)

@@ -38,11 +38,8 @@ pub spec fn with_byte(text: [u8], byte: u8) -> [u8] {
 pub fn spaced(text: Str) -> List<u8> {
   claim result == words_in(text)
 
-  ended = simplified(text) + [gap]
   var bytes: List<u8> = [gap]
-  for done, byte in ended {
-    invariant bytes == extended([gap], ended[..done])
-
+  for byte in simplified(text) + [gap] {
     if byte != gap or bytes.last() != gap { bytes.push(byte) }
   }
 

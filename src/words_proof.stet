@@ -38,6 +38,4 @@ spec fn by_role(char: Char) -> [u8] {
 pub proof fn simplifies_in_pieces(first: [u8], rest: [u8]) {
   require is_utf8(first)
   claim simple(first + rest) == simple(first) + simple(rest)
-
-  utf8_chars_join(first, rest)
 }
