@@ -30,6 +30,10 @@ test is_spotted {
   "Save $5", "$5"                              => true
   "Save 5", "$5"                               => false
   "Save €5", "$5"                              => false
+  "５０％ off", "50% off"                      => true
+  "150% off", "50% off"                        => false
+  "महा सेल", "सेल"                               => true
+  "सेला चावल", "सेल"                             => false
   "5€ off", "€ off"                            => true
   "今なら送料無料です", "送料無料"             => true
   "夏のｾｰﾙ中", "セール"                        => true
@@ -74,6 +78,12 @@ test "in other scripts, a letter joins the word that it touches" {
 
   // Unicode defines U+037A as a space with a mark under it.
   expect apart == if script == "Greek" { ['\u{37a}'] } else { [] }
+}
+
+test "a digit of any script joins the word that it touches" {
+  spotter = Spotter.new(["sale"])
+  expect chars_with("Decimal_Number").filter(digit => not spotter.allows("sale{digit}", [false]))
+    == []
 }
 
 test "% and each currency sign is a word of its own, which no other sign matches" {

@@ -9,8 +9,7 @@ pub const gap: u8 = ' '
 
 pub fn has_a_word(text: Str) -> Bool { simplified(text).any(byte => byte != gap) }
 
-// Whether a headline has a claim's words, whole and in a row. This is what a claim's being made
-// means.
+// A headline makes a claim if it has the claim's words, whole and in a row.
 pub spec fn makes(headline: [u8], wording: [u8]) -> Bool {
   words_in(headline).contains(words_in(wording))
 }

@@ -276,7 +276,8 @@ fn Writer.wording(edit self, listing: [Listed]) -> Text {
 fn random_claims(facts: Facts, seed: Int, listing: [Listed]) -> Claims {
   var writer = Writer { facts, rng: random.new(~seed) }, declared = Claims {}
   for _ in 0..1 + writer.rng.below(4) {
-    wordings = List.filled_by(1 + writer.rng.below(2), _ => writer.wording(listing))
+    wordings =
+      List.filled_by(1 + writer.rng.below(2) * writer.rng.below(4), _ => writer.wording(listing))
     quoted = wordings.map(wording => "\"{wording}\"").join(", ")
     condition = writer.condition(1)
     declared.source.add("claim {quoted} if {condition.source}\n")
