@@ -20,7 +20,8 @@ for each product, with the seed 2027.
     103	#1 of 4	Shop Down Parka
     103	#0 of 4	Shop Fjell Down Parka
 
-The job's tests are run by test/hosts.sh, from the project's top folder.
+From the project's top folder, test/hosts.sh runs the job's tests, and test/readme.sh runs this
+page's examples.
 
 ## Call it from Rust
 
@@ -89,30 +90,39 @@ ignoring case and punctuation, so "free shipping" covers "FREE-Shipping!", and "
 
 ## What's proved
 
-These hold for every compiled grammar, product and limit, whenever a call returns an answer.
+These hold for every product and limit, and for every grammar as the parser has read it.
+src/meaning.stet defines which headlines a grammar allows, and adfit.stet has the claims.
 
 - Every headline from `variant` or `sample` fits the limit.
 - Its text is what its choices build from the grammar's phrases and the product's own details.
 - Each `if` on the way is true of the product, whatever its missing details turn out to be.
+- So is the condition of each declared claim whose words are in the headline, however they came
+  together. A claim and a headline are compared once both are simplified, as described below.
+- The count is exact. A combination has a number unless it's too long, uses a detail that's missing
+  or blank, has an `if` that the data doesn't support, or makes a claim that the data doesn't
+  support. A true condition is always supported if the product has every detail that it names.
 - `variant` has a headline for each number below the count and for no other, and different numbers
-  give different choices.
-- Of the combinations that are allowed, each one that fits has a number, so the count is exact.
+  give different choices. It never aborts.
 - A sample has no combination twice, and has as many as were asked for, or else all of them.
+- A product is refused only if a detail is of the wrong kind, or if 2^63 - 1 headlines or more fit.
 
-## What's checked on every call
-
-Each headline's finished text is searched for declared claims that the product doesn't support.
-Such headlines are already left out of the count, so finding one would be a bug, and aborts the call.
+The proofs are about calls that return. They take on trust the claims of Stet's `unicode` and
+`random` libraries, and that `unicode.trim` knows what's blank.
 
 ## What's only tested
 
-- That a grammar's text is compiled to what it says.
-- That the search recognizes a claim's words.
-- That no product or combination is ruled out needlessly, and that the count leaves out all those
-  with unsupported claims. Random grammars are compared with a model that lists every headline.
+- **Reading a grammar's text,** including that the parser keeps each `if` and `claim`, and that a
+  good grammar isn't refused. Random grammars, with random conditions and claims, are compared with
+  a model that lists every headline.
+- **Simplifying a character:** whether it's part of a word, a word by itself, a gap or invisible, and
+  what it becomes without its case (src/words.stet). A slip there could let a claim through with
+  every proof still true. The tests go through whole Unicode scripts and categories, and compare
+  mixed text with a plain search. NOTES.md has the spellings that are known not to match.
+- That `compile`, `headlines` and `sample` don't abort. Indexes, sizes and the links between a
+  graph's steps are checked as they run, so a bug there would abort the call.
 - That samples are evenly spread, that a seed gives the same one again, and that a larger one begins
   with a smaller.
-- The Rust caller.
+- The Rust binding, the campaign job and the examples on this page.
 
 ## How it works
 
