@@ -145,3 +145,8 @@ test "a detail goes in exactly as it's given" {
 test "the empty headline is counted like any other" {
   expect texts(`headline = ["a"]`, mug(), 0) == [""]
 }
+
+test "a claim below a comment is kept in a file whose lines end with CR" {
+  source = "flag on_sale\rheadline = \"Sale\"\r# From Legal\rclaim \"sale\" if on_sale\r"
+  expect texts(source, mug(), 30).is_empty()
+}
