@@ -70,3 +70,24 @@ test "deep nesting is refused" {
   line = each("x = " + "(".repeat(5000), `x = "" if ` + "not ".repeat(5000))
   expect mistake_in(line).ends_with("this is nested more than 100 deep")
 }
+
+// Unicode's mandatory breaks. Word processors write some of them for a soft return.
+fn each_line_break() -> Text {
+  each("\n", "\r\n", "\r", "\u{b}", "\u{c}", "\u{85}", "\u{2028}", "\u{2029}")
+}
+
+test "a comment hides just the rest of its line, however the line ends" {
+  lines = [`flag a, b`, `headline = "x"`, `if a`, `and b`, `| "y"`, `claim "y"`, `, "z" if b`]
+  comment = each("", "#", ` # é "if" \`)
+  expect parse(lines.join(comment + each_line_break())) == parse(lines.join(" "))
+}
+
+test "each line break counts once in a mistake's position" {
+  source = ["# é", "", "headline = verb"].join(each_line_break())
+  expect parse(source) fails scan.ParseError {
+    message: "`verb` isn't defined above",
+    offset: source.size - "verb".size,
+    line: 3,
+    column: 12,
+  }
+}
