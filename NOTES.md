@@ -39,6 +39,7 @@
   Japanese, Korean, Thai, Lao, Khmer and Burmese. Invisible characters are ignored, and accents
   aren't. A wide form of a letter, a digit or one of those signs matches the usual form.
 - In those scripts, a claim also matches inside a longer word, or with a mark after its last letter.
+- Any of Unicode's line breaks ends a line of a grammar, so a phrase can't have one in it.
 - A grammar is refused if its brackets or a condition nest 100 deep, if its rules nest some hundreds
   deep, or if it has over about 300,000 phrases once each rule is written out wherever it's used.
   `Grammar::compile_within` changes the last of those limits.

@@ -40,8 +40,8 @@ type Parser {
 
 pub fn parse(source: Str) -> Syntax {
   // Some editors begin a file with a byte order mark.
-  input = scan.new(source.trim_prefix("\u{feff}"), scan.Comments { line: "#" })
-  var parser = Parser { input }
+  text = with_plain_line_breaks(source.trim_prefix("\u{feff}"))
+  var parser = Parser { input: scan.new(text, scan.Comments { line: "#" }) }
   while parser.input.skip_to_token() is not none {
     parser.statement() catch TooDeep(_) {
       fail parser.input.error("this is nested more than {max_nesting} deep")
@@ -58,6 +58,18 @@ pub fn parse(source: Str) -> Syntax {
     rules: parser.rules,
     headline,
   }
+}
+
+// The scanner only ends a line, and so a comment, at LF or CR LF. Padding keeps an error's offset.
+fn with_plain_line_breaks(source: Str) -> Text {
+  var lines = source.split_text("\r\n").map(line => "{line}")
+  for edit line in lines {
+    for other in ["\r", "\u{b}", "\u{c}", "\u{85}", "\u{2028}", "\u{2029}"] {
+      line = line.replace(other, "\n".pad_start(other.size))
+    }
+  }
+
+  lines.join("\r\n")
 }
 
 fn Parser.statement(edit self) {
