@@ -150,3 +150,7 @@ test "a claim below a comment is kept in a file whose lines end with CR" {
   source = "flag on_sale\rheadline = \"Sale\"\r# From Legal\rclaim \"sale\" if on_sale\r"
   expect texts(source, mug(), 30).is_empty()
 }
+
+test "a product whose name is only a zero-width space gets no headline" {
+  expect texts(shop, product_with([("name", :text("\u{200b}"))]), 30).is_empty()
+}
