@@ -1,3 +1,5 @@
+import ./helpers { chars_with }
+
 fn mug() -> Product {
   var details = Map<Text, Value>()
   details["name"] = :text("Mug")
@@ -11,6 +13,23 @@ fn mug() -> Product {
 test "a detail that's missing or blank has no wording" {
   expect mug().wording("name") == "Mug" and mug().wording("stock") == "5"
   expect mug().wording(each("brand", "color", "yes")) is none
+}
+
+fn wording_of(text: Str) -> Text? {
+  var item = mug()
+  item.details["name"] = :text(text)
+  item.wording("name")
+}
+
+test "a detail is blank if a reader would see nothing of it" {
+  unseen = chars_with(each("White_Space", "Default_Ignorable_Code_Point", "Cc"))
+  expect unseen.count(char => wording_of("{char} {char}") is not none) == 0
+  expect unseen.count(char => wording_of("{char}a{char}") != "{char}a{char}") == 0
+}
+
+test "one character that can be seen is enough for a detail" {
+  seen = chars_with(each("Cased_Letter", "Katakana", "Number", "Punctuation", "Emoji"))
+  expect seen.count(char => wording_of("{char}") != "{char}") == 0
 }
 
 test "comparisons at their bounds" {

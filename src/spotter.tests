@@ -1,5 +1,6 @@
 import random
 import unicode
+import ./helpers { chars_with }
 import ./words { simplified }
 
 // Returns whether a whole headline makes only claims that are supported.
@@ -45,19 +46,6 @@ test is_spotted {
   "ส่งฟรี24ชม", "ส่งฟรี"                           => true
   "วันนี้ส่งฟรีทั่วไทย", "ส่งฟรี"                       => true
   "", "sale"                                   => false
-}
-
-// Lists the characters that have a Unicode property, as \p{…} names it in a regular expression.
-fn chars_with(property: Str) -> List<Char> {
-  bounds = unicode.property_ranges(property) else panic("there's no such property")
-  var chars = List<Char>()
-  for range in bounds.chunks(2) {
-    for code in range[0]..=range[1] {
-      if Char.of(u32(code)) is some(char) { chars.push(char) }
-    }
-  }
-
-  chars
 }
 
 test "in a script without spaces, a claim may begin or end at any letter or mark" {
