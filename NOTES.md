@@ -28,6 +28,7 @@
 ## Other rules
 - A detail goes into a headline exactly as it's given, with any spaces or control characters. A
   number is written in plain digits, so pass a price to show as a text.
+- A text is blank if it has only spaces, control characters and invisible characters.
 - A detail that the grammar doesn't declare is ignored.
 - `==` compares texts exactly, including their case.
 - A missing detail doesn't matter if the others settle the condition, as in `a or b` when `a` is true.

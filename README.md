@@ -107,7 +107,7 @@ src/meaning.stet defines which headlines a grammar allows, and adfit.stet has th
 - A product is refused only if a detail is of the wrong kind, or if 2^63 - 1 headlines or more fit.
 
 The proofs are about calls that return. They take on trust the claims of Stet's `unicode` and
-`random` libraries, and that `unicode.trim` knows what's blank.
+`random` libraries.
 
 ## What's only tested
 
@@ -118,6 +118,7 @@ The proofs are about calls that return. They take on trust the claims of Stet's 
   what it becomes without its case (src/words.stet). A slip there could let a claim through with
   every proof still true. The tests go through whole Unicode scripts and categories, and compare
   mixed text with a plain search. NOTES.md has the spellings that are known not to match.
+- Which texts are blank.
 - That `compile`, `headlines` and `sample` don't abort. Indexes, sizes and the links between a
   graph's steps are checked as they run, so a bug there would abort the call.
 - That samples are evenly spread, that a seed gives the same one again, and that a larger one begins

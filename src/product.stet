@@ -37,10 +37,16 @@ pub fn Product.wording(self, name: Str) -> Text? {
   }
 
   match try @details.get(name) {
-    :text(text) => if unicode.trim(text).is_empty() { none } else { text }
+    :text(text) => if can_be_seen(text) { text } else { none }
     :number(number) => "{number}"
     :flag(_) => none
   }
+}
+
+fn can_be_seen(text: Str) -> Bool { text.chars.any(char => not is_unseen(char)) }
+
+fn is_unseen(char: Char) -> Bool {
+  char.is_space() or unicode.is_default_ignorable(char) or unicode.category(char) is :control
 }
 
 // Returns whether the product's data shows that the condition is true.
@@ -124,7 +130,7 @@ pub spec fn is_true(condition: Condition, real: Product) -> Bool {
 // What a headline says for a detail: a text as it's given, unless it's blank, or a number's digits.
 pub spec fn Product.spelling(self, name: Str) -> [u8]? {
   match @details.get(name) {
-    some(:text(text)) if unicode.trim(text).size > 0 => text.bytes
+    some(:text(text)) if can_be_seen(text) => text.bytes
     some(:number(number)) => signed_decimal(number)
     else => none
   }
