@@ -45,6 +45,11 @@ test is_spotted {
   "値下げ20%", "値下げ"                        => true
   "ส่งฟรี24ชม", "ส่งฟรี"                           => true
   "วันนี้ส่งฟรีทั่วไทย", "ส่งฟรี"                       => true
+  "返\u{2fa6}保証", "返金保証"                 => true
+  "خصم 50\u{66a}", "خصم 50%"                   => true
+  "مج\u{640}\u{640}اني", "مجاني"               => true
+  "Editor\u{2bc}s Choice", "editor's choice"   => true
+  "\u{2139}\u{fe0f}Sale", "sale"               => true
   "", "sale"                                   => false
 }
 
