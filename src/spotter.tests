@@ -73,6 +73,23 @@ test "in other scripts, a letter joins the word that it touches" {
   expect apart == if script == "Greek" { ['\u{37a}'] } else { [] }
 }
 
+test "a letter of no script only joins a word if it's a form of an ordinary letter" {
+  spotter = Spotter.new(["sale"])
+  signs = chars_with("sc=Common").filter(char => {
+    unicode.is_letter(char)
+      and unicode.nfkd("{char}").chars.all(usual => unicode.script(usual) is :common)
+  })
+
+  expect signs.size > 20
+  expect signs.filter(char => spotter.allows("{char}sale{char}", [false])) == []
+}
+
+test "an emoji comes between words" {
+  spotter = Spotter.new(["sale"])
+  emoji = chars_with("Extended_Pictographic")
+  expect emoji.filter(char => spotter.allows("a{char}sale{char}a", [false])) == []
+}
+
 test "a digit of any script joins the word that it touches" {
   spotter = Spotter.new(["sale"])
   expect chars_with("Decimal_Number").filter(digit => not spotter.allows("sale{digit}", [false]))
@@ -93,6 +110,11 @@ test "a wide or small form of one of those signs matches the usual form" {
     usual = unicode.nfkd("{char}")
     if signs.has(usual) { expect is_spotted("5{char} off", "{usual} off") }
   }
+}
+
+test "each form of an ideograph matches the usual form" {
+  forms = chars_with("Radical") + chars_with("Ideographic")
+  expect forms.filter(char => simplified("{char}") != simplified(unicode.nfkd("{char}"))) == []
 }
 
 test "other punctuation, symbols and spaces only come between words" {
