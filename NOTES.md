@@ -38,7 +38,8 @@
   It doesn't match words that are run together, as in "FreeShipping".
 - In a claim, `%` and each currency sign is a word, and so is each letter or mark of Chinese,
   Japanese, Korean, Thai, Lao, Khmer and Burmese. Invisible characters are ignored, and accents
-  aren't. A wide form of a letter, a digit or one of those signs matches the usual form.
+  aren't. A wide form of a letter, a digit or one of those signs matches the usual form. So do a
+  Kangxi radical, the Arabic percent sign and a stretched Arabic word.
 - In those scripts, a claim also matches inside a longer word, or with a mark after its last letter.
 - Any of Unicode's line breaks ends a line of a grammar, so a phrase can't have one in it.
 - A grammar is refused if its brackets or a condition nest 100 deep, if its rules nest some hundreds

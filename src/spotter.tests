@@ -69,8 +69,13 @@ test "in other scripts, a letter joins the word that it touches" {
   letters = chars_with("sc={script}").filter(char => unicode.is_letter(char))
   apart = letters.filter(char => not spotter.allows("sale{char}", [false]))
 
-  // Unicode defines U+037A as a space with a mark under it.
-  expect apart == if script == "Greek" { ['\u{37a}'] } else { [] }
+  // Unicode defines U+037A as a space with a mark under it, ŉ as an apostrophe and an n, and
+  // U+10781 and U+10782 as raised colons.
+  expect apart == match script {
+    "Greek" => ['\u{37a}']
+    "Latin" => ['ŉ', '\u{10781}', '\u{10782}']
+    else => []
+  }
 }
 
 test "a letter of no script only joins a word if it's a form of an ordinary letter" {
@@ -120,7 +125,9 @@ test "each form of an ideograph matches the usual form" {
 test "other punctuation, symbols and spaces only come between words" {
   kind = each("Punctuation", "Math_Symbol", "Modifier_Symbol", "Other_Symbol", "Separator", "Cc")
   spotter = Spotter.new(["free shipping"])
-  others = chars_with(kind).filter(char => char is not '%' | '％' | '﹪')
+  others = chars_with(kind)
+    .filter(char => char is not '%' | '％' | '﹪' | '\u{66a}')
+    .filter(char => char is not '⺟' | '⻳' | '⼀'..='⿕')  // These are forms of ideographs.
   expect others.filter(char => spotter.allows("a{char}free{char}shipping{char}a", [false])) == []
 }
 

@@ -64,14 +64,22 @@ pub fn simplified(text: Str) -> List<u8> {
   plain.into_bytes()
 }
 
-fn plainer_form(char: Char) -> Text { unicode.fold_full(unicode.nfkd("{char}")) }
+fn plainer_form(char: Char) -> Text {
+  match char {
+    '\u{640}' => ""   // Arabic's tatweel only stretches a word.
+    '\u{66a}' => "%"  // Arabic's percent sign.
+    'ℹ' => " "        // The one emoji that Unicode calls a letter.
+    else => unicode.fold_full(unicode.nfkd("{char}"))
+  }
+}
 
 // Other symbols aren't decomposed, or "shipping™" would become "shippingtm".
 fn may_have_plainer_form(char: Char) -> Bool {
   if Int(char) < 128 { return false }
   unicode.is_letter(char)
     or unicode.is_digit(char)
-    or char is '％' | '﹪' | '＄' | '﹩' | '￠' | '￡' | '￥' | '￦'
+    or unicode.script(char) is :han  // A radical is a symbol, but looks just like its ideograph.
+    or char is '％' | '﹪' | '\u{66a}' | '＄' | '﹩' | '￠' | '￡' | '￥' | '￦'
     or char is '\u{345}'  // Greek's subscript iota is the one mark that has a case.
 }
 
@@ -110,7 +118,10 @@ fn role_of(char: Char) -> Role {
 
   is_mark = category is :nonspacing_mark | :spacing_mark
   if not (is_mark or unicode.is_letter(char)) { return :between_words }
-  if runs_words_together(char) { :whole_word } else { :in_word }
+  if runs_words_together(char) { return :whole_word }
+
+  // A letter of no script reads as punctuation, as the apostrophe U+02BC does.
+  if unicode.script(char) is :common { :between_words } else { :in_word }
 }
 
 // In these scripts a word needn't end at a space, so a claim may begin or end anywhere.
