@@ -50,6 +50,9 @@ test is_spotted {
   "مج\u{640}\u{640}اني", "مجاني"               => true
   "Editor\u{2bc}s Choice", "editor's choice"   => true
   "\u{2139}\u{fe0f}Sale", "sale"               => true
+  "vâ\u{323}n chuyển", "vận chuyển"            => true
+  "ค\u{e49}\u{e38}ม", "คุ้ม"                     => true
+  "Mug \u{301}Sale", "sale"                    => true
   "", "sale"                                   => false
 }
 
