@@ -1,3 +1,5 @@
+import random
+import unicode
 import ./src/product { Value }
 
 const shop = """
@@ -153,4 +155,26 @@ test "a claim below a comment is kept in a file whose lines end with CR" {
 
 test "a product whose name is only a zero-width space gets no headline" {
   expect texts(shop, product_with([("name", :text("\u{200b}"))]), 30).is_empty()
+}
+
+// A letter, and some marks that it can take.
+const marked_letters: List<(Text, Text)> = [
+  ("o", "\u{301}\u{302}\u{31b}\u{323}"),
+  ("ค", "\u{e38}\u{e49}"),
+  ("ج", "\u{64e}\u{651}"),
+  ("ש", "\u{5b8}\u{5bc}\u{5bd}\u{5c1}"),
+]
+
+test "a claim matches each order of its marks that means the same, even across phrases" (
+  seed: u64,
+) {
+  var rng = random.new(seed)
+  for (letter, written) in marked_letters {
+    marks = written.chars.map(mark => "{mark}")
+    words = letter + List.filled_by(4, _ => marks[rng.below(marks.size)]).join("")
+    options = marks.map(mark => "\"{mark}\"").join(" | ")
+    source = "flag backed  mark = {options}  headline = \"{letter}\" mark mark mark mark"
+    expect texts("{source} claim \"{words}\" if backed", mug(), 9)
+      == texts(source, mug(), 9).filter(text => unicode.nfc(text) != unicode.nfc(words))
+  }
 }

@@ -1,7 +1,7 @@
 import random
 import unicode
 import ./helpers { chars_with }
-import ./words { simplified }
+import ./words { simplified, spaced }
 
 // Returns whether a whole headline makes only claims that are supported.
 fn Spotter.allows(self, headline: Str, is_supported: [Bool]) -> Bool {
@@ -145,6 +145,11 @@ test "a letter is the same in either case, and whether or not its accents are ty
     expect simplified(unicode.lower("{letter}")) == simplified("{letter}")
     expect simplified(unicode.nfd("{letter}")) == simplified("{letter}")
   }
+}
+
+test "any character is the same as the parts that Unicode defines it by" {
+  chars = chars_with(each("Mark", "Symbol", "Punctuation", "Number", "Devanagari", "Arabic"))
+  expect chars.count(char => spaced("a{char}a") != spaced(unicode.nfd("a{char}a"))) == 0
 }
 
 test "with no claims, anything is allowed" (headline: Text) {
