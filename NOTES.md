@@ -9,9 +9,8 @@
 - **Is a claim in a product's own name a claim?** We took the safer answer, yes. If "sale" is a
   declared claim, "Garage Sale Sign" can't be named in a headline unless it's on sale.
 - **Will there be ads in Turkish or Vietnamese?** Letters are compared one at a time, by rules that
-  are the same for every language. So "İNDİRİM" doesn't match the claim "indirim", and a letter with
-  two accents doesn't match if they're typed apart in the other order, as when "ậ" is sent as "â"
-  and then a dot. Until that's decided, declare both spellings.
+  are the same for every language. So "İNDİRİM" doesn't match the claim "indirim".
+  Until that's decided, declare both spellings.
 - **Are 64 bits enough for a count?** We assumed so. If 2^63 - 1 headlines or more fit, the product
   is refused at that limit, and never given a wrong count.
 
@@ -40,7 +39,9 @@
   Japanese, Korean, Thai, Lao, Khmer and Burmese. Invisible characters are ignored, and accents
   aren't. A wide form of a letter, a digit or one of those signs matches the usual form. So do a
   Kangxi radical, the Arabic percent sign and a stretched Arabic word.
-- In those scripts, a claim also matches inside a longer word, or with a mark after its last letter.
+- Up to four marks on a letter match in any order that Unicode calls the same. An accent with no
+  letter before it is ignored.
+- In the scripts listed above, a claim also matches inside a longer word, or with a mark after its last letter.
 - Any of Unicode's line breaks ends a line of a grammar, so a phrase can't have one in it.
 - A grammar is refused if its brackets or a condition nest 100 deep, if its rules nest some hundreds
   deep, or if it has over about 300,000 phrases once each rule is written out wherever it's used.

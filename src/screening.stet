@@ -1,14 +1,26 @@
 // Removes the paths whose text makes an unsupported claim. A claim can run across phrases and
 // details, so whether a step is safe depends on what came before it. We make a copy of each step
-// for each state that the spotter can be in on reaching it. Every copy keeps the same options in
+// for each state that a headline can be in on reaching it. Every copy keeps the same options in
 // the same order, so the paths that remain keep their choices.
 
 part screening_proof
 
 import ./graph { Graph, Step }
 import ./paths { Combination, Paths, text_from }
-import ./spotter { Spotter, State, is_honest }
-import ./words { gap, simple, simplified }
+import ./spotter { Spotter, is_honest }
+import ./words { Pending, Piece, gap, pending_after, simple_after, simplified_after, text_after }
+
+// All that has to be remembered about a headline so far.
+data State { matched: spotter.State, pending: Pending }
+
+fn State.first(claims: Spotter) -> State { State { matched: claims.start(), pending: Pending {} } }
+
+fn State.may_end(self, claims: Spotter, is_supported: [Bool]) -> Bool {
+  claims.advance(@matched, @pending.settled().bytes + [gap], is_supported) is not none
+}
+
+// Parts that have been simplified, by what was pending before them. Many visits share each one.
+type Pieces = Map<(Size, Pending), Piece>
 
 // One way of reaching a step.
 data Visit {
@@ -28,7 +40,7 @@ pub fn screen(take paths: Paths, claims: Spotter, is_supported: [Bool]) -> Paths
   if not is_supported.has(false) { return paths }
 
   visits = find_visits(paths, claims, is_supported)
-  copied = copy_for_each_visit(paths.graph, visits, claims.start())
+  copied = copy_for_each_visit(paths.graph, visits, State.first(claims))
   proof keeps_the_honest_paths(copied, paths, claims, is_supported, visits)
   Paths { graph: copied, wordings: paths.wordings }
 }
@@ -43,26 +55,33 @@ fn find_visits(paths: Paths, claims: Spotter, is_supported: [Bool]) -> List<List
 
   steps = paths.graph.steps
   var visits = List.filled(steps.size, List<Visit>())
-  var arrivals = List.filled(steps.size, List<State>())
-  arrivals[paths.graph.start].push(claims.start())
+  var arrivals = List.filled(steps.size, Set<State>())
+  var pieces: Pieces = Map()
+  arrivals[paths.graph.start].add(State.first(claims))
 
   // Steps only lead downward, so each has all its arrivals by the time that we get to it.
   for at, step in reverse steps {
     invariant are_right(visits, paths, claims, is_supported)
+    invariant are_simplified(pieces, paths.wordings)
 
-    states = replace(edit arrivals[at], [])
+    states = replace(edit arrivals[at], Set()).keys()
     match step {
       :end => visits[at] = states.map(before => {
-        Visit { before, after: if claims.may_end(before, is_supported) { before } else { none } }
+        Visit { before, after: if before.may_end(claims, is_supported) { before } else { none } }
       })
       :say(part, next) if paths.wordings[part] is some(words) => {
-        text = simplified(words)
         for before in states {
           invariant are_right(visits, paths, claims, is_supported)
+          invariant are_simplified(pieces, paths.wordings)
 
-          after = claims.advance(before, text, is_supported)
+          piece = pieces.get_or_insert_by(
+            (part, before.pending),
+            () => simplified_after(before.pending, words),
+          )
+          after = claims.advance(before.matched, piece.text, is_supported)
+            .map(matched => State { matched, pending: piece.pending })
           visits[at].push(Visit { before, after })
-          if after is some(state) { _ = arrivals[next].push_unique(state) }
+          if after is some(state) { arrivals[next].add(state) }
         }
       }
       :say(_, _) => visits[at] = states.map(before => Visit { before, after: none })
@@ -71,7 +90,7 @@ fn find_visits(paths: Paths, claims: Spotter, is_supported: [Bool]) -> List<List
           invariant are_right(visits, paths, claims, is_supported)
 
           visits[at].push(Visit { before, after: before })
-          for option in options { _ = arrivals[option].push_unique(before) }
+          for option in options { arrivals[option].add(before) }
         }
       }
     }

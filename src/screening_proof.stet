@@ -13,9 +13,33 @@ spec fn state_after(
   is_supported: [Bool],
 ) -> State? {
   match step {
-    :end => if claims.after(before, [gap], is_supported) is none { none } else { before }
-    :say(part, _) => claims.after(before, simple(try try wordings.get(part)), is_supported)
+    :end => {
+      ending = before.pending.settled().bytes + [gap]
+      if claims.after(before.matched, ending, is_supported) is none { none } else { before }
+    }
+    :say(part, _) => state_after_text(try try wordings.get(part), before, claims, is_supported)
     :choose(_) => before
+  }
+}
+
+spec fn state_after_text(
+  text: [u8],
+  before: State,
+  claims: Spotter,
+  is_supported: [Bool],
+) -> State? {
+  codes = utf8_chars(text)
+  State {
+    matched: try claims.after(before.matched, text_after(before.pending, codes), is_supported),
+    pending: pending_after(before.pending, codes),
+  }
+}
+
+spec fn are_simplified(pieces: Pieces, wordings: [Text?]) -> Bool {
+  every key, piece in pieces {
+    wordings.get(key.0) is some(some(said))
+      and piece.text.bytes == text_after(key.1, utf8_chars(said))
+      and piece.pending == pending_after(key.1, utf8_chars(said))
   }
 }
 
@@ -85,7 +109,8 @@ spec fn Copies.agree_with(self, origins: [Origin]) -> Bool {
 
 // The rest of a headline, unless the spotter would object on reading it from this state.
 spec fn if_passed(rest: [u8]?, state: State, claims: Spotter, is_supported: [Bool]) -> [u8]? {
-  if claims.after(state, simple(try rest) + [gap], is_supported) is none { none } else { rest }
+  ending = simple_after(state.pending, try rest) + [gap]
+  if claims.after(state.matched, ending, is_supported) is none { none } else { rest }
 }
 
 proof fn passes_in_pieces(
@@ -95,15 +120,15 @@ proof fn passes_in_pieces(
   claims: Spotter,
   is_supported: [Bool],
 ) {
-  claim claims.after(state, simple(first.bytes + rest) + [gap], is_supported)
-    == match claims.after(state, simple(first), is_supported) {
-      some(next) => claims.after(next, simple(rest) + [gap], is_supported)
-      none => none
-    }
+  claim (if_passed(first.bytes + rest, state, claims, is_supported) is not none)
+    == (state_after_text(first, state, claims, is_supported) is some(next)
+      and if_passed(rest, next, claims, is_supported) is not none)
 
   // Neither simplifying nor the spotter minds where one phrase ends and the next begins.
-  words.simplifies_in_pieces(first, rest)
-  spotter.reads_in_pieces(claims, state, simple(first), simple(rest) + [gap], is_supported)
+  beginning = text_after(state.pending, utf8_chars(first))
+  ending = simple_after(pending_after(state.pending, utf8_chars(first)), rest) + [gap]
+  words.simplifies_in_pieces(state.pending, first, rest)
+  spotter.reads_in_pieces(claims, state.matched, beginning, ending, is_supported)
 }
 
 proof fn says_what_passes(
@@ -163,7 +188,7 @@ proof fn keeps_the_honest_paths(
 ) {
   require are_right(visits, paths, claims, is_supported)
   require any mapping: Origins {
-    is_copy_of(copied, paths.graph, visits, claims.start(), mapping)
+    is_copy_of(copied, paths.graph, visits, State.first(claims), mapping)
   }
 
   claim every path: Combination {
@@ -171,9 +196,9 @@ proof fn keeps_the_honest_paths(
       == if_honest(paths.headline(path.choices), claims.wordings, is_supported)
   } by {
     prove every mapping: Origins {
-      if is_copy_of(copied, paths.graph, visits, claims.start(), mapping) {
+      if is_copy_of(copied, paths.graph, visits, State.first(claims), mapping) {
         text_from(copied.steps, paths.wordings, copied.start, path.choices)
-          == if_passed(paths.headline(path.choices), claims.start(), claims, is_supported)
+          == if_passed(paths.headline(path.choices), State.first(claims), claims, is_supported)
       }
     } by {
       says_what_passes(

@@ -126,10 +126,6 @@ pub fn Spotter.advance(self, from: State, text: [u8], is_supported: [Bool]) -> S
   state
 }
 
-pub fn Spotter.may_end(self, state: State, is_supported: [Bool]) -> Bool {
-  @advance(state, [gap], is_supported) is not none
-}
-
 // Whether each claim that a headline makes is supported.
 pub spec fn is_honest(headline: [u8], wordings: [Text], is_supported: [Bool]) -> Bool {
   every i, wording in wordings { is_supported.get(i) == true or not makes(headline, wording) }

@@ -1,12 +1,11 @@
 import random
 import unicode
 import ./helpers { chars_with }
-import ./words { simplified, spaced }
+import ./words { Pending, simplified, simplified_after, spaced }
 
 // Returns whether a whole headline makes only claims that are supported.
 fn Spotter.allows(self, headline: Str, is_supported: [Bool]) -> Bool {
-  @advance(@start(), simplified(headline), is_supported) is some(state)
-    and @may_end(state, is_supported)
+  @advance(@start(), simplified(headline) + [gap], is_supported) is not none
 }
 
 fn is_spotted(headline: Str, wording: Str) -> Bool {
@@ -157,7 +156,9 @@ test "with no claims, anything is allowed" (headline: Text) {
 }
 
 test "a text is simplified the same way in pieces" (a: Text, b: Text) {
-  expect simplified(a + b) == simplified(a) + simplified(b)
+  first = simplified_after(Pending {}, a)
+  second = simplified_after(first.pending, b)
+  expect simplified(a + b) == (first.text + second.text + second.pending.settled()).bytes
 }
 
 // What a reader sees in some text, worked out by hand.

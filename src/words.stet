@@ -45,23 +45,105 @@ pub fn spaced(text: Str) -> List<u8> {
   bytes
 }
 
-// Removes the differences that don't change what a text claims. It looks at one character at a
-// time, so simplifying a headline's pieces gives the same bytes as simplifying all of it.
+// What a text leaves open, since the next piece of the headline may add marks to its last letter.
+pub data Pending {
+  base: Base = :no_letter,
+  marks: Text = "",  // These are held back until they can be put in order.
+}
+
+// What the next mark would be on.
+pub type Base = no_letter | letter
+
+pub data Piece { text: Text, pending: Pending }
+
+// No letter needs more. Without a limit, a row of choices among marks would leave exponentially
+// many different things pending.
+const max_pending_marks = 4
+
+// Removes the differences that don't change what a text claims.
 pub fn simplified(text: Str) -> List<u8> {
   claim result == simple(text)
 
-  var plain = ""
-  for char in text.chars {
-    invariant plain.bytes + simple(_rest) == simple(text)
+  piece = simplified_after(Pending {}, text)
+  (piece.text + piece.pending.settled()).into_bytes()
+}
 
-    if may_have_plainer_form(char) {
-      add_chars(edit plain, plainer_form(char))
-    } else {
-      add_char(edit plain, char.lower_ascii())
-    }
+// Simplifies one piece of a headline, given what the pieces before it have left pending.
+pub fn simplified_after(pending: Pending, text: Str) -> Piece {
+  claim result.text.bytes == text_after(pending, utf8_chars(text))
+  claim result.pending == pending_after(pending, utf8_chars(text))
+
+  var piece = Piece { text: "", pending }
+  for char in text.chars {
+    invariant piece.text.bytes + text_after(piece.pending, utf8_chars(_rest))
+      == text_after(pending, utf8_chars(text))
+    invariant pending_after(piece.pending, utf8_chars(_rest))
+      == pending_after(pending, utf8_chars(text))
+
+    next = piece.pending.followed_by(char)
+    piece.text.add(next.text)
+    piece.pending = next.pending
   }
 
-  plain.into_bytes()
+  piece
+}
+
+fn Pending.followed_by(self, char: Char) -> Piece {
+  var piece = Piece { text: "", pending: self }
+  if Int(char) < 128 {
+    piece.add(char)
+  } else {
+    for plain in plainer_form(char).chars { piece.add(plain) }
+  }
+
+  piece
+}
+
+// Returns what the pending marks add to the text if no more follow.
+pub fn Pending.settled(self) -> Text {
+  var piece = Piece { text: "", pending: self }
+  piece.settle()
+  piece.text
+}
+
+fn Piece.add(edit self, char: Char) {
+  if role_of(char) is :invisible { return }
+
+  if may_change_places(char) and @pending.marks.char_count() < max_pending_marks {
+    @pending.marks.push_char(char)
+  } else {
+    @settle()
+    @write(char)
+  }
+}
+
+fn Piece.settle(edit self) {
+  if @pending.marks.is_empty() { return }
+
+  for mark in unicode.nfd(replace(edit @pending.marks, "")).chars { @write(mark) }
+}
+
+// Case is dropped last, since that turns one mark, Greek's subscript iota, into a letter.
+fn Piece.write(edit self, char: Char) {
+  if Int(char) < 128 { return @write_caseless(char.lower_ascii()) }
+  for caseless in unicode.fold_full("{char}").chars { @write_caseless(caseless) }
+}
+
+fn Piece.write_caseless(edit self, char: Char) {
+  role = role_of(char)
+  if role is :in_word and is_mark(char) {
+    if @pending.base is :letter { @text.push_char(char) }
+    return
+  }
+
+  match role {
+    :invisible => {}
+    :between_words => @text.push(gap)
+    :in_word => @text.push_char(char)
+    :whole_word => @text.add(" {char} ")
+  }
+
+  @pending.base = if role is :in_word { :letter } else { :no_letter }
 }
 
 fn plainer_form(char: Char) -> Text {
@@ -69,39 +151,24 @@ fn plainer_form(char: Char) -> Text {
     '\u{640}' => ""   // Arabic's tatweel only stretches a word.
     '\u{66a}' => "%"  // Arabic's percent sign.
     'ℹ' => " "        // The one emoji that Unicode calls a letter.
-    else => unicode.fold_full(unicode.nfkd("{char}"))
+    else => if may_have_usual_form(char) { unicode.nfkd("{char}") } else { unicode.nfd("{char}") }
   }
 }
 
-// Other symbols aren't decomposed, or "shipping™" would become "shippingtm".
-fn may_have_plainer_form(char: Char) -> Bool {
-  if Int(char) < 128 { return false }
+// Other symbols keep their forms, or "shipping™" would become "shippingtm".
+fn may_have_usual_form(char: Char) -> Bool {
   unicode.is_letter(char)
     or unicode.is_digit(char)
     or unicode.script(char) is :han  // A radical is a symbol, but looks just like its ideograph.
-    or char is '％' | '﹪' | '\u{66a}' | '＄' | '﹩' | '￠' | '￡' | '￥' | '￦'
-    or char is '\u{345}'  // Greek's subscript iota is the one mark that has a case.
+    or char is '％' | '﹪' | '＄' | '﹩' | '￠' | '￡' | '￥' | '￦'
 }
 
-fn add_chars(edit text: Text, chars: Str) {
-  claim text.bytes == (old text).bytes + by_roles(chars)
+fn is_mark(char: Char) -> Bool { unicode.category(char) is :nonspacing_mark | :spacing_mark }
 
-  for char in chars.chars {
-    invariant text.bytes + by_roles(_rest) == (old text).bytes + by_roles(chars)
-
-    add_char(edit text, char)
-  }
-}
-
-fn add_char(edit text: Text, char: Char) {
-  claim text.bytes == (old text).bytes + by_role(char)
-
-  match role_of(char) {
-    :invisible => {}
-    :between_words => text.push(gap)
-    :in_word => text.push_char(char)
-    :whole_word => text.add(" {char} ")
-  }
+// Whether Unicode sorts this mark among its neighbors, as it does a dot below and an accent above.
+// If so, it also swaps the marks that it sorts last and first when this one is between them.
+fn may_change_places(char: Char) -> Bool {
+  is_mark(char) and not unicode.nfd("\u{345}{char}\u{334}").starts_with("\u{345}")
 }
 
 type Role = in_word | whole_word | between_words | invisible
@@ -116,8 +183,7 @@ fn role_of(char: Char) -> Role {
   if category is :currency_symbol { return :whole_word }
   if category is :decimal_number { return :in_word }
 
-  is_mark = category is :nonspacing_mark | :spacing_mark
-  if not (is_mark or unicode.is_letter(char)) { return :between_words }
+  if not (is_mark(char) or unicode.is_letter(char)) { return :between_words }
   if runs_words_together(char) { return :whole_word }
 
   // A letter of no script reads as punctuation, as the apostrophe U+02BC does.

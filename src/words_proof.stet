@@ -1,41 +1,51 @@
-// Why a text can be simplified in pieces: what a character becomes depends on that character alone.
-// Which characters are letters, and what their plainer forms are, is only tested.
+// Why a text can be simplified in pieces: what a character becomes depends only on that character
+// and on what's pending. That it becomes the right thing is only tested.
 
 part of words
 
 // What `simplified` returns.
-pub spec fn simple(text: [u8]) -> [u8] {
+pub spec fn simple(text: [u8]) -> [u8] { simple_after(Pending {}, text) }
+
+// The rest of a simplified headline, if this is pending and the text is all that follows.
+pub spec fn simple_after(pending: Pending, text: [u8]) -> [u8] {
   opaque
-  utf8_chars(text).flat_map(code => simple_char(code))
+  text_after(pending, utf8_chars(text)) + pending_after(pending, utf8_chars(text)).settled().bytes
 }
 
-spec fn simple_char(code: Int) -> [u8] {
-  char = char_of(code) else return []
-  if may_have_plainer_form(char) {
-    by_roles(plainer_form(char))
-  } else {
-    by_role(char.lower_ascii())
-  }
+pub spec fn text_after(pending: Pending, codes: [Int]) -> [u8] {
+  code = codes.first() else return []
+  next = pending.followed_by(char_of(code))
+  next.text.bytes + text_after(next.pending, codes[1..])
 }
 
-spec fn char_of(code: Int) -> Char? {
-  if 0 <= code <= 0x10ffff { Char.of(u32(code)) } else { none }
+pub spec fn pending_after(pending: Pending, codes: [Int]) -> Pending {
+  code = codes.first() else return pending
+  pending_after(pending.followed_by(char_of(code)).pending, codes[1..])
 }
 
-spec fn by_roles(text: [u8]) -> [u8] {
-  utf8_chars(text).flat_map(code => if char_of(code) is some(char) { by_role(char) } else { [] })
+// Valid text has no code that needs the replacement character.
+spec fn char_of(code: Int) -> Char {
+  if 0 <= code <= 0x10ffff and Char.of(u32(code)) is some(char) { char } else { '\u{fffd}' }
 }
 
-spec fn by_role(char: Char) -> [u8] {
-  match role_of(char) {
-    :invisible => []
-    :between_words => [gap]
-    :in_word => "{char}".bytes
-    :whole_word => " {char} ".bytes
-  }
-}
-
-pub proof fn simplifies_in_pieces(first: [u8], rest: [u8]) {
+pub proof fn simplifies_in_pieces(pending: Pending, first: [u8], rest: [u8]) {
   require is_utf8(first)
-  claim simple(first + rest) == simple(first) + simple(rest)
+  claim simple_after(pending, first + rest)
+    == text_after(pending, utf8_chars(first))
+      + simple_after(pending_after(pending, utf8_chars(first)), rest)
+
+  utf8_chars_join(first, rest)
+  reads_in_pieces(pending, utf8_chars(first), utf8_chars(rest))
+}
+
+proof fn reads_in_pieces(pending: Pending, first: [Int], rest: [Int]) {
+  decreases first.size
+
+  spec between = pending_after(pending, first)
+  claim text_after(pending, first + rest) == text_after(pending, first) + text_after(between, rest)
+  claim pending_after(pending, first + rest) == pending_after(between, rest)
+
+  if first.first() is some(code) {
+    reads_in_pieces(pending.followed_by(char_of(code)).pending, first[1..], rest)
+  }
 }
