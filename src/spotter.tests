@@ -52,6 +52,9 @@ test is_spotted {
   "vâ\u{323}n chuyển", "vận chuyển"            => true
   "ค\u{e49}\u{e38}ม", "คุ้ม"                     => true
   "Mug \u{301}Sale", "sale"                    => true
+  "İNDİRİM", "indirim"                         => true
+  "FIRSAT", "fırsat"                           => true
+  "ΔΩΡΕΑΝ", "δωρεάν"                           => true
   "", "sale"                                   => false
 }
 
