@@ -149,6 +149,33 @@ test "a letter is the same in either case, and whether or not its accents are ty
   }
 }
 
+// How a word is put in capitals. Turkish keeps the dot of an i, and Greek drops its accents.
+fn capital_forms(word: Str) -> List<Text> {
+  usual = unicode.upper(word)
+  if word.chars.all(char => unicode.script(char) is :greek) {
+    letters = unicode.nfd(usual).chars.filter(char => unicode.is_letter(char))
+    [usual, letters.map(letter => "{letter}").join("")]
+  } else {
+    [usual, unicode.upper(word.replace("i", "İ"))]
+  }
+}
+
+test "a letter matches each language's capital for it" {
+  unmatched = chars_with("Cased_Letter").filter(letter => {
+    capital_forms("{letter}").any(capital => simplified(capital) != simplified("{letter}"))
+  })
+
+  expect unmatched == []
+}
+
+test "in other languages, an accent makes a different letter" {
+  accented = chars_with(each("sc=Latin", "sc=Cyrillic"))
+    .map(letter => unicode.nfd("{letter}"))
+    .filter(parts => parts.char_count() > 1 and parts != unicode.nfd("İ"))
+  expect accented.size > 50
+  expect accented.filter(parts => is_spotted(parts, "{parts.char_list()[0]}")) == []
+}
+
 test "any character is the same as the parts that Unicode defines it by" {
   chars = chars_with(each("Mark", "Symbol", "Punctuation", "Number", "Devanagari", "Arabic"))
   expect chars.count(char => spaced("a{char}a") != spaced(unicode.nfd("a{char}a"))) == 0
