@@ -8,9 +8,6 @@
   have both.
 - **Is a claim in a product's own name a claim?** We took the safer answer, yes. If "sale" is a
   declared claim, "Garage Sale Sign" can't be named in a headline unless it's on sale.
-- **Will there be ads in Turkish or Vietnamese?** Letters are compared one at a time, by rules that
-  are the same for every language. So "İNDİRİM" doesn't match the claim "indirim".
-  Until that's decided, declare both spellings.
 - **Are 64 bits enough for a count?** We assumed so. If 2^63 - 1 headlines or more fit, the product
   is refused at that limit, and never given a wrong count.
 
@@ -39,6 +36,7 @@
   Japanese, Korean, Thai, Lao, Khmer and Burmese. Invisible characters are ignored, and accents
   aren't. A wide form of a letter, a digit or one of those signs matches the usual form. So do a
   Kangxi radical, the Arabic percent sign and a stretched Arabic word.
+- So that case never matters, i, ı, I and İ are all one letter, and Greek accents are ignored.
 - Up to four marks on a letter match in any order that Unicode calls the same. An accent with no
   letter before it is ignored.
 - In the scripts listed above, a claim also matches inside a longer word, or with a mark after its last letter.

@@ -52,7 +52,20 @@ pub data Pending {
 }
 
 // What the next mark would be on.
-pub type Base = no_letter | letter
+pub type Base = no_letter | letter_i | greek_letter | other_letter
+
+fn base_for(letter: Char) -> Base {
+  if letter == 'i' { return :letter_i }
+  if unicode.script(letter) is :greek { :greek_letter } else { :other_letter }
+}
+
+// Whether the mark makes a different word. It doesn't if it comes and goes with the case.
+table mark_matters(base: Base, mark: Char) -> Bool {
+  :no_letter    | _         => false
+  :letter_i     | '\u{307}' => false  // In Turkish, a capital i has a dot.
+  :greek_letter | _         => false  // Greek has no accents in capitals.
+  _             | _         => true
+}
 
 pub data Piece { text: Text, pending: Pending }
 
@@ -132,7 +145,7 @@ fn Piece.write(edit self, char: Char) {
 fn Piece.write_caseless(edit self, char: Char) {
   role = role_of(char)
   if role is :in_word and is_mark(char) {
-    if @pending.base is :letter { @text.push_char(char) }
+    if mark_matters(@pending.base, char) { @text.push_char(char) }
     return
   }
 
@@ -143,13 +156,14 @@ fn Piece.write_caseless(edit self, char: Char) {
     :whole_word => @text.add(" {char} ")
   }
 
-  @pending.base = if role is :in_word { :letter } else { :no_letter }
+  @pending.base = if role is :in_word { base_for(char) } else { :no_letter }
 }
 
 fn plainer_form(char: Char) -> Text {
   match char {
     '\u{640}' => ""   // Arabic's tatweel only stretches a word.
     '\u{66a}' => "%"  // Arabic's percent sign.
+    'ı' => "i"        // Either may be the small form of I.
     'ℹ' => " "        // The one emoji that Unicode calls a letter.
     else => if may_have_usual_form(char) { unicode.nfkd("{char}") } else { unicode.nfd("{char}") }
   }
