@@ -138,3 +138,10 @@ fn bad_input_is_named_and_no_ad_is_submitted() {
         "101: `stock` has to be a flag\n"
     );
 }
+
+#[test]
+fn an_ad_goes_to_the_sku_as_the_catalog_spells_it() {
+    let rows = format!("{HEADER}\n007\tMug\t\t\t\t\n7\tCup\t\t\t\t\n");
+    let (_, output, _) = campaign(&[GRAMMAR, &saved("zeros.tsv", &rows), "7", "9", "1"]);
+    assert_eq!(output, "007\t#0 of 1\tGet Mug\n7\t#0 of 1\tGet Cup\n");
+}
