@@ -65,9 +65,10 @@ fn an_ad_makes_a_claim_only_if_its_row_backs_it_up() {
     for stock in ["", "-1", "0", "9", "10"] {
         for discount in ["", "0", "15"] {
             for ships_free in ["", "false", "true"] {
-                let sku = rows.len();
+                // Many of these are the same number, and differ only in how it's padded.
+                let sku = format!("{:01$}", rows.len() % 5, 1 + rows.len() / 5);
                 catalog += &format!("{sku}\tMug\t\t{stock}\t{discount}\t{ships_free}\r\n");
-                rows.push((sku.to_string(), stock, discount, ships_free));
+                rows.push((sku, stock, discount, ships_free));
             }
         }
     }
