@@ -5,7 +5,9 @@ use stet_adfit::{Product, Value};
 const HEADER: &str = "sku\tname\tbrand\tstock\tdiscount\tships_free";
 
 pub struct Item {
-    pub sku: u64,
+    /// As the catalog spells it, with any leading zeros.
+    pub sku: String,
+    pub seed: u64,
     pub product: Product,
 }
 
@@ -28,7 +30,8 @@ fn parse_item(line: &str) -> Result<Item, String> {
         return Err("expected a cell for each column".into());
     }
 
-    let sku = cells[0].parse().map_err(|_| "bad sku")?;
+    let sku = cells[0].to_string();
+    let seed = sku.parse().map_err(|_| "bad sku")?;
     let details = HEADER
         .split('\t')
         .zip(cells)
@@ -42,6 +45,7 @@ fn parse_item(line: &str) -> Result<Item, String> {
 
     Ok(Item {
         sku,
+        seed,
         product: Product { details },
     })
 }

@@ -43,7 +43,7 @@ fn run() -> Result<(), Box<dyn Error>> {
         }
 
         // Each product has its own seed, or similar products would all get the same choices.
-        for ad in headlines.sample(ads, seed.rotate_left(32) ^ item.sku)? {
+        for ad in headlines.sample(ads, seed.rotate_left(32) ^ item.seed)? {
             writeln!(
                 output,
                 "{}\t#{} of {count}\t{}",
