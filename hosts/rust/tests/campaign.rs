@@ -146,3 +146,22 @@ fn an_ad_goes_to_the_sku_as_the_catalog_spells_it() {
     let (_, output, _) = campaign(&[GRAMMAR, &saved("zeros.tsv", &rows), "7", "9", "1"]);
     assert_eq!(output, "007\t#0 of 1\tGet Mug\n7\t#0 of 1\tGet Cup\n");
 }
+
+/// Runs the job on some rows, of which the library refuses one.
+fn run_with_a_refused_row(rows: usize, refused: usize) -> (i32, String, String) {
+    let row = |sku| {
+        format!(
+            "{sku}\tMug\t\t{}\t\t\n",
+            if sku == refused { "3" } else { "" }
+        )
+    };
+    let catalog = format!("{HEADER}\n{}", (0..rows).map(row).collect::<String>());
+    let grammar = saved("refused.grammar", r#"flag stock headline = "Shop""#);
+    campaign(&[&grammar, &saved("refused.tsv", &catalog), "30", "2", "1"])
+}
+
+#[test]
+fn a_refused_product_stops_the_job_before_any_ad_is_submitted() {
+    let refusal = (1, "".into(), "1: `stock` has to be a flag\n".into());
+    assert_eq!(run_with_a_refused_row(2, 1), refusal);
+}
