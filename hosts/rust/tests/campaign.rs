@@ -162,6 +162,14 @@ fn run_with_a_refused_row(rows: usize, refused: usize) -> (i32, String, String) 
 
 #[test]
 fn a_refused_product_stops_the_job_before_any_ad_is_submitted() {
-    let refusal = (1, "".into(), "1: `stock` has to be a flag\n".into());
-    assert_eq!(run_with_a_refused_row(2, 1), refusal);
+    // The longest catalog has more ads than a buffer would hold back.
+    for rows in [2, 3, 5000] {
+        for refused in [0, rows / 2, rows - 1] {
+            let message = format!("{refused}: `stock` has to be a flag\n");
+            assert_eq!(
+                run_with_a_refused_row(rows, refused),
+                (1, "".into(), message)
+            );
+        }
+    }
 }
