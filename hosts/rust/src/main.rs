@@ -3,7 +3,7 @@
 mod catalog;
 
 use std::error::Error;
-use std::io::{self, BufWriter, Write};
+use std::io::{self, Write};
 use std::process::ExitCode;
 use std::{env, fs};
 
@@ -31,7 +31,9 @@ fn run() -> Result<(), Box<dyn Error>> {
     };
 
     let grammar = load(grammar_path, Grammar::compile)?;
-    let mut output = BufWriter::new(io::stdout().lock());
+
+    // Nothing is submitted until every product has been accepted.
+    let mut output = Vec::new();
     for item in load(catalog_path, catalog::parse)? {
         let headlines = grammar
             .headlines(&item.product, limit)
@@ -52,7 +54,7 @@ fn run() -> Result<(), Box<dyn Error>> {
         }
     }
 
-    Ok(output.flush()?)
+    Ok(io::stdout().write_all(&output)?)
 }
 
 fn load<T, E: std::fmt::Display>(path: &str, parse: fn(&str) -> Result<T, E>) -> Result<T, String> {
