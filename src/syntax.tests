@@ -67,8 +67,9 @@ test mistake_in {
 }
 
 test "deep nesting is refused" {
-  line = each("x = " + "(".repeat(5000), `x = "" if ` + "not ".repeat(5000))
-  expect mistake_in(line).ends_with("this is nested more than 100 deep")
+  depth = each(100, 5000)
+  line = each("x = " + "(".repeat(depth), `x = "" if ` + "not ".repeat(depth))
+  expect mistake_in(line).ends_with("this is nested 100 or more deep")
 }
 
 // Unicode's mandatory breaks. Word processors write some of them for a soft return.
