@@ -44,7 +44,7 @@ pub fn parse(source: Str) -> Syntax {
   var parser = Parser { input: scan.new(text, scan.Comments { line: "#" }) }
   while parser.input.skip_to_token() is not none {
     parser.statement() catch TooDeep(_) {
-      fail parser.input.error("this is nested more than {max_nesting} deep")
+      fail parser.input.error("this is nested {max_nesting} or more deep")
     }
   }
 
