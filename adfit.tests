@@ -178,3 +178,9 @@ test "a claim matches each order of its marks that means the same, even across p
       == texts(source, mug(), 9).filter(text => unicode.nfc(text) != unicode.nfc(words))
   }
 }
+
+test "a long row of choices among marks is counted without listing them" {
+  row = " (\"\u{301}\" | \"\u{323}\")".repeat(60)
+  grammar = Grammar.compile(`flag backed  claim "sale" if backed  headline = "o"` + row)
+  expect grammar.headlines(mug(), 61).count() == 1 << 60
+}
