@@ -8,6 +8,19 @@
   have both.
 - **Is a claim in a product's own name a claim?** We took the safer answer, yes. If "sale" is a
   declared claim, "Garage Sale Sign" can't be named in a headline unless it's on sale.
+- **Is a blank text "not known" in a condition?** We took it as a value, so that `coupon == ""` can be
+  met. But then a blank `warranty` supports `warranty != "none"`. A caller has to leave out what it
+  doesn't know, as the campaign job does for an empty cell. Or a blank could support nothing.
+- **Might anyone disguise a claim in the catalog, as an outside seller could?** We assumed not. "sale"
+  doesn't match "ⓈⒶⓁⒺ", "sᴀʟᴇ", a lookalike from another alphabet, letters that are underlined by
+  marks, or text that a direction override turns around. Nor is 🆓 "free". Stopping all of those would
+  take a list of the characters that a detail may have.
+- **Should a claim match however its words are split?** It doesn't, since "sale" would then cover
+  "Wholesale". So "FreeShipping", "Sale50", "U.S.A." and "$1,000" don't match "free shipping", "sale",
+  "USA" and "$1000". Nor does a French word whose capitals have lost their accents. Declare each one.
+- **Should more signs count in a claim?** Only `%` and currency signs do. So the claim "#1" also removes
+  "Only 1 Left", and "½ price" removes any headline with "price". Making them words would let "No. 1"
+  past "#1".
 - **Are 64 bits enough for a count?** We assumed so. If 2^63 - 1 headlines or more fit, the product
   is refused at that limit, and never given a wrong count.
 
@@ -31,16 +44,18 @@
 - If a grammar can say nothing at all, the empty headline is counted like any other.
 - Words that are declared in several claims need all of those conditions.
 - A claim matches across any punctuation, so "Sugar-Free, Shipping Now" counts as "free shipping".
-  It doesn't match words that are run together, as in "FreeShipping".
 - In a claim, `%` and each currency sign is a word, and so is each letter or mark of Chinese,
   Japanese, Korean, Thai, Lao, Khmer and Burmese. Invisible characters are ignored, and accents
   aren't. A wide form of a letter, a digit or one of those signs matches the usual form. So do a
   Kangxi radical, the Arabic percent sign and a stretched Arabic word.
+- In the scripts from Chinese to Burmese, a claim also matches inside a longer word, or with a mark
+  after its last letter. In Korean it may end inside a syllable, so "특가" covers "특강".
 - So that case never matters, i, ı, I and İ are all one letter, and Greek accents are ignored.
 - Up to four marks on a letter match in any order that Unicode calls the same. An accent with no
   letter before it is ignored.
-- In the scripts listed above, a claim also matches inside a longer word, or with a mark after its last letter.
 - Any of Unicode's line breaks ends a line of a grammar, so a phrase can't have one in it.
 - A grammar is refused if its brackets or a condition nest 100 deep, if its rules nest some hundreds
   deep, or if it has over about 300,000 phrases once each rule is written out wherever it's used.
   `Grammar::compile_within` changes the last of those limits.
+- The campaign job submits nothing if any product is refused. A SKU has to be a number, and keeps its
+  leading zeros. Each row is taken by itself, even if another has the same SKU.

@@ -114,10 +114,11 @@ The proofs are about calls that return. They take on trust the claims of Stet's 
 - **Reading a grammar's text,** including that the parser keeps each `if` and `claim`, and that a
   good grammar isn't refused. Random grammars, with random conditions and claims, are compared with
   a model that lists every headline.
-- **Simplifying a character:** whether it's part of a word, a word by itself, a gap or invisible, and
-  what it becomes without its case (src/words.stet). A slip there could let a claim through with
-  every proof still true. The tests go through whole Unicode scripts and categories, and compare
-  mixed text with a plain search. NOTES.md has the spellings that are known not to match.
+- **Simplifying a character:** whether it's part of a word, a word by itself, a gap or invisible,
+  what it becomes without its case, and which of its marks count, in what order (src/words.stet). A
+  slip there could let a claim through with every proof still true. The tests go through whole
+  Unicode scripts and categories, and compare mixed text with a plain search. NOTES.md has the
+  spellings that are known not to match.
 - Which texts are blank.
 - That `compile`, `headlines` and `sample` don't abort. Indexes, sizes and the links between a
   graph's steps are checked as they run, so a bug there would abort the call.
@@ -132,5 +133,13 @@ product, the paths with unsupported claims are cut out (src/screening.stet), and
 the number of ways to finish from it in each amount of room (src/tally.stet). Fetching a number is
 then one walk down the graph (src/numbering.stet).
 
-Counting and drawing 15 ads took about 10 µs a product with the demo's grammar, and 180 µs with 330
-phrases, a limit of 90 and some 10^13 headlines.
+Counting took about 7 µs a product with the demo's grammar, and 200 µs with 330 phrases and a limit
+of 90, or 600 µs in Thai.
+
+Only compile grammars that you trust, since the limit on their size doesn't cover these costs:
+
+- Each byte of the claims' words takes up to 2 KB.
+- If many options each begin a different claim, what follows is copied for each. With 1,000 of those
+  before a choice of 1,000 phrases, a product took 0.3 s and 230 MB.
+- Each choice keeps a count for each length up to the limit. With 16,000 optional phrases in a row
+  and a limit that lets them all fit, that took 1 GB.

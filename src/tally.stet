@@ -49,7 +49,7 @@ pub fn Tally.after(self, length: Size) -> Tally {
 }
 
 // Returns the tally of a choice among some of the tallies, for rooms up to the limit. Its size
-// depends on how much the lengths differ, so a generous limit costs nothing.
+// depends on how much the lengths differ, so room beyond the longest costs nothing.
 pub fn Tally.of_choice(tallies: [Tally], options: [Size], limit: Size) -> Tally {
   claim every room in 0..=limit {
     result.at(room) == min(total(tallies, options, room), ceiling)
