@@ -52,8 +52,6 @@ pub fn Spotter.new(wordings: [Text]) -> Spotter {
 
   // A state's fallback always comes before it, and so has its node already.
   while nodes.size < prefixes.size {
-    invariant 1 <= nodes.size <= prefixes.size and prefixes.size >= 2
-
     // Each node that's been added is finished.
     invariant are_prefixes(patterns, prefixes) and are_nodes(patterns, prefixes, nodes)
 

@@ -34,7 +34,6 @@ pub proof fn simplifies_in_pieces(pending: Pending, first: [u8], rest: [u8]) {
     == text_after(pending, utf8_chars(first))
       + simple_after(pending_after(pending, utf8_chars(first)), rest)
 
-  utf8_chars_join(first, rest)
   reads_in_pieces(pending, utf8_chars(first), utf8_chars(rest))
 }
 
