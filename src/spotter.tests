@@ -146,6 +146,7 @@ test "a letter is the same in either case, and whether or not its accents are ty
   for letter in chars_with("Cased_Letter") + chars_with("Hiragana") + chars_with("Katakana") {
     expect simplified(unicode.lower("{letter}")) == simplified("{letter}")
     expect simplified(unicode.nfd("{letter}")) == simplified("{letter}")
+    expect simplified(unicode.nfkd("{letter}")) == simplified("{letter}") or letter == 'ℹ'
   }
 }
 
