@@ -13,8 +13,8 @@
   doesn't know, as the campaign job does for an empty cell. Or a blank could support nothing.
 - **Might anyone disguise a claim in the catalog, as an outside seller could?** We assumed not. "sale"
   doesn't match "ⓈⒶⓁⒺ", "sᴀʟᴇ", a lookalike from another alphabet, letters that are underlined by
-  marks, or text that a direction override turns around. Nor is 🆓 "free". Stopping all of those would
-  take a list of the characters that a detail may have.
+  marks, or text that a direction override turns around. Nor is a symbol such as 🆓 or ㌽ read as its
+  word. Stopping all of those would take a list of the characters that a detail may have.
 - **Should a claim match however its words are split?** It doesn't, since "sale" would then cover
   "Wholesale". So "FreeShipping", "Sale50", "U.S.A." and "$1,000" don't match "free shipping", "sale",
   "USA" and "$1000". Nor does a French word whose capitals have lost their accents. Declare each one.

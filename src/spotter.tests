@@ -146,8 +146,12 @@ test "a letter is the same in either case, and whether or not its accents are ty
   for letter in chars_with("Cased_Letter") + chars_with("Hiragana") + chars_with("Katakana") {
     expect simplified(unicode.lower("{letter}")) == simplified("{letter}")
     expect simplified(unicode.nfd("{letter}")) == simplified("{letter}")
-    expect simplified(unicode.nfkd("{letter}")) == simplified("{letter}") or letter == 'ℹ'
   }
+}
+
+test "each cased letter that isn't an emoji matches its usual form" {
+  letters = chars_with("Cased_Letter")
+  expect letters.filter(char => simplified(unicode.nfkd("{char}")) != simplified("{char}")) == ['ℹ']
 }
 
 // How a word is put in capitals. Turkish keeps the dot of an i, and Greek drops its accents.

@@ -139,6 +139,7 @@ fn Piece.settle(edit self) {
 // Case is dropped last, since that turns one mark, Greek's subscript iota, into a letter.
 fn Piece.write(edit self, char: Char) {
   if Int(char) < 128 { return @write_caseless(char.lower_ascii()) }
+  if char == 'ı' { return @write_caseless('i') }  // Either may be the small form of I.
   for caseless in unicode.fold_full("{char}").chars { @write_caseless(caseless) }
 }
 
@@ -163,7 +164,6 @@ fn plainer_form(char: Char) -> Text {
   match char {
     '\u{640}' => ""   // Arabic's tatweel only stretches a word.
     '\u{66a}' => "%"  // Arabic's percent sign.
-    'ı' => "i"        // Either may be the small form of I.
     'ℹ' => " "        // The one emoji that Unicode calls a letter.
     else => if may_have_usual_form(char) { unicode.nfkd("{char}") } else { unicode.nfd("{char}") }
   }
