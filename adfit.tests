@@ -184,3 +184,41 @@ test "a long row of choices among marks is counted without listing them" {
   grammar = Grammar.compile(`flag backed  claim "sale" if backed  headline = "o"` + row)
   expect grammar.headlines(mug(), 61).count() == 1 << 60
 }
+
+fn tent_with(warranty: Str) -> Product {
+  product_with([("name", :text("Tent")), ("warranty", :text(warranty))])
+}
+
+test "a blank warranty doesn't support a claim of one" {
+  source = `text name, warranty  claim "warranty" if warranty != "none"`
+    + ` headline = name [" with Warranty"]`
+  item = tent_with(each("", " ", "\u{200b}", "none"))
+  expect texts(source, item, 30) == ["Tent"]
+  expect Grammar.compile(source).headlines(item, 30).variant(0)
+    == Variant { number: 0, text: "Tent", choices: [1] }
+
+  expect texts(source, tent_with("2 years"), 30) == ["Tent with Warranty", "Tent"]
+}
+
+test "a blank text isn't known under not, and or or, and any other keeps its spaces" {
+  source = `text code  flag on_sale  headline = "A" if not code == "X"`
+    + ` | "B" if code != "X" or on_sale | "C" if code != "X" and on_sale`
+  expect texts(source, product_with([("on_sale", :flag(true)), ("code", :text(""))]), 30) == ["B"]
+  expect texts(source, product_with([("on_sale", :flag(true)), ("code", :text(" X"))]), 30)
+    == ["A", "B", "C"]
+}
+
+test "a condition can ask that a text isn't blank, but not that it is" {
+  source = `text coupon  headline = "Use Your Coupon" if coupon != "" | "Shop"`
+  expect texts(source, product_with([("coupon", :text("W5"))]), 30) == ["Use Your Coupon", "Shop"]
+  expect texts(source, product_with([("coupon", :text(" "))]), 30) == ["Shop"]
+  expect Grammar.compile(source.replace(`!= ""`, each(`== ""`, `== " "`))) fails :invalid(_)
+}
+
+test "a blank text is still the wrong kind for a number or a flag" {
+  declared: Kind = each(:number, :flag)
+  source = "{declared.name} stock  headline = \"Shop\""
+  expect texts(source, product_with([("stock", :text(""))]), 30) fails ProductError.wrong_kind(
+    WrongKind { name: "stock", declared }
+  )
+}
