@@ -6,7 +6,7 @@ import ./src/graph { Graph }
 import ./src/meaning { allowed_headline }
 import ./src/numbering { Numbering, Variant }
 import ./src/paths { Combination, Paths }
-import ./src/product { Kind, Product, is_true }
+import ./src/product { Condition, Kind, Product, is_true }
 import ./src/sample
 import ./src/screening
 import ./src/spotter { Spotter }
@@ -185,7 +185,7 @@ spec fn Headlines.offers(self, found: Variant) -> Bool {
     and @numbering.number_of(found.choices) == found.number
 }
 
-// No customer reads a declared claim that's false, whatever the catalog has left out.
+// No customer reads a declared claim that's false, whatever the catalog has left out or blank.
 pub proof fn no_headline_misleads(headlines: Headlines, found: Variant, real: Product) {
   require headlines.offers(found), headlines.product.describes(real)
   claim every declared in headlines.syntax.claims {
@@ -193,6 +193,18 @@ pub proof fn no_headline_misleads(headlines: Headlines, found: Variant, real: Pr
   } by {
     product.verdict_is_sound(headlines.product, declared.condition, real)
   }
+}
+
+// Products that differ only in whether a detail is blank or missing are allowed the same headlines.
+pub proof fn blank_is_like_missing(parsed: Syntax, a: Product, b: Product, choices: [Size]) {
+  require a.describes(b), b.describes(a)
+  claim allowed_headline(parsed, a, choices) == allowed_headline(parsed, b, choices)
+
+  prove every condition: Condition { a.verdict(condition) == b.verdict(condition) } by {
+    product.verdict_ignores_blanks(a, b, condition)
+  }
+
+  meaning.follows_alike(:rule(parsed.headline), parsed.rules, parsed.parts, a, b, choices)
 }
 
 pub proof fn numbers_select_different_choices(headlines: Headlines, a: Int, b: Int) {

@@ -84,3 +84,46 @@ spec fn weight(pattern: Pattern) -> Int {
     :sequence(inner) | :choice(inner) => 1 + inner.sum(item => weight(item))
   }
 }
+
+// A product only matters to a pattern through what each part says for it.
+pub proof fn follows_alike(
+  pattern: Pattern,
+  rules: [Pattern],
+  parts: [Part],
+  a: Product,
+  b: Product,
+  choices: [Size],
+) {
+  require every part in parts { said_by(part, a) == said_by(part, b) }
+  decreases (rules.size, weight(pattern), 0)
+  claim follow(pattern, rules, parts, a, choices) == follow(pattern, rules, parts, b, choices)
+
+  match pattern {
+    :rule(rule) if rule < rules.size =>
+      follows_alike(rules[rule], rules[..rule], parts, a, b, choices)
+    :choice(options) if choices.first() is some(choice) and choice < options.size =>
+      follows_alike(options[choice], rules, parts, a, b, choices[1..])
+    :sequence(items) => follows_each_alike(items, rules, parts, a, b, choices)
+    else => {}
+  }
+}
+
+proof fn follows_each_alike(
+  items: [Pattern],
+  rules: [Pattern],
+  parts: [Part],
+  a: Product,
+  b: Product,
+  choices: [Size],
+) {
+  require every part in parts { said_by(part, a) == said_by(part, b) }
+  decreases (rules.size, items.sum(item => weight(item)), 1)
+  claim follow_each(items, rules, parts, a, choices) == follow_each(items, rules, parts, b, choices)
+
+  if items.size > 0 {
+    follows_alike(items[0], rules, parts, a, b, choices)
+    if follow(items[0], rules, parts, a, choices) is some(first) {
+      follows_each_alike(items[1..], rules, parts, a, b, first.unused)
+    }
+  }
+}

@@ -51,7 +51,7 @@ fn is_unseen(char: Char) -> Bool {
 
 // Returns whether the product's data shows that the condition is true.
 pub fn Product.supports(self, condition: Condition) -> Bool {
-  // It's true of the real product, whatever the details that are missing turn out to be.
+  // It's true of the real product, whatever its missing and blank details turn out to be.
   claim if result {
     every real: Product {
       if @describes(real) { is_true(condition, real) }
@@ -60,7 +60,7 @@ pub fn Product.supports(self, condition: Condition) -> Bool {
 
   claim result == (@verdict(condition) == true)
 
-  // If no detail is missing, a true condition is never refused.
+  // If no detail is missing or blank, a true condition is never refused.
   claim if @covers(condition) { result == is_true(condition, self) }
 
   proof full_data_gives_a_verdict(self, condition)
@@ -105,9 +105,20 @@ pub spec fn Value.is_of(self, kind: Kind) -> Bool {
   (self, kind) is (:text(_), :text) | (:number(_), :number) | (:flag(_), :flag)
 }
 
-// Whether the real product has every detail that this one gives.
+// Whether the data says what a detail is. A blank says no more than a missing one does.
+pub spec fn Product.knows(self, name: Str) -> Bool {
+  match @details.get(name) {
+    some(:text(text)) => can_be_seen(text)
+    some(_) => true
+    none => false
+  }
+}
+
+// Whether the real product has every detail that this one knows.
 pub spec fn Product.describes(self, real: Product) -> Bool {
-  every name, value in @details { real.details.get(name) == value }
+  every name, value in @details {
+    if @knows(name) { real.details.get(name) == value }
+  }
 }
 
 // What a condition means, in ordinary logic.
@@ -136,7 +147,7 @@ pub spec fn Product.spelling(self, name: Str) -> [u8]? {
   }
 }
 
-// What a condition means when details may be missing: true, false, or none if the data leaves it
+// What a condition means when details may be unknown: true, false, or none if the data leaves it
 // open.
 pub spec fn Product.verdict(self, condition: Condition) -> Bool? {
   match condition {
@@ -157,11 +168,11 @@ pub spec fn Product.verdict(self, condition: Condition) -> Bool? {
   }
 }
 
-// Whether the product has every detail that the condition asks about.
+// Whether the product knows every detail that the condition asks about.
 pub spec fn Product.covers(self, condition: Condition) -> Bool {
   match condition {
     :is_set(name) => @details.get(name) is some(:flag(_))
-    :has_text(name, _) => @details.get(name) is some(:text(_))
+    :has_text(name, _) => @details.get(name) is some(:text(_)) and @knows(name)
     :compares(name, _, _) => @details.get(name) is some(:number(_))
     :opposite(inner) => @covers(inner)
     :all_of(terms) | :any_of(terms) => every term in terms { @covers(term) }
@@ -175,4 +186,9 @@ proof fn full_data_gives_a_verdict(product: Product, condition: Condition) {
 pub proof fn verdict_is_sound(product: Product, condition: Condition, real: Product) {
   require product.describes(real)
   claim if product.verdict(condition) is some(outcome) { is_true(condition, real) == outcome }
+}
+
+pub proof fn verdict_ignores_blanks(a: Product, b: Product, condition: Condition) {
+  require a.describes(b), b.describes(a)
+  claim a.verdict(condition) == b.verdict(condition)
 }

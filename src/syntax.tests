@@ -66,6 +66,15 @@ test mistake_in {
   `x = "a" if stock > 4.99`  => "20: expected a whole number that fits in 64 bits"
 }
 
+test "== with a blank text is refused wherever it is, and != isn't" {
+  before = each(`headline = "a" if`, `unused = "a" if not`, `claim "a" if a or b and`)
+  blank = each("", " ", "\t", "\u{a0}\u{200b}")
+  expect mistake_in("{before} name == \"{blank}\"")
+    == "{before.size + 10}: a blank counts as not known, so == can never match one"
+
+  expect condition_of("name != \"{blank}\"") == :opposite(:has_text("name", blank))
+}
+
 test "deep nesting is refused" {
   depth = each(100, 5000)
   line = each("x = " + "(".repeat(depth), `x = "" if ` + "not ".repeat(depth))

@@ -10,6 +10,10 @@ type Name = mug | accented | boastful | suggestive | blank
 // What the catalog knows about a product.
 data Facts { name: Name?, on_sale: Bool?, ships_free: Bool?, stock: u8? }
 
+fn Facts.known_name(self) -> Name? {
+  if @name == :blank { none } else { @name }
+}
+
 data Listed { text: Text, choices: List<Size> }
 
 // Some of a grammar, and all that it can say about the product.
@@ -124,10 +128,12 @@ fn Writer.term(edit self, depth: Size) -> Test {
 
 fn Writer.name_test(edit self) -> Test {
   wanted = Name.all[@rng.below(Name.all.size)]
-  if @rng.below(2) == 0 {
-    testing("name == \"{spelling(wanted)}\"", @facts.name.map(name => name == wanted))
+
+  // A grammar that has `==` with a blank is refused.
+  if wanted != :blank and @rng.below(2) == 0 {
+    testing("name == \"{spelling(wanted)}\"", @facts.known_name().map(name => name == wanted))
   } else {
-    testing("name != \"{spelling(wanted)}\"", @facts.name.map(name => name != wanted))
+    testing("name != \"{spelling(wanted)}\"", @facts.known_name().map(name => name != wanted))
   }
 }
 
@@ -152,10 +158,7 @@ fn Writer.option(edit self, depth: Size) -> Piece {
 
 fn Writer.leaf(edit self) -> Piece {
   match @rng.below(10) {
-    0 => saying(
-      "name",
-      if @facts.name == :blank { none } else { @facts.name.map(n => "{spelling(n)}") },
-    )
+    0 => saying("name", @facts.known_name().map(name => "{spelling(name)}"))
     1 => saying(`"{stock} left"`, @facts.stock.map(stock => "{stock} left"))
     2 | 3 if not @rules.is_empty() => {
       rule = @rng.below(@rules.size)
@@ -300,6 +303,23 @@ test "random claims remove the headlines that make them unsupported" (facts: Fac
       fitting = honest.filter(listed => listed.text.char_list().size <= limit)
       expect fetch_all(grammar.source + declared.source, facts, limit) == fitting
     }
+  }
+}
+
+test "a blank detail gives the headlines, numbers and samples that a missing one does" (
+  facts: Facts,
+  seed: u32,
+) {
+  missing = Facts { ..facts, name: none }
+  for round, blank in ["", " ", "\t\n", "\u{a0}\u{200b}"] {
+    piece = random_grammar(missing, Int(seed) * 4 + round, "")
+    declared = random_claims(missing, Int(seed) * 4 + round, piece.listing)
+    grammar = Grammar.compile(piece.source + declared.source)
+
+    var item = product_of(missing)
+    expected = grammar.headlines(item, 30).sample(1 << 56, seed)
+    item.details["name"] = :text(blank)
+    expect grammar.headlines(item, 30).sample(1 << 56, seed) == expected
   }
 }
 
