@@ -8,9 +8,6 @@
   have both.
 - **Is a claim in a product's own name a claim?** We took the safer answer, yes. If "sale" is a
   declared claim, "Garage Sale Sign" can't be named in a headline unless it's on sale.
-- **Is a blank text "not known" in a condition?** We took it as a value, so that `coupon == ""` can be
-  met. But then a blank `warranty` supports `warranty != "none"`. A caller has to leave out what it
-  doesn't know, as the campaign job does for an empty cell. Or a blank could support nothing.
 - **Might anyone disguise a claim in the catalog, as an outside seller could?** We assumed not. "sale"
   doesn't match "ⓈⒶⓁⒺ", "sᴀʟᴇ", a lookalike from another alphabet, letters that are underlined by
   marks, or text that a direction override turns around. Nor is a symbol such as 🆓 or ㌽ read as its
@@ -33,13 +30,16 @@
 4. Each number below the count gives a different combination of choices.
 5. The count is exact: every allowed combination that fits has a number.
 6. A sample has no repeats, and the same seed gives the same sample.
+7. A product with a blank text detail gets exactly the headlines, numbers and samples that it would
+   get without that detail.
 
 ## Other rules
 - A detail goes into a headline exactly as it's given, with any spaces or control characters. A
   number is written in plain digits, so pass a price to show as a text.
-- A text is blank if it has only spaces, control characters and invisible characters.
+- A text is blank if it has only spaces, control characters and invisible characters. One that's
+  given for a number or a flag is of the wrong kind, like any other text.
 - A detail that the grammar doesn't declare is ignored.
-- `==` compares texts exactly, including their case.
+- A text that isn't blank is compared exactly, including its case and its spaces.
 - A missing detail doesn't matter if the others settle the condition, as in `a or b` when `a` is true.
 - If a grammar can say nothing at all, the empty headline is counted like any other.
 - Words that are declared in several claims need all of those conditions.

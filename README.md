@@ -81,7 +81,10 @@ fn main() -> Result<(), Box<dyn std::error::Error>> {
 
 A condition is a flag, a comparison such as `stock >= 10` or `brand != "Fjell"`, or several of those
 with `not`, `and`, `or` and parentheses. Missing data supports nothing: if `recalled` isn't given,
-`not recalled` isn't met. A phrase is left out if a detail in it is missing or blank.
+`not recalled` isn't met. A phrase is left out if a detail in it is missing.
+
+A blank text is not known, exactly as if it were missing. So `coupon != ""` is met by just the
+products whose coupon isn't blank. `coupon == ""` could never be met, and is refused.
 
 **Declare each claim that matters,** since an `if` is easy to forget. A `claim` also covers words
 that come together from several phrases, or from a product's own name. It matches whole words,
@@ -95,12 +98,13 @@ src/meaning.stet defines which headlines a grammar allows, and adfit.stet has th
 
 - Every headline from `variant` or `sample` fits the limit.
 - Its text is what its choices build from the grammar's phrases and the product's own details.
-- Each `if` on the way is true of the product, whatever its missing details turn out to be.
+- Each `if` on the way is true of the product, whatever its missing or blank details turn out to be.
 - So is the condition of each declared claim whose words are in the headline, however they came
   together. A claim and a headline are compared once both are simplified, as described below.
 - The count is exact. A combination has a number unless it's too long, uses a detail that's missing
   or blank, has an `if` that the data doesn't support, or makes a claim that the data doesn't
-  support. A true condition is always supported if the product has every detail that it names.
+  support. A true condition is always supported if no detail that it names is missing or blank.
+- A product is allowed the same headlines whether a text detail is blank or missing.
 - `variant` has a headline for each number below the count and for no other, and different numbers
   give different choices. It never aborts.
 - A sample has no combination twice, and has as many as were asked for, or else all of them.
@@ -119,7 +123,7 @@ The proofs are about calls that return. They take on trust the claims of Stet's 
   slip there could let a claim through with every proof still true. The tests go through whole
   Unicode scripts and categories, and compare mixed text with a plain search. NOTES.md has the
   spellings that are known not to match.
-- Which texts are blank.
+- Which texts are blank, and that a blank detail gives the same numbers and samples as a missing one.
 - That `compile`, `headlines` and `sample` don't abort. Indexes, sizes and the links between a
   graph's steps are checked as they run, so a bug there would abort the call.
 - That samples are evenly spread, that a seed gives the same one again, and that a larger one begins

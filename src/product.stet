@@ -43,7 +43,8 @@ pub fn Product.wording(self, name: Str) -> Text? {
   }
 }
 
-fn can_be_seen(text: Str) -> Bool { text.chars.any(char => not is_unseen(char)) }
+// A text that can't be seen is blank, and counts as not known.
+pub fn can_be_seen(text: Str) -> Bool { text.chars.any(char => not is_unseen(char)) }
 
 fn is_unseen(char: Char) -> Bool {
   char.is_space() or unicode.is_default_ignorable(char) or unicode.category(char) is :control
@@ -67,8 +68,8 @@ pub fn Product.supports(self, condition: Condition) -> Bool {
   @shows(condition, true)
 }
 
-// Returns whether the data shows that the condition has this outcome. A missing detail shows
-// neither outcome, so `not` can't turn a gap in the catalog into support.
+// Returns whether the data shows that the condition has this outcome. A missing or blank detail
+// shows neither outcome, so `not` can't turn a gap in the catalog into support.
 fn Product.shows(self, condition: Condition, outcome: Bool) -> Bool {
   claim result == (@verdict(condition) == outcome)
   claim if result {
@@ -80,7 +81,7 @@ fn Product.shows(self, condition: Condition, outcome: Bool) -> Bool {
   match condition {
     :is_set(name) => @details.get(name) is some(:flag(flag)) and flag == outcome
     :has_text(name, wanted) =>
-      @details.get(name) is some(:text(text)) and (text == wanted) == outcome
+      @details.get(name) is some(:text(text)) and can_be_seen(text) and (text == wanted) == outcome
     :compares(name, comparison, bound) =>
       @details.get(name) is some(:number(number)) and comparison.holds(number, bound) == outcome
     :opposite(inner) => @shows(inner, not outcome)

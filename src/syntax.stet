@@ -1,7 +1,7 @@
 // Reads a grammar's text, and resolves its names. README.md describes the language.
 
 import scan
-import ./product { Comparison, Condition, Kind }
+import ./product { Comparison, Condition, Kind, can_be_seen }
 import ./words { has_a_word }
 
 // The smallest piece of a headline. Each product fills it in with some text, or rules it out.
@@ -284,9 +284,18 @@ fn Parser.term(edit self) -> Condition {
 }
 
 fn Parser.text_test(edit self, name: Str) -> Condition {
-  if @input.eat_token("==") { return :has_text(name, @quoted_text()) }
   if @input.eat_token("!=") { return :opposite(:has_text(name, @quoted_text())) }
-  fail @input.error("`{name}` is a text, so it needs == or !=")
+  if not @input.eat_token("==") {
+    fail @input.error("`{name}` is a text, so it needs == or !=")
+  }
+
+  start = @token_start()
+  wanted = @quoted_text()
+  if not can_be_seen(wanted) {
+    fail @input.error_at(start, "a blank counts as not known, so == can never match one")
+  }
+
+  :has_text(name, wanted)
 }
 
 fn Parser.quoted_text(edit self) -> Text {
