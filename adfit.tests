@@ -222,3 +222,43 @@ test "a blank text is still the wrong kind for a number or a flag" {
     WrongKind { name: "stock", declared }
   )
 }
+
+// How many headlines a product with this name has, if only a top seller may say "#1".
+fn count_for_seller(name: Str, is_top: Bool) -> Int {
+  source = `text name  flag top  claim "#1" if top  headline = "Shop {name}"`
+  texts(source, product_with([("name", :text(name)), ("top", :flag(is_top))]), 30).size
+}
+
+test "the claim #1 doesn't cover every 1" {
+  name = each("3-in-1 Jacket", "1 Liter Flask", "#10 Envelopes", "No. 1 Tent")
+  expect count_for_seller(name, false) == 1 and may_be_named(name, "#1")
+}
+
+test "the claim #1 needs support, however its sign is written" {
+  name = each("#1 Tent", "# 1 Tent", "Tent#1", "＃１ Tent", "﹟1 Tent", "#\u{fe0f}\u{20e3}1 Tent")
+  expect count_for_seller(name, false) == 0 and not may_be_named(name, "#1")
+  expect count_for_seller(name, true) == 1
+}
+
+test "a sign and a detail can make a claim together" {
+  source = `number rank  flag top  claim "#1" if top  headline = ("#" | "Size ") rank`
+  expect texts(source, product_with([("rank", :number(1))]), 30) == ["Size 1"]
+  expect texts(source, product_with([("rank", :number(12))]), 30) == ["#12", "Size 12"]
+}
+
+test "a fraction in a claim only matches that fraction" {
+  source = `flag half  claim "½ price" if half`
+    + ` headline = "Low Price" | "½-Price Tents" | "Now½PRICE" | "¼ Price" | "1/2 Price"`
+  expect texts(source, product_with([("half", :flag(false))]), 30)
+    == ["Low Price", "¼ Price", "1/2 Price"]
+
+  expect texts(source, product_with([("half", :flag(true))]), 30)
+    == ["Low Price", "½-Price Tents", "Now½PRICE", "¼ Price", "1/2 Price"]
+}
+
+test "a wording with no sign ignores a headline's signs, even beside one that has a sign" {
+  source = `flag ok  claim "#1", "free shipping", "top 10" if ok`
+    + ` headline = "#Free #Shipping" | "Top #10" | "We're #1" | "Only 1 Left"`
+  expect Grammar.compile(source).headlines(product_with([]), 30).sample(4, 0)
+    == [Variant { number: 0, text: "Only 1 Left", choices: [3] }]
+}
