@@ -1,5 +1,6 @@
 import random
 import unicode
+import ./src/helpers { chars_with }
 import ./src/product { Value }
 
 const shop = """
@@ -261,4 +262,20 @@ test "a wording with no sign ignores a headline's signs, even beside one that ha
     + ` headline = "#Free #Shipping" | "Top #10" | "We're #1" | "Only 1 Left"`
   expect Grammar.compile(source).headlines(product_with([]), 30).sample(4, 0)
     == [Variant { number: 0, text: "Only 1 Left", choices: [3] }]
+}
+
+test "of all punctuation and numbers that aren't digits, just %, # and the fractions are words" {
+  others = (chars_with("Punctuation") + chars_with("Other_Number")).filter(
+    char => char is not '"' | '\\' | '{' | '}'
+  )
+  signs = others.filter(char => may_be_named("a b", "a{char}b")).map(char => "{char}")
+  expect signs.join("") == "#%\u{66a}﹟﹪＃％¼½¾⅐⅑⅒⅓⅔⅕⅖⅗⅘⅙⅚⅛⅜⅝⅞"
+}
+
+test "a sign can be a claim by itself, and matches only its own forms" {
+  signs = "#﹟＃¼½¾⅐⅑⅒⅓⅔⅕⅖⅗⅘⅙⅚⅛⅜⅝⅞".chars.map(sign => "{sign}")
+  for claimed in signs {
+    expect signs.filter(sign => not may_be_named("a{sign}b", claimed))
+      == signs.filter(sign => unicode.nfkd(sign) == unicode.nfkd(claimed))
+  }
 }

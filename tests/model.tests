@@ -28,7 +28,7 @@ table spelling(name: Name) -> Str {
 }
 
 const phrases: List<Text> = [
-  "", " ", "-", "é", "Free", "free ", "ship", "ping", "shipping", " shipping ", "Sale",
+  "", " ", "-", "é", "Free", "free ", "ship", "ping", "shipping", " shipping ", "Sale", "#", "½",
 ]
 
 const details_declared = "text name\nnumber stock\nflag on_sale, ships_free"
@@ -69,6 +69,11 @@ fn listing_of_choice(options: [Piece]) -> List<Listed> {
   }
 
   listing
+}
+
+fn choice_of(options: [Piece]) -> Piece {
+  source = options.map(option => option.source).join(" | ")
+  Piece { source: "({source})", listing: listing_of_choice(options) }
 }
 
 // A condition, and how true the facts make it. So `and` is the least of its terms, and `or` the
@@ -184,11 +189,7 @@ fn Writer.piece(edit self, depth: Size) -> Piece {
       Piece { source: "[{option.source}]", listing: listing_of_choice([option, saying("", "")]) }
     }
     4..=7 => joined(@piece(depth - 1), @piece(depth - 1))
-    else => {
-      options: List<Piece> = [@option(depth - 1), @option(0), @option(depth - 1)]
-      source = options.map(option => option.source).join(" | ")
-      Piece { source: "({source})", listing: listing_of_choice(options) }
-    }
+    else => choice_of([@option(depth - 1), @option(0), @option(depth - 1)])
   }
 }
 
@@ -226,15 +227,26 @@ test "the headlines are those in a full listing that fit" (facts: Facts, seed: u
 
 const claims = `claim "sale" if on_sale  claim "free shipping" if stock > 3`
 
-// Spaces, hyphens and the cup are all that come between words in these grammars.
-fn words_of(text: Str) -> Text {
-  spaced = text.lower_ascii().replace("-", " ").replace("☕", " ")
-  " {spaced.words().list().join(" ")} "
+const signs: List<Text> = ["#", "½", "⅞"]
+
+// Each sign is a word. Spaces, hyphens and the cup are all that come between words in these
+// grammars.
+fn words_of(text: Str) -> List<Text> {
+  var spaced = text.lower_ascii().replace("-", " ").replace("☕", " ").replace("＃", "#")
+  for sign in signs { spaced = spaced.replace(sign, " {sign} ") }
+  spaced.words().map(word => "{word}")
+}
+
+fn makes(text: Str, wording: Str) -> Bool {
+  claimed = words_of(wording)
+  var said = words_of(text)
+  if not claimed.any(word => signs.has(word)) { said.retain(word => not signs.has(word)) }
+  " {said.join(" ")} ".contains(" {claimed.join(" ")} ")
 }
 
 fn is_honest(text: Str, facts: Facts) -> Bool {
-  (facts.on_sale == true or not words_of(text).contains(" sale "))
-    and ((facts.stock else 0) > 3 or not words_of(text).contains(" free shipping "))
+  (facts.on_sale == true or not makes(text, "sale"))
+    and ((facts.stock else 0) > 3 or not makes(text, "free shipping"))
 }
 
 test "claims remove the dishonest headlines, and no others" (facts: Facts, seed: u32) {
@@ -269,7 +281,7 @@ data Claims { source: Text = "", unsupported: List<Text> = [] }
 // Takes a few words in a row from one of the headlines, so that the claim is made somewhere.
 fn Writer.wording(edit self, listing: [Listed]) -> Text {
   listed = @rng.choice(listing) else return "Sale"
-  words = words_of(listed.text).words().map(word => "{word}")
+  words = words_of(listed.text)
   if words.is_empty() { return "Sale" }
 
   run = words[@rng.below(words.size)..].first_items(1 + @rng.below(3))
@@ -291,7 +303,7 @@ fn random_claims(facts: Facts, seed: Int, listing: [Listed]) -> Claims {
 }
 
 fn Claims.allow(self, listed: Listed) -> Bool {
-  not @unsupported.any(wording => words_of(listed.text).contains(words_of(wording)))
+  not @unsupported.any(wording => makes(listed.text, wording))
 }
 
 test "random claims remove the headlines that make them unsupported" (facts: Facts, seed: u32) {
@@ -304,6 +316,18 @@ test "random claims remove the headlines that make them unsupported" (facts: Fac
       expect fetch_all(grammar.source + declared.source, facts, limit) == fitting
     }
   }
+}
+
+test "claims with and without signs each remove just the headlines that make them" (
+  facts: Facts,
+  seed: u32,
+) {
+  options = ["#", "＃", "½", "⅞", "1", "a ", "-"].map(phrase => saying("\"{phrase}\"", phrase))
+  any_one = choice_of(options)
+  row = joined(any_one, joined(any_one, any_one))
+  declared = random_claims(facts, seed, row.listing)
+  expect fetch_all("{details_declared} {declared.source} headline = {row.source}", facts, 30)
+    == row.listing.filter(listed => declared.allow(listed))
 }
 
 test "a blank detail gives the headlines, numbers and samples that a missing one does" (
