@@ -15,9 +15,9 @@
 - **Should a claim match however its words are split?** It doesn't, since "sale" would then cover
   "Wholesale". So "FreeShipping", "Sale50", "U.S.A." and "$1,000" don't match "free shipping", "sale",
   "USA" and "$1000". Nor does a French word whose capitals have lost their accents. Declare each one.
-- **Should more signs count in a claim?** Only `%` and currency signs do. So the claim "#1" also removes
-  "Only 1 Left", and "½ price" removes any headline with "price". Making them words would let "No. 1"
-  past "#1".
+- **If a wording has one sign, do the other signs count too?** We took it that they all do, as `%`
+  does. So "½ price" covers "#½ Price" but not "½ #Price", and "#1 seller" doesn't cover "#1 #Seller"
+  either way. A grammar that uses hashtags has to list those.
 - **Are 64 bits enough for a count?** We assumed so. If 2^63 - 1 headlines or more fit, the product
   is refused at that limit, and never given a wrong count.
 
@@ -25,8 +25,8 @@
 1. No headline is longer than the limit, with the product's details filled in.
 2. A phrase with a condition is used only if the product's data shows that the condition is true.
    Missing data shows nothing.
-3. No headline makes a declared claim that the product's data doesn't support, however its words
-   came together.
+3. No headline makes a declared claim that the product's data doesn't support, with or without `#` or
+   a fraction, however its words came together.
 4. Each number below the count gives a different combination of choices.
 5. The count is exact: every allowed combination that fits has a number.
 6. A sample has no repeats, and the same seed gives the same sample.
@@ -48,6 +48,7 @@
   Japanese, Korean, Thai, Lao, Khmer and Burmese. Invisible characters are ignored, and accents
   aren't. A wide form of a letter, a digit or one of those signs matches the usual form. So do a
   Kangxi radical, the Arabic percent sign and a stretched Arabic word.
+- `#` or a fraction can be a claim by itself, as `%` can. "½ price" also covers "1½ Price".
 - In the scripts from Chinese to Burmese, a claim also matches inside a longer word, or with a mark
   after its last letter. In Korean it may end inside a syllable, so "특가" covers "특강".
 - So that case never matters, i, ı, I and İ are all one letter, and Greek accents are ignored.

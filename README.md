@@ -91,6 +91,14 @@ that come together from several phrases, or from a product's own name. It matche
 ignoring case and punctuation, so "free shipping" covers "FREE-Shipping!", and "sale" doesn't cover
 "Wholesale". It knows no synonyms, so list them.
 
+These signs count as words:
+
+- `%` and the currency signs, always.
+- `#`, with its wide and small forms, and the one-character fractions (¼, ½, ¾, and U+2150 to U+215E),
+  for a wording that has any of them. So "#1" covers "Tent#1" but not "Only 1 Left", and "½ price"
+  doesn't cover "Low Price". To any other wording they're punctuation, even in the same claim's list,
+  so "free shipping" covers "#Free #Shipping".
+
 ## What's proved
 
 These hold for every product and limit, and for every grammar as the parser has read it.
@@ -119,10 +127,10 @@ The proofs are about calls that return. They take on trust the claims of Stet's 
   good grammar isn't refused. Random grammars, with random conditions and claims, are compared with
   a model that lists every headline.
 - **Simplifying a character:** whether it's part of a word, a word by itself, a gap or invisible,
-  what it becomes without its case, and which of its marks count, in what order (src/words.stet). A
-  slip there could let a claim through with every proof still true. The tests go through whole
-  Unicode scripts and categories, and compare mixed text with a plain search. NOTES.md has the
-  spellings that are known not to match.
+  what it becomes without its case, and which of its marks count, in what order (src/words.stet).
+  That includes which characters are signs. A slip there could let a claim through with every proof
+  still true. The tests go through whole Unicode scripts and categories, and compare mixed text with
+  a plain search. NOTES.md has the spellings that are known not to match.
 - Which texts are blank, and that a blank detail gives the same numbers and samples as a missing one.
 - That `compile`, `headlines` and `sample` don't abort. Indexes, sizes and the links between a
   graph's steps are checked as they run, so a bug there would abort the call.
@@ -138,7 +146,8 @@ the number of ways to finish from it in each amount of room (src/tally.stet). Fe
 then one walk down the graph (src/numbering.stet).
 
 Counting took about 7 µs a product with the demo's grammar, and 200 µs with 330 phrases and a limit
-of 90, or 600 µs in Thai.
+of 90, or 600 µs in Thai. Wordings with `#` or a fraction are cut out in a pass of their own
+(src/claims.stet), so a product with unsupported claims of both kinds takes two or three times as long.
 
 Only compile grammars that you trust, since the limit on their size doesn't cover these costs:
 

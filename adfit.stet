@@ -2,17 +2,16 @@
 // product, and fetches any one by number.
 
 import scan
+import ./src/claims { ClaimGroup }
 import ./src/graph { Graph }
 import ./src/meaning { allowed_headline }
 import ./src/numbering { Numbering, Variant }
 import ./src/paths { Combination, Paths }
 import ./src/product { Condition, Kind, Product, is_true }
 import ./src/sample
-import ./src/screening
-import ./src/spotter { Spotter }
-import ./src/syntax { Claim, Part, Syntax }
+import ./src/syntax { Part, Syntax }
 import ./src/tally
-import ./src/words { makes }
+import ./src/words { makes, reading_for }
 
 // Why a grammar was refused.
 pub type GrammarError = invalid(scan.ParseError) | too_large(Size) | too_deep
@@ -46,15 +45,18 @@ ProductError is Shown {
 // A compiled grammar. Compile it once, and use it for every product.
 pub type Grammar {
   kinds: Map<Text, Kind>,
-  claims: List<Claim>,
-  spotter: Spotter,
+  without_signs: ClaimGroup,
+  with_signs: ClaimGroup,
   parts: List<Part>,
   graph: Graph,
   syntax: ProofOnly<Syntax>,
 }
-  claim identical((@kinds, @claims, @parts), (@syntax.kinds, @syntax.claims, @syntax.parts))
+  claim identical((@kinds, @parts), (@syntax.kinds, @syntax.parts))
   claim @graph.spells_out(@syntax)
-  claim @spotter.wordings == @claims.map(declared => declared.words)
+  claim @without_signs.claims
+    == @syntax.claims.filter(declared => reading_for(declared.words) == :gaps)
+  claim @with_signs.claims
+    == @syntax.claims.filter(declared => reading_for(declared.words) == :words)
 
 // The headlines that one product may have within one limit.
 pub type Headlines { numbering: Numbering, syntax: ProofOnly<Syntax>, product: ProofOnly<Product> }
@@ -94,8 +96,8 @@ export fn Grammar.compile_within(source: Str, max_size: Size) -> Grammar fails G
   Grammar {
     syntax: proof_only(parsed),
     kinds: parsed.kinds,
-    claims: parsed.claims,
-    spotter: Spotter.new(parsed.claims.map(declared => declared.words)),
+    without_signs: ClaimGroup.new(parsed.claims, :gaps),
+    with_signs: ClaimGroup.new(parsed.claims, :words),
     parts: parsed.parts,
     graph: written_out,
   }
@@ -133,11 +135,10 @@ export fn Grammar.headlines(self, product: Product, limit: Size) -> Headlines fa
   }
 
   wordings = @parts.map(part => wording_of(part, product))
-  is_supported = @claims.map(declared => product.supports(declared.condition))
   paths = Paths { graph: @graph, wordings }
   proof graph.paths_are_headlines(paths, @syntax, product)
 
-  allowed = screening.screen(paths, @spotter, is_supported)
+  allowed = @with_signs.screen(@without_signs.screen(paths, product), product)
   prove are_allowed(allowed, @syntax, product)
 
   numbered = Numbering.new(allowed, limit)

@@ -2,13 +2,17 @@
 // definition that the graph, and so each count and headline, is proved against.
 
 import ./product { Product }
-import ./syntax { Part, Pattern, Syntax }
+import ./syntax { Claim, Part, Pattern, Syntax }
 import ./words { makes }
 
 // The headline that these choices build, unless it makes a claim that the data doesn't support.
 pub spec fn allowed_headline(syntax: Syntax, product: Product, choices: [Size]) -> [u8]? {
-  text = try headline_of(syntax, product, choices)
-  is_unsupported = any declared in syntax.claims {
+  if_supported(headline_of(syntax, product, choices), syntax.claims, product)
+}
+
+pub spec fn if_supported(headline: [u8]?, claims: [Claim], product: Product) -> [u8]? {
+  text = try headline
+  is_unsupported = any declared in claims {
     makes(text, declared.words) and product.verdict(declared.condition) != true
   }
 

@@ -8,7 +8,9 @@ part screening_proof
 import ./graph { Graph, Step }
 import ./paths { Combination, Paths, text_from }
 import ./spotter { Spotter, is_honest }
-import ./words { Pending, Piece, gap, pending_after, simple_after, simplified_after, text_after }
+import ./words {
+  Pending, Piece, Signs, gap, pending_after, simple_after, simplified_after, text_after,
+}
 
 // All that has to be remembered about a headline so far.
 data State { matched: spotter.State, pending: Pending }
@@ -62,7 +64,7 @@ fn find_visits(paths: Paths, claims: Spotter, is_supported: [Bool]) -> List<List
   // Steps only lead downward, so each has all its arrivals by the time that we get to it.
   for at, step in reverse steps {
     invariant are_right(visits, paths, claims, is_supported)
-    invariant are_simplified(pieces, paths.wordings)
+    invariant are_simplified(pieces, paths.wordings, claims.signs)
 
     states = replace(edit arrivals[at], Set()).keys()
     match step {
@@ -72,11 +74,11 @@ fn find_visits(paths: Paths, claims: Spotter, is_supported: [Bool]) -> List<List
       :say(part, next) if paths.wordings[part] is some(words) => {
         for before in states {
           invariant are_right(visits, paths, claims, is_supported)
-          invariant are_simplified(pieces, paths.wordings)
+          invariant are_simplified(pieces, paths.wordings, claims.signs)
 
           piece = pieces.get_or_insert_by(
             (part, before.pending),
-            () => simplified_after(before.pending, words),
+            () => simplified_after(before.pending, words, claims.signs),
           )
           after = claims.advance(before.matched, piece.text, is_supported)
             .map(matched => State { matched, pending: piece.pending })

@@ -30,16 +30,20 @@ spec fn state_after_text(
 ) -> State? {
   codes = utf8_chars(text)
   State {
-    matched: try claims.after(before.matched, text_after(before.pending, codes), is_supported),
-    pending: pending_after(before.pending, codes),
+    matched: try claims.after(
+      before.matched,
+      text_after(before.pending, codes, claims.signs),
+      is_supported,
+    ),
+    pending: pending_after(before.pending, codes, claims.signs),
   }
 }
 
-spec fn are_simplified(pieces: Pieces, wordings: [Text?]) -> Bool {
+spec fn are_simplified(pieces: Pieces, wordings: [Text?], signs: Signs) -> Bool {
   every key, piece in pieces {
     wordings.get(key.0) is some(some(said))
-      and piece.text.bytes == text_after(key.1, utf8_chars(said))
-      and piece.pending == pending_after(key.1, utf8_chars(said))
+      and piece.text.bytes == text_after(key.1, utf8_chars(said), signs)
+      and piece.pending == pending_after(key.1, utf8_chars(said), signs)
   }
 }
 
@@ -109,7 +113,7 @@ spec fn Copies.agree_with(self, origins: [Origin]) -> Bool {
 
 // The rest of a headline, unless the spotter would object on reading it from this state.
 spec fn if_passed(rest: [u8]?, state: State, claims: Spotter, is_supported: [Bool]) -> [u8]? {
-  ending = simple_after(state.pending, try rest) + [gap]
+  ending = simple_after(state.pending, try rest, claims.signs) + [gap]
   if claims.after(state.matched, ending, is_supported) is none { none } else { rest }
 }
 
@@ -125,9 +129,13 @@ proof fn passes_in_pieces(
       and if_passed(rest, next, claims, is_supported) is not none)
 
   // Neither simplifying nor the spotter minds where one phrase ends and the next begins.
-  beginning = text_after(state.pending, utf8_chars(first))
-  ending = simple_after(pending_after(state.pending, utf8_chars(first)), rest) + [gap]
-  words.simplifies_in_pieces(state.pending, first, rest)
+  beginning = text_after(state.pending, utf8_chars(first), claims.signs)
+  ending = simple_after(
+    pending_after(state.pending, utf8_chars(first), claims.signs),
+    rest,
+    claims.signs,
+  ) + [gap]
+  words.simplifies_in_pieces(state.pending, first, rest, claims.signs)
   spotter.reads_in_pieces(claims, state.matched, beginning, ending, is_supported)
 }
 

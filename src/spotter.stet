@@ -3,7 +3,7 @@
 
 part spotter_proof
 
-import ./words { extended, gap, makes, simple, with_byte, words_in }
+import ./words { Signs, extended, gap, makes, reading_for, simple, with_byte, words_in }
 
 // All that has to be remembered about the text so far, which is how much of a claim it ends with.
 pub type State = Size
@@ -12,11 +12,14 @@ pub type State = Size
 // claim can begin. State 0 has matched nothing, and state 1 just the gap before a first word.
 pub type Spotter {
   nodes: List<Node>,
+  pub readonly signs: Signs,  // How the text that it reads has to be simplified.
   pub readonly wordings: ProofOnly<List<Text>>,
   prefixes: ProofOnly<List<Prefix>>,
 }
-  claim @nodes.size == @prefixes.size and are_nodes(patterns_of(@wordings), @prefixes, @nodes)
+  claim @nodes.size == @prefixes.size
+    and are_nodes(patterns_of(@wordings, @signs), @prefixes, @nodes)
   claim @prefixes.size >= 2 and @nodes[0].next[gap] == 1 and @prefixes[1].text == [gap]
+  claim every wording in @wordings { reading_for(wording) == @signs }
 
 type Node {
   next: [State; 256] = [0; 256],
@@ -32,10 +35,11 @@ type Prefix {
   fallback: State,     // The state for the longest of its endings that has one.
 }
 
-pub fn Spotter.new(wordings: [Text]) -> Spotter {
+pub fn Spotter.new(wordings: [Text], signs: Signs) -> Spotter {
+  proved require every wording in wordings { reading_for(wording) == signs }
   claim result.wordings == wordings
 
-  patterns = wordings.map(wording => words.spaced(wording))
+  patterns = wordings.map(wording => words.spaced(wording, signs))
   var nodes: List<Node> = [Node {}]
   nodes[0].next[gap] = 1
 
@@ -58,8 +62,8 @@ pub fn Spotter.new(wordings: [Text]) -> Spotter {
     nodes.push(next_node(patterns, nodes, edit prefixes))
   }
 
-  prove patterns == patterns_of(wordings)
-  Spotter { nodes, wordings: proof_only(wordings), prefixes: proof_only(prefixes) }
+  prove patterns == patterns_of(wordings, signs)
+  Spotter { nodes, signs, wordings: proof_only(wordings), prefixes: proof_only(prefixes) }
 }
 
 // Builds the node of the first state that has none, and adds the states that are one byte longer.

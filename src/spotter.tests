@@ -1,15 +1,15 @@
 import random
 import unicode
 import ./helpers { chars_with }
-import ./words { Pending, simplified, simplified_after, spaced }
+import ./words { Pending, signs_for, simplified, simplified_after, spaced }
 
 // Returns whether a whole headline makes only claims that are supported.
 fn Spotter.allows(self, headline: Str, is_supported: [Bool]) -> Bool {
-  @advance(@start(), simplified(headline) + [gap], is_supported) is not none
+  @advance(@start(), simplified(headline, @signs) + [gap], is_supported) is not none
 }
 
 fn is_spotted(headline: Str, wording: Str) -> Bool {
-  not Spotter.new([wording]).allows(headline, [false])
+  not Spotter.new([wording], signs_for(wording)).allows(headline, [false])
 }
 
 test is_spotted {
@@ -55,12 +55,17 @@ test is_spotted {
   "İNDİRİM", "indirim"                         => true
   "FIRSAT", "fırsat"                           => true
   "ΔΩΡΕΑΝ", "δωρεάν"                           => true
+  "Cafe\u{301}#\u{301}1", "café #1"            => true
+  "Cafe#\u{301}1", "café #1"                   => false
+  "1½ Price", "½ price"                        => true
+  "½ #Price", "½ price"                        => false
+  "#1 #Seller", "#1 seller"                    => false
   "", "sale"                                   => false
 }
 
 test "in a script without spaces, a claim may begin or end at any letter or mark" {
   script = each("Han", "Hiragana", "Katakana", "Hangul", "Thai", "Lao", "Khmer", "Myanmar")
-  spotter = Spotter.new(["sale"])
+  spotter = Spotter.new(["sale"], :gaps)
   latin = Set.of(chars_with("scx=Latin"))
   own = chars_with("scx={script}")
     .filter(char => not latin.has(char) and not unicode.is_digit(char))
@@ -70,7 +75,7 @@ test "in a script without spaces, a claim may begin or end at any letter or mark
 
 test "in other scripts, a letter joins the word that it touches" {
   script = each("Latin", "Greek", "Cyrillic", "Hebrew", "Devanagari", "Tamil")
-  spotter = Spotter.new(["sale"])
+  spotter = Spotter.new(["sale"], :gaps)
   letters = chars_with("sc={script}").filter(char => unicode.is_letter(char))
   apart = letters.filter(char => not spotter.allows("sale{char}", [false]))
 
@@ -84,7 +89,7 @@ test "in other scripts, a letter joins the word that it touches" {
 }
 
 test "a letter of no script only joins a word if it's a form of an ordinary letter" {
-  spotter = Spotter.new(["sale"])
+  spotter = Spotter.new(["sale"], :gaps)
   signs = chars_with("sc=Common").filter(char => {
     unicode.is_letter(char)
       and unicode.nfkd("{char}").chars.all(usual => unicode.script(usual) is :common)
@@ -95,13 +100,13 @@ test "a letter of no script only joins a word if it's a form of an ordinary lett
 }
 
 test "an emoji comes between words" {
-  spotter = Spotter.new(["sale"])
+  spotter = Spotter.new(["sale"], :gaps)
   emoji = chars_with("Extended_Pictographic")
   expect emoji.filter(char => spotter.allows("a{char}sale{char}a", [false])) == []
 }
 
 test "a digit of any script joins the word that it touches" {
-  spotter = Spotter.new(["sale"])
+  spotter = Spotter.new(["sale"], :gaps)
   expect chars_with("Decimal_Number").filter(digit => not spotter.allows("sale{digit}", [false]))
     == []
 }
@@ -124,12 +129,14 @@ test "a wide or small form of one of those signs matches the usual form" {
 
 test "each form of an ideograph matches the usual form" {
   forms = chars_with("Radical") + chars_with("Ideographic")
-  expect forms.filter(char => simplified("{char}") != simplified(unicode.nfkd("{char}"))) == []
+  expect forms.filter(
+    char => simplified("{char}", :gaps) != simplified(unicode.nfkd("{char}"), :gaps)
+  ) == []
 }
 
 test "other punctuation, symbols and spaces only come between words" {
   kind = each("Punctuation", "Math_Symbol", "Modifier_Symbol", "Other_Symbol", "Separator", "Cc")
-  spotter = Spotter.new(["free shipping"])
+  spotter = Spotter.new(["free shipping"], :gaps)
   others = chars_with(kind)
     .filter(char => char is not '%' | '％' | '﹪' | '\u{66a}')
     .filter(char => char is not '⺟' | '⻳' | '⼀'..='⿕')  // These are forms of ideographs.
@@ -137,21 +144,23 @@ test "other punctuation, symbols and spaces only come between words" {
 }
 
 test "an invisible character can't hide a claim" {
-  spotter = Spotter.new(["sale"])
+  spotter = Spotter.new(["sale"], :gaps)
   invisible = chars_with("Default_Ignorable_Code_Point")
   expect invisible.filter(char => spotter.allows("{char}sa{char}le{char}", [false])) == []
 }
 
 test "a letter is the same in either case, and whether or not its accents are typed apart" {
   for letter in chars_with("Cased_Letter") + chars_with("Hiragana") + chars_with("Katakana") {
-    expect simplified(unicode.lower("{letter}")) == simplified("{letter}")
-    expect simplified(unicode.nfd("{letter}")) == simplified("{letter}")
+    expect simplified(unicode.lower("{letter}"), :gaps) == simplified("{letter}", :gaps)
+    expect simplified(unicode.nfd("{letter}"), :gaps) == simplified("{letter}", :gaps)
   }
 }
 
 test "each cased letter that isn't an emoji matches its usual form" {
   letters = chars_with("Cased_Letter")
-  expect letters.filter(char => simplified(unicode.nfkd("{char}")) != simplified("{char}")) == ['ℹ']
+  expect letters.filter(
+    char => simplified(unicode.nfkd("{char}"), :gaps) != simplified("{char}", :gaps)
+  ) == ['ℹ']
 }
 
 // How a word is put in capitals. Turkish keeps the dot of an i, and Greek drops its accents.
@@ -167,7 +176,8 @@ fn capital_forms(word: Str) -> List<Text> {
 
 test "a letter matches each language's capital for it" {
   unmatched = chars_with("Cased_Letter").filter(letter => {
-    capital_forms("{letter}").any(capital => simplified(capital) != simplified("{letter}"))
+    capital_forms("{letter}")
+      .any(capital => simplified(capital, :gaps) != simplified("{letter}", :gaps))
   })
 
   expect unmatched == []
@@ -183,17 +193,18 @@ test "in other languages, an accent makes a different letter" {
 
 test "any character is the same as the parts that Unicode defines it by" {
   chars = chars_with(each("Mark", "Symbol", "Punctuation", "Number", "Devanagari", "Arabic"))
-  expect chars.count(char => spaced("a{char}a") != spaced(unicode.nfd("a{char}a"))) == 0
+  expect chars.count(char => spaced("a{char}a", :gaps) != spaced(unicode.nfd("a{char}a"), :gaps))
+    == 0
 }
 
 test "with no claims, anything is allowed" (headline: Text) {
-  expect Spotter.new([]).allows(headline, [])
+  expect Spotter.new([], :gaps).allows(headline, [])
 }
 
-test "a text is simplified the same way in pieces" (a: Text, b: Text) {
-  first = simplified_after(Pending {}, a)
-  second = simplified_after(first.pending, b)
-  expect simplified(a + b) == (first.text + second.text + second.pending.settled()).bytes
+test "a text is simplified the same way in pieces" (a: Text, b: Text, signs: Signs) {
+  first = simplified_after(Pending {}, a, signs)
+  second = simplified_after(first.pending, b, signs)
+  expect simplified(a + b, signs) == (first.text + second.text + second.pending.settled()).bytes
 }
 
 // What a reader sees in some text, worked out by hand.
@@ -236,7 +247,7 @@ test "it agrees with a plain search of what a reader sees" (seed: u64) {
       .filled_by(3, _ => List.filled_by(1 + rng.below(3), _ => few[rng.below(4)]))
       .filter(pieces => not as_seen(pieces).is_blank())
 
-    spotter = Spotter.new(claims.map(pieces => as_written(pieces)))
+    spotter = Spotter.new(claims.map(pieces => as_written(pieces)), :gaps)
     for unsupported, pieces in claims {
       is_supported = List.filled_by(claims.size, i => i != unsupported)
       expect spotter.allows(as_written(headline), is_supported)
@@ -259,5 +270,5 @@ test "it agrees with a plain search" (claims: List<(Word, List<Word>, Bool)>, wo
     if not is_supported[i] and " {sentence(words)} ".contains(" {wording} ") { is_clean = false }
   }
 
-  expect Spotter.new(wordings).allows(sentence(words), is_supported) == is_clean
+  expect Spotter.new(wordings, :gaps).allows(sentence(words), is_supported) == is_clean
 }

@@ -4,7 +4,9 @@
 
 part of spotter
 
-spec fn patterns_of(wordings: [Text]) -> [List<u8>] { wordings.map(wording => words_in(wording)) }
+spec fn patterns_of(wordings: [Text], signs: Signs) -> [List<u8>] {
+  wordings.map(wording => words_in(wording, signs))
+}
 
 spec fn is_ending(ending: [u8], text: [u8]) -> Bool {
   ending.size <= text.size and text[text.size - ending.size..] == ending
@@ -103,7 +105,7 @@ proof fn contains_one_more(text: [u8], byte: u8, pattern: [u8]) {
 proof fn follows_the_text(spotter: Spotter, text: [u8], is_supported: [Bool]) {
   decreases text.size
 
-  spec patterns = patterns_of(spotter.wordings)
+  spec patterns = patterns_of(spotter.wordings, spotter.signs)
   spec so_far = extended([gap], text)
   claim match spotter.after(1, text, is_supported) {
     some(state) => stands_for(patterns, spotter.prefixes, state, so_far)
@@ -139,8 +141,9 @@ proof fn follows_the_text(spotter: Spotter, text: [u8], is_supported: [Bool]) {
 }
 
 pub proof fn agrees_with_a_search(spotter: Spotter, headline: [u8], is_supported: [Bool]) {
-  claim (spotter.after(spotter.start(), simple(headline) + [gap], is_supported) is not none)
+  claim (spotter.after(spotter.start(), simple(headline, spotter.signs) + [gap], is_supported)
+      is not none)
     == is_honest(headline, spotter.wordings, is_supported)
 
-  follows_the_text(spotter, simple(headline) + [gap], is_supported)
+  follows_the_text(spotter, simple(headline, spotter.signs) + [gap], is_supported)
 }

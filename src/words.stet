@@ -7,18 +7,41 @@ import unicode
 // Stands for any run of spaces and punctuation, and for both ends of the headline.
 pub const gap: u8 = ' '
 
-pub fn has_a_word(text: Str) -> Bool { simplified(text).any(byte => byte != gap) }
+// What # and the one-character fractions are read as.
+pub type Signs = gaps | words
+
+// Signs only matter to a wording that has one. So "#1" doesn't cover "Only 1 Left", and yet
+// "free shipping" covers "#Free #Shipping".
+pub fn signs_for(wording: Str) -> Signs {
+  claim result == reading_for(wording)
+
+  if wording.chars.any(char => sign_of(char) is not none) { :words } else { :gaps }
+}
+
+// Returns a sign in its usual form, or none for any other character.
+fn sign_of(char: Char) -> Char? {
+  match char {
+    '#' | '＃' | '﹟' => '#'
+    '¼' | '½' | '¾' | '\u{2150}'..='\u{215e}' => char
+    else => none
+  }
+}
+
+pub fn has_a_word(wording: Str) -> Bool {
+  simplified(wording, signs_for(wording)).any(byte => byte != gap)
+}
 
 // A headline makes a claim if it has the claim's words, whole and in a row.
 pub spec fn makes(headline: [u8], wording: [u8]) -> Bool {
-  words_in(headline).contains(words_in(wording))
+  signs = reading_for(wording)
+  words_in(headline, signs).contains(words_in(wording, signs))
 }
 
 // The simplified words, with one gap between them and one at each end.
-pub spec fn words_in(text: [u8]) -> [u8] {
+pub spec fn words_in(text: [u8], signs: Signs) -> [u8] {
   claim result.first() == gap and result.last() == gap
 
-  extended([gap], simple(text) + [gap])
+  extended([gap], simple(text, signs) + [gap])
 }
 
 // Adds some bytes to a text, leaving out each gap that follows another.
@@ -34,11 +57,11 @@ pub spec fn with_byte(text: [u8], byte: u8) -> [u8] {
 }
 
 // Returns the simplified words, with one gap between them and one at each end.
-pub fn spaced(text: Str) -> List<u8> {
-  claim result == words_in(text)
+pub fn spaced(text: Str, signs: Signs) -> List<u8> {
+  claim result == words_in(text, signs)
 
   var bytes: List<u8> = [gap]
-  for byte in simplified(text) + [gap] {
+  for byte in simplified(text, signs) + [gap] {
     if byte != gap or bytes.last() != gap { bytes.push(byte) }
   }
 
@@ -74,26 +97,26 @@ pub data Piece { text: Text, pending: Pending }
 const max_pending_marks = 4
 
 // Removes the differences that don't change what a text claims.
-pub fn simplified(text: Str) -> List<u8> {
-  claim result == simple(text)
+pub fn simplified(text: Str, signs: Signs) -> List<u8> {
+  claim result == simple(text, signs)
 
-  piece = simplified_after(Pending {}, text)
+  piece = simplified_after(Pending {}, text, signs)
   (piece.text + piece.pending.settled()).into_bytes()
 }
 
 // Simplifies one piece of a headline, given what the pieces before it have left pending.
-pub fn simplified_after(pending: Pending, text: Str) -> Piece {
-  claim result.text.bytes == text_after(pending, utf8_chars(text))
-  claim result.pending == pending_after(pending, utf8_chars(text))
+pub fn simplified_after(pending: Pending, text: Str, signs: Signs) -> Piece {
+  claim result.text.bytes == text_after(pending, utf8_chars(text), signs)
+  claim result.pending == pending_after(pending, utf8_chars(text), signs)
 
   var piece = Piece { text: "", pending }
   for char in text.chars {
-    invariant piece.text.bytes + text_after(piece.pending, utf8_chars(_rest))
-      == text_after(pending, utf8_chars(text))
-    invariant pending_after(piece.pending, utf8_chars(_rest))
-      == pending_after(pending, utf8_chars(text))
+    invariant piece.text.bytes + text_after(piece.pending, utf8_chars(_rest), signs)
+      == text_after(pending, utf8_chars(text), signs)
+    invariant pending_after(piece.pending, utf8_chars(_rest), signs)
+      == pending_after(pending, utf8_chars(text), signs)
 
-    next = piece.pending.followed_by(char)
+    next = piece.pending.followed_by(char, signs)
     piece.text.add(next.text)
     piece.pending = next.pending
   }
@@ -101,7 +124,11 @@ pub fn simplified_after(pending: Pending, text: Str) -> Piece {
   piece
 }
 
-fn Pending.followed_by(self, char: Char) -> Piece {
+fn Pending.followed_by(self, char: Char, signs: Signs) -> Piece {
+  if signs is :words and sign_of(char) is some(sign) {
+    return Piece { text: "{@settled()} {sign} ", pending: Pending {} }
+  }
+
   var piece = Piece { text: "", pending: self }
   if Int(char) < 128 {
     piece.add(char)

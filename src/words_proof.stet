@@ -3,24 +3,31 @@
 
 part of words
 
+// What `signs_for` returns.
+pub spec fn reading_for(wording: [u8]) -> Signs {
+  has_sign = any code in utf8_chars(wording) { sign_of(char_of(code)) is not none }
+  if has_sign { :words } else { :gaps }
+}
+
 // What `simplified` returns.
-pub spec fn simple(text: [u8]) -> [u8] { simple_after(Pending {}, text) }
+pub spec fn simple(text: [u8], signs: Signs) -> [u8] { simple_after(Pending {}, text, signs) }
 
 // The rest of a simplified headline, if this is pending and the text is all that follows.
-pub spec fn simple_after(pending: Pending, text: [u8]) -> [u8] {
+pub spec fn simple_after(pending: Pending, text: [u8], signs: Signs) -> [u8] {
   opaque
-  text_after(pending, utf8_chars(text)) + pending_after(pending, utf8_chars(text)).settled().bytes
+  text_after(pending, utf8_chars(text), signs)
+    + pending_after(pending, utf8_chars(text), signs).settled().bytes
 }
 
-pub spec fn text_after(pending: Pending, codes: [Int]) -> [u8] {
+pub spec fn text_after(pending: Pending, codes: [Int], signs: Signs) -> [u8] {
   code = codes.first() else return []
-  next = pending.followed_by(char_of(code))
-  next.text.bytes + text_after(next.pending, codes[1..])
+  next = pending.followed_by(char_of(code), signs)
+  next.text.bytes + text_after(next.pending, codes[1..], signs)
 }
 
-pub spec fn pending_after(pending: Pending, codes: [Int]) -> Pending {
+pub spec fn pending_after(pending: Pending, codes: [Int], signs: Signs) -> Pending {
   code = codes.first() else return pending
-  pending_after(pending.followed_by(char_of(code)).pending, codes[1..])
+  pending_after(pending.followed_by(char_of(code), signs).pending, codes[1..], signs)
 }
 
 // Valid text has no code that needs the replacement character.
@@ -28,23 +35,24 @@ spec fn char_of(code: Int) -> Char {
   if 0 <= code <= 0x10ffff and Char.of(u32(code)) is some(char) { char } else { '\u{fffd}' }
 }
 
-pub proof fn simplifies_in_pieces(pending: Pending, first: [u8], rest: [u8]) {
+pub proof fn simplifies_in_pieces(pending: Pending, first: [u8], rest: [u8], signs: Signs) {
   require is_utf8(first)
-  claim simple_after(pending, first + rest)
-    == text_after(pending, utf8_chars(first))
-      + simple_after(pending_after(pending, utf8_chars(first)), rest)
+  claim simple_after(pending, first + rest, signs)
+    == text_after(pending, utf8_chars(first), signs)
+      + simple_after(pending_after(pending, utf8_chars(first), signs), rest, signs)
 
-  reads_in_pieces(pending, utf8_chars(first), utf8_chars(rest))
+  reads_in_pieces(pending, utf8_chars(first), utf8_chars(rest), signs)
 }
 
-proof fn reads_in_pieces(pending: Pending, first: [Int], rest: [Int]) {
+proof fn reads_in_pieces(pending: Pending, first: [Int], rest: [Int], signs: Signs) {
   decreases first.size
 
-  spec between = pending_after(pending, first)
-  claim text_after(pending, first + rest) == text_after(pending, first) + text_after(between, rest)
-  claim pending_after(pending, first + rest) == pending_after(between, rest)
+  spec between = pending_after(pending, first, signs)
+  claim text_after(pending, first + rest, signs)
+    == text_after(pending, first, signs) + text_after(between, rest, signs)
+  claim pending_after(pending, first + rest, signs) == pending_after(between, rest, signs)
 
   if first.first() is some(code) {
-    reads_in_pieces(pending.followed_by(char_of(code)).pending, first[1..], rest)
+    reads_in_pieces(pending.followed_by(char_of(code), signs).pending, first[1..], rest, signs)
   }
 }

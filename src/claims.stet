@@ -1,0 +1,30 @@
+// A grammar's claims, grouped by how they read a headline's signs. A spotter only follows one
+// reading, so each group has its own.
+
+import ./meaning { if_supported }
+import ./paths { Combination, Paths }
+import ./product { Product }
+import ./screening
+import ./spotter { Spotter }
+import ./syntax { Claim }
+import ./words { Signs, reading_for, signs_for }
+
+pub type ClaimGroup { pub readonly claims: List<Claim>, spotter: Spotter }
+  claim @spotter.wordings == @claims.map(declared => declared.words)
+
+// Picks out the claims that read signs in this way.
+pub fn ClaimGroup.new(all: [Claim], signs: Signs) -> ClaimGroup {
+  claim result.claims == all.filter(declared => reading_for(declared.words) == signs)
+
+  claims = all.filter(declared => signs_for(declared.words) == signs)
+  ClaimGroup { spotter: Spotter.new(claims.map(declared => declared.words), signs), claims }
+}
+
+// Removes the paths that make one of these claims without the product's support.
+pub fn ClaimGroup.screen(self, take paths: Paths, item: Product) -> Paths {
+  claim every path: Combination {
+    result.headline(path.choices) == if_supported((old paths).headline(path.choices), @claims, item)
+  }
+
+  screening.screen(paths, @spotter, @claims.map(declared => item.supports(declared.condition)))
+}
