@@ -1,25 +1,9 @@
 # Notes
 
 ## Open questions for the owner
-- **What is a character?** A limit counts Unicode code points. An ad network that counts bytes or
-  UTF-16 units, or counts a Chinese character as two, may find a headline longer than we do.
-- **Is a repeat the same choices, or the same text?** We took it as the same choices, as the spec
-  does for numbers. If a grammar can build one text in two ways, it counts twice, and a sample may
-  have both.
-- **Is a claim in a product's own name a claim?** We took the safer answer, yes. If "sale" is a
-  declared claim, "Garage Sale Sign" can't be named in a headline unless it's on sale.
-- **Might anyone disguise a claim in the catalog, as an outside seller could?** We assumed not. "sale"
-  doesn't match "ⓈⒶⓁⒺ", "sᴀʟᴇ", a lookalike from another alphabet, letters that are underlined by
-  marks, or text that a direction override turns around. Nor is a symbol such as 🆓 or ㌽ read as its
-  word. Stopping all of those would take a list of the characters that a detail may have.
-- **Should a claim match however its words are split?** It doesn't, since "sale" would then cover
-  "Wholesale". So "FreeShipping", "Sale50", "U.S.A." and "$1,000" don't match "free shipping", "sale",
-  "USA" and "$1000". Nor does a French word whose capitals have lost their accents. Declare each one.
 - **If a wording has one sign, do the other signs count too?** We took it that they all do, as `%`
   does. So "½ price" covers "#½ Price" but not "½ #Price", and "#1 seller" doesn't cover "#1 #Seller"
   either way. A grammar that uses hashtags has to list those.
-- **Are 64 bits enough for a count?** We assumed so. If 2^63 - 1 headlines or more fit, the product
-  is refused at that limit, and never given a wrong count.
 
 ## Rules that always hold
 1. No headline is longer than the limit, with the product's details filled in.
@@ -34,6 +18,19 @@
    get without that detail.
 
 ## Other rules
+- A limit counts Unicode code points, however an ad network counts.
+- A repeat means the same choices. If a grammar can build one text in two ways, it counts twice, and
+  a sample may have both.
+- A count has 64 bits. If 2^63 - 1 headlines or more fit, the product is refused at that limit.
+- A claim in a product's own name is a claim. If "sale" is declared, "Garage Sale Sign" can't be
+  named in a headline unless it's on sale.
+- The owner writes the grammars and the catalog. So a grammar's cost has no limit but those below,
+  and disguised claims needn't be caught. "sale" doesn't match "ⓈⒶⓁⒺ", "sᴀʟᴇ", a lookalike from
+  another alphabet, letters that are underlined by marks, or text that a direction override turns
+  around. Nor is a symbol such as 🆓 or ㌽ read as its word.
+- Other spellings are for the grammar's writer to list. "FreeShipping", "Sale50", "U.S.A." and
+  "$1,000" don't match "free shipping", "sale", "USA" and "$1000". Nor does a French word whose
+  capitals have lost their accents.
 - A detail goes into a headline exactly as it's given, with any spaces or control characters. A
   number is written in plain digits, so pass a price to show as a text.
 - A text is blank if it has only spaces, control characters and invisible characters. One that's

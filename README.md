@@ -89,7 +89,7 @@ products whose coupon isn't blank. `coupon == ""` could never be met, and is ref
 **Declare each claim that matters,** since an `if` is easy to forget. A `claim` also covers words
 that come together from several phrases, or from a product's own name. It matches whole words,
 ignoring case and punctuation, so "free shipping" covers "FREE-Shipping!", and "sale" doesn't cover
-"Wholesale". It knows no synonyms, so list them.
+"Wholesale".
 
 These signs count as words:
 
@@ -98,6 +98,10 @@ These signs count as words:
   for a wording that has any of them. So "#1" covers "Tent#1" but not "Only 1 Left", and "½ price"
   doesn't cover "Low Price". To any other wording they're punctuation, even in the same claim's list,
   so "free shipping" covers "#Free #Shipping".
+
+**Synonyms and other spellings aren't caught, so list them.** "#1", "½ price", "sale", "USA" and
+"$1000" don't cover "No. 1", "1/2 price", "Sale50", "U.S.A." and "$1,000". Nor are disguises caught,
+such as "ⓈⒶⓁⒺ" or lookalike letters from another alphabet, so only use a catalog that you trust.
 
 ## What's proved
 

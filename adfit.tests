@@ -130,6 +130,10 @@ test may_be_named {
   "FreeShipping", "free shipping"             => true
   "Wholesale", "sale"                         => true
   "Garage Sale Sign", "sale"                  => false
+  "Sale50", "sale"                            => true
+  "U.S.A.", "USA"                             => true
+  "$1,000", "$1000"                           => true
+  "#½ Price", "½ price"                       => false
 }
 
 test "`not recalled` is only met if the data says so" {
