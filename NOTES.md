@@ -2,8 +2,8 @@
 
 ## Open questions for the owner
 - **If a wording has one sign, do the other signs count too?** We took it that they all do, as `%`
-  does. So "½ price" covers "#½ Price" but not "½ #Price", and "#1 seller" doesn't cover "#1 #Seller"
-  either way. A grammar that uses hashtags has to list those.
+  does. So "½ price" covers "#½ Price" but not "½ #Price". Whatever the answer, "#1 seller" doesn't
+  cover "#1 #Seller". A grammar that uses hashtags has to list such wordings.
 
 ## Rules that always hold
 1. No headline is longer than the limit, with the product's details filled in.
