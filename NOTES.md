@@ -1,9 +1,7 @@
 # Notes
 
 ## Open questions for the owner
-- **If a wording has one sign, do the other signs count too?** We took it that they all do, as `%`
-  does. So "½ price" covers "#½ Price" but not "½ #Price". Whatever the answer, "#1 seller" doesn't
-  cover "#1 #Seller". A grammar that uses hashtags has to list such wordings.
+None.
 
 ## Rules that always hold
 1. No headline is longer than the limit, with the product's details filled in.
@@ -12,15 +10,18 @@
 3. No headline makes a declared claim that the product's data doesn't support, with or without `#` or
    a fraction, however its words came together.
 4. Each number below the count gives a different combination of choices.
-5. The count is exact: every allowed combination that fits has a number.
+5. The count is exact: every allowed combination that fits has a number. A `once` list removes the
+   headlines that repeat, and no others.
 6. A sample has no repeats, and the same seed gives the same sample.
 7. A product with a blank text detail gets exactly the headlines, numbers and samples that it would
    get without that detail.
+8. No headline has two mentions from one `once` list that share no word, however its words came
+   together.
 
 ## Other rules
 - A limit counts Unicode code points, however an ad network counts.
-- A repeat means the same choices. If a grammar can build one text in two ways, it counts twice, and
-  a sample may have both.
+- In a sample, a repeat means the same choices. If a grammar can build one text in two ways, it
+  counts twice, and a sample may have both.
 - A count has 64 bits. If 2^63 - 1 headlines or more fit, the product is refused at that limit.
 - A claim in a product's own name is a claim. If "sale" is declared, "Garage Sale Sign" can't be
   named in a headline unless it's on sale.
@@ -46,11 +47,23 @@
   aren't. A wide form of a letter, a digit or one of those signs matches the usual form. So do a
   Kangxi radical, the Arabic percent sign and a stretched Arabic word.
 - `#` or a fraction can be a claim by itself, as `%` can. "½ price" also covers "1½ Price".
+- Once a claim's wording has one sign, they all count. So "½ price" covers "#½ Price" but not
+  "½ #Price", and "#1 seller" doesn't cover "#1 #Seller". Hashtag spellings are for the grammar's
+  writer to list.
 - In the scripts from Chinese to Burmese, a claim also matches inside a longer word, or with a mark
   after its last letter. In Korean it may end inside a syllable, so "특가" covers "특강".
 - So that case never matters, i, ı, I and İ are all one letter, and Greek accents are ignored.
 - Up to four marks on a letter match in any order that Unicode calls the same. An accent with no
   letter before it is ignored.
+- A list's wording matches as a claim's does, so the lines above on words and spellings hold for it
+  too. But `#` and the fractions are words for the whole list, if any of its wordings that isn't
+  ignored has one once it's filled in.
+- A list's wording is ignored for a product if one of its details is missing or blank, or if it has
+  no word once it's filled in. A lone `#` or fraction is a word there, so the brand "#" isn't ignored.
+- Only the words of a detail matter to a list. The brand "A+" is mentioned by any "a", and a stock of
+  -3 in "{stock} left" by "3 Left".
+- A product's own name can repeat by itself. With `once "{brand}"`, Fjell's "Fjell Parka by Fjell"
+  can't be named in a headline.
 - Any of Unicode's line breaks ends a line of a grammar, so a phrase can't have one in it.
 - A grammar is refused if its brackets or a condition nest 100 deep, if its rules nest some hundreds
   deep, or if it has over about 300,000 phrases once each rule is written out wherever it's used.
