@@ -11,6 +11,7 @@ import ./words { Signs, reading_for, signs_for }
 
 pub type ClaimGroup { pub readonly claims: List<Claim>, spotter: Spotter }
   claim @spotter.wordings == @claims.map(declared => declared.words)
+  claim every declared in @claims { reading_for(declared.words) == @spotter.signs }
 
 // Picks out the claims that read signs in this way.
 pub fn ClaimGroup.new(all: [Claim], signs: Signs) -> ClaimGroup {
@@ -26,5 +27,6 @@ pub fn ClaimGroup.screen(self, take paths: Paths, item: Product) -> Paths {
     result.headline(path.choices) == if_supported((old paths).headline(path.choices), @claims, item)
   }
 
-  screening.screen(paths, @spotter, @claims.map(declared => item.supports(declared.condition)))
+  is_supported = @claims.map(declared => item.supports(declared.condition))
+  screening.screen(paths, @spotter, :if_supported(is_supported))
 }

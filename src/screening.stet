@@ -1,24 +1,24 @@
-// Removes the paths whose text makes an unsupported claim. A claim can run across phrases and
-// details, so whether a step is safe depends on what came before it. We make a copy of each step
-// for each state that a headline can be in on reaching it. Every copy keeps the same options in
-// the same order, so the paths that remain keep their choices.
+// Removes the paths whose text makes an unsupported claim, or says a thing twice. A wording can run
+// across phrases and details, so whether a step is safe depends on what came before it. We make a
+// copy of each step for each state that a headline can be in on reaching it. Every copy keeps the
+// same options in the same order, so the paths that remain keep their choices.
 
 part screening_proof
 
 import ./graph { Graph, Step }
 import ./paths { Combination, Paths, text_from }
-import ./spotter { Spotter, is_honest }
+import ./spotter { Progress, Rule, Spotter }
 import ./words {
   Pending, Piece, Signs, gap, pending_after, simple_after, simplified_after, text_after,
 }
 
 // All that has to be remembered about a headline so far.
-data State { matched: spotter.State, pending: Pending }
+data State { matched: Progress, pending: Pending }
 
 fn State.first(claims: Spotter) -> State { State { matched: claims.start(), pending: Pending {} } }
 
-fn State.may_end(self, claims: Spotter, is_supported: [Bool]) -> Bool {
-  claims.advance(@matched, @pending.settled().bytes + [gap], is_supported) is not none
+fn State.may_end(self, claims: Spotter, rule: Rule) -> Bool {
+  claims.advance(@matched, @pending.settled().bytes + [gap], rule) is not none
 }
 
 // Parts that have been simplified, by what was pending before them. Many visits share each one.
@@ -27,33 +27,33 @@ type Pieces = Map<(Size, Pending), Piece>
 // One way of reaching a step.
 data Visit {
   before: State,
-  after: State?,  // None if the step completes an unsupported claim.
+  after: State?,  // None if the step breaks the rule.
 }
 
-pub fn screen(take paths: Paths, claims: Spotter, is_supported: [Bool]) -> Paths {
-  proved require is_supported.size == claims.wordings.size
+pub fn screen(take paths: Paths, claims: Spotter, rule: Rule) -> Paths {
+  proved require claims.can_check(rule)
 
-  // It removes every dishonest headline and no other, and those that remain say what they did.
+  // It removes every headline that breaks the rule and no other, and those that remain say what
+  // they did.
   claim every path: Combination {
-    result.headline(path.choices)
-      == if_honest((old paths).headline(path.choices), claims.wordings, is_supported)
+    result.headline(path.choices) == if_accepted((old paths).headline(path.choices), claims, rule)
   }
 
-  if not is_supported.has(false) { return paths }
+  if rule is :if_supported(is_supported) and not is_supported.has(false) { return paths }
 
-  visits = find_visits(paths, claims, is_supported)
+  visits = find_visits(paths, claims, rule)
   copied = copy_for_each_visit(paths.graph, visits, State.first(claims))
-  proof keeps_the_honest_paths(copied, paths, claims, is_supported, visits)
+  proof keeps_the_accepted_paths(copied, paths, claims, rule, visits)
   Paths { graph: copied, wordings: paths.wordings }
 }
 
-pub spec fn if_honest(headline: [u8]?, wordings: [Text], is_supported: [Bool]) -> [u8]? {
-  if is_honest(try headline, wordings, is_supported) { headline } else { none }
+pub spec fn if_accepted(headline: [u8]?, claims: Spotter, rule: Rule) -> [u8]? {
+  if claims.accepts(try headline, rule) { headline } else { none }
 }
 
 // Returns the visits to each step.
-fn find_visits(paths: Paths, claims: Spotter, is_supported: [Bool]) -> List<List<Visit>> {
-  claim are_right(result, paths, claims, is_supported)
+fn find_visits(paths: Paths, claims: Spotter, rule: Rule) -> List<List<Visit>> {
+  claim are_right(result, paths, claims, rule)
 
   steps = paths.graph.steps
   var visits = List.filled(steps.size, List<Visit>())
@@ -63,24 +63,24 @@ fn find_visits(paths: Paths, claims: Spotter, is_supported: [Bool]) -> List<List
 
   // Steps only lead downward, so each has all its arrivals by the time that we get to it.
   for at, step in reverse steps {
-    invariant are_right(visits, paths, claims, is_supported)
+    invariant are_right(visits, paths, claims, rule)
     invariant are_simplified(pieces, paths.wordings, claims.signs)
 
     states = replace(edit arrivals[at], Set()).keys()
     match step {
       :end => visits[at] = states.map(before => {
-        Visit { before, after: if before.may_end(claims, is_supported) { before } else { none } }
+        Visit { before, after: if before.may_end(claims, rule) { before } else { none } }
       })
       :say(part, next) if paths.wordings[part] is some(words) => {
         for before in states {
-          invariant are_right(visits, paths, claims, is_supported)
+          invariant are_right(visits, paths, claims, rule)
           invariant are_simplified(pieces, paths.wordings, claims.signs)
 
           piece = pieces.get_or_insert_by(
             (part, before.pending),
             () => simplified_after(before.pending, words, claims.signs),
           )
-          after = claims.advance(before.matched, piece.text, is_supported)
+          after = claims.advance(before.matched, piece.text, rule)
             .map(matched => State { matched, pending: piece.pending })
           visits[at].push(Visit { before, after })
           if after is some(state) { arrivals[next].add(state) }
@@ -89,7 +89,7 @@ fn find_visits(paths: Paths, claims: Spotter, is_supported: [Bool]) -> List<List
       :say(_, _) => visits[at] = states.map(before => Visit { before, after: none })
       :choose(options) => {
         for before in states {
-          invariant are_right(visits, paths, claims, is_supported)
+          invariant are_right(visits, paths, claims, rule)
 
           visits[at].push(Visit { before, after: before })
           for option in options { arrivals[option].add(before) }

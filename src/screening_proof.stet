@@ -1,6 +1,6 @@
-// Why screening keeps just the honest paths. A path through the copies follows one through the
-// original while the spotter reads its text, and comes to a dead end just where the spotter
-// objects.
+// Why screening keeps just the paths that keep the rule. A path through the copies follows one
+// through the original while the spotter reads its text, and comes to a dead end just where the
+// spotter objects.
 
 part of screening
 
@@ -10,30 +10,25 @@ spec fn state_after(
   before: State,
   wordings: [Text?],
   claims: Spotter,
-  is_supported: [Bool],
+  rule: Rule,
 ) -> State? {
   match step {
     :end => {
       ending = before.pending.settled().bytes + [gap]
-      if claims.after(before.matched, ending, is_supported) is none { none } else { before }
+      if claims.after(before.matched, ending, rule) is none { none } else { before }
     }
-    :say(part, _) => state_after_text(try try wordings.get(part), before, claims, is_supported)
+    :say(part, _) => state_after_text(try try wordings.get(part), before, claims, rule)
     :choose(_) => before
   }
 }
 
-spec fn state_after_text(
-  text: [u8],
-  before: State,
-  claims: Spotter,
-  is_supported: [Bool],
-) -> State? {
+spec fn state_after_text(text: [u8], before: State, claims: Spotter, rule: Rule) -> State? {
   codes = utf8_chars(text)
   State {
     matched: try claims.after(
       before.matched,
       text_after(before.pending, codes, claims.signs),
-      is_supported,
+      rule,
     ),
     pending: pending_after(before.pending, codes, claims.signs),
   }
@@ -47,15 +42,10 @@ spec fn are_simplified(pieces: Pieces, wordings: [Text?], signs: Signs) -> Bool 
   }
 }
 
-spec fn are_right(
-  visits: [List<Visit>],
-  paths: Paths,
-  claims: Spotter,
-  is_supported: [Bool],
-) -> Bool {
+spec fn are_right(visits: [List<Visit>], paths: Paths, claims: Spotter, rule: Rule) -> Bool {
   visits.size == paths.graph.steps.size and every at, step in paths.graph.steps {
     every visit in visits[at] {
-      visit.after == state_after(step, visit.before, paths.wordings, claims, is_supported)
+      visit.after == state_after(step, visit.before, paths.wordings, claims, rule)
     }
   }
 }
@@ -112,21 +102,15 @@ spec fn Copies.agree_with(self, origins: [Origin]) -> Bool {
 }
 
 // The rest of a headline, unless the spotter would object on reading it from this state.
-spec fn if_passed(rest: [u8]?, state: State, claims: Spotter, is_supported: [Bool]) -> [u8]? {
+spec fn if_passed(rest: [u8]?, state: State, claims: Spotter, rule: Rule) -> [u8]? {
   ending = simple_after(state.pending, try rest, claims.signs) + [gap]
-  if claims.after(state.matched, ending, is_supported) is none { none } else { rest }
+  if claims.after(state.matched, ending, rule) is none { none } else { rest }
 }
 
-proof fn passes_in_pieces(
-  first: Text,
-  rest: [u8],
-  state: State,
-  claims: Spotter,
-  is_supported: [Bool],
-) {
-  claim (if_passed(first.bytes + rest, state, claims, is_supported) is not none)
-    == (state_after_text(first, state, claims, is_supported) is some(next)
-      and if_passed(rest, next, claims, is_supported) is not none)
+proof fn passes_in_pieces(first: Text, rest: [u8], state: State, claims: Spotter, rule: Rule) {
+  claim (if_passed(first.bytes + rest, state, claims, rule) is not none)
+    == (state_after_text(first, state, claims, rule) is some(next)
+      and if_passed(rest, next, claims, rule) is not none)
 
   // Neither simplifying nor the spotter minds where one phrase ends and the next begins.
   beginning = text_after(state.pending, utf8_chars(first), claims.signs)
@@ -136,86 +120,75 @@ proof fn passes_in_pieces(
     claims.signs,
   ) + [gap]
   words.simplifies_in_pieces(state.pending, first, rest, claims.signs)
-  spotter.reads_in_pieces(claims, state.matched, beginning, ending, is_supported)
+  spotter.reads_in_pieces(claims, state.matched, beginning, ending, rule)
 }
 
 proof fn says_what_passes(
   copied: Graph,
   paths: Paths,
   claims: Spotter,
-  is_supported: [Bool],
+  rule: Rule,
   visits: [List<Visit>],
   origins: [Origin],
   position: Size,
   choices: [Size],
 ) {
-  require are_right(visits, paths, claims, is_supported)
+  require are_right(visits, paths, claims, rule)
   require are_copies(copied.steps, paths.graph.steps, visits, origins), position < origins.size
   decreases position
 
   spec origin = origins[position]
   spec rest = text_from(paths.graph.steps, paths.wordings, origin.at, choices)
   claim text_from(copied.steps, paths.wordings, position, choices)
-    == if_passed(rest, origin.visit.before, claims, is_supported)
+    == if_passed(rest, origin.visit.before, claims, rule)
 
   step = paths.graph.steps[origin.at]
-  prove origin.visit.after
-    == state_after(step, origin.visit.before, paths.wordings, claims, is_supported)
+  prove origin.visit.after == state_after(step, origin.visit.before, paths.wordings, claims, rule)
   prove mirrors(copied.steps[position], step, origin.visit.after, origins)
   if step is :say(part, next)
       and paths.wordings.get(part) is some(some(said))
       and text_from(paths.graph.steps, paths.wordings, next, choices) is some(ending) {
-    passes_in_pieces(said, ending, origin.visit.before, claims, is_supported)
+    passes_in_pieces(said, ending, origin.visit.before, claims, rule)
   }
 
   match copied.steps[position] {
     :end => {}
-    :say(_, next) =>
-      says_what_passes(copied, paths, claims, is_supported, visits, origins, next, choices)
+    :say(_, next) => says_what_passes(copied, paths, claims, rule, visits, origins, next, choices)
     :choose(options) => if choices.first() is some(choice) and choice < options.size {
-      says_what_passes(
-        copied,
-        paths,
-        claims,
-        is_supported,
-        visits,
-        origins,
-        options[choice],
-        choices[1..],
-      )
+      says_what_passes(copied, paths, claims, rule, visits, origins, options[choice], choices[1..])
     }
   }
 }
 
-proof fn keeps_the_honest_paths(
+proof fn keeps_the_accepted_paths(
   copied: Graph,
   paths: Paths,
   claims: Spotter,
-  is_supported: [Bool],
+  rule: Rule,
   visits: [List<Visit>],
 ) {
-  require are_right(visits, paths, claims, is_supported)
+  require claims.can_check(rule), are_right(visits, paths, claims, rule)
   require any mapping: Origins {
     is_copy_of(copied, paths.graph, visits, State.first(claims), mapping)
   }
 
   claim every path: Combination {
     text_from(copied.steps, paths.wordings, copied.start, path.choices)
-      == if_honest(paths.headline(path.choices), claims.wordings, is_supported)
+      == if_accepted(paths.headline(path.choices), claims, rule)
   } by {
     prove every mapping: Origins {
       if is_copy_of(copied, paths.graph, visits, State.first(claims), mapping) {
         text_from(copied.steps, paths.wordings, copied.start, path.choices)
-          == if_passed(paths.headline(path.choices), State.first(claims), claims, is_supported)
+          == if_passed(paths.headline(path.choices), State.first(claims), claims, rule)
       }
     } by {
       says_what_passes(
-        copied, paths, claims, is_supported, visits, mapping.origins, copied.start, path.choices,
+        copied, paths, claims, rule, visits, mapping.origins, copied.start, path.choices,
       )
     }
 
     if paths.headline(path.choices) is some(text) {
-      spotter.agrees_with_a_search(claims, text, is_supported)
+      spotter.agrees_with_a_search(claims, text, rule)
     }
   }
 }

@@ -1,12 +1,21 @@
 // Spots claims such as "free shipping" in a headline that's read a piece at a time. Claims match as
-// whole words, whatever their case and whatever punctuation comes between the words.
+// whole words, whatever their case and whatever punctuation comes between the words. A `once`
+// list's wordings match in the same way, so they count as claims here.
 
 part spotter_proof
 
-import ./words { Signs, extended, gap, makes, reading_for, simple, with_byte, words_in }
+import ./words { Signs, extended, gap, has_two, simple, with_byte, words_in }
 
-// All that has to be remembered about the text so far, which is how much of a claim it ends with.
+// What a headline may say of a spotter's wordings.
+pub type Rule =
+  | if_supported(List<Bool>)  // Only those that are marked true.
+  | once                      // Any, but not two mentions that share no word.
+
+// How much of a claim the text so far ends with.
 pub type State = Size
+
+// All that has to be remembered about the text so far.
+pub data Progress { state: State, has_mention: Bool }
 
 // An Aho-Corasick automaton over the bytes of simplified text. It has a state for each way that a
 // claim can begin. State 0 has matched nothing, and state 1 just the gap before a first word.
@@ -19,7 +28,6 @@ pub type Spotter {
   claim @nodes.size == @prefixes.size
     and are_nodes(patterns_of(@wordings, @signs), @prefixes, @nodes)
   claim @prefixes.size >= 2 and @nodes[0].next[gap] == 1 and @prefixes[1].text == [gap]
-  claim every wording in @wordings { reading_for(wording) == @signs }
 
 type Node {
   next: [State; 256] = [0; 256],
@@ -36,8 +44,7 @@ type Prefix {
 }
 
 pub fn Spotter.new(wordings: [Text], signs: Signs) -> Spotter {
-  proved require every wording in wordings { reading_for(wording) == signs }
-  claim result.wordings == wordings
+  claim result.wordings == wordings and result.signs == signs
 
   patterns = wordings.map(wording => words.spaced(wording, signs))
   var nodes: List<Node> = [Node {}]
@@ -111,36 +118,70 @@ fn next_node(patterns: [List<u8>], nodes: [Node], edit prefixes: List<Prefix>) -
   node
 }
 
-pub fn Spotter.start(self) -> State { @nodes[0].next[gap] }
-
-// Reads more simplified text. Returns none if that completes a claim that isn't supported.
-pub fn Spotter.advance(self, from: State, text: [u8], is_supported: [Bool]) -> State? {
-  claim result == @after(from, text, is_supported)
-
-  var state = from
-  for done, byte in text {
-    invariant @after(from, text[..done], is_supported) == state
-
-    state = @nodes[state].next[byte]
-    if byte == gap and @nodes[state].claims.any(made => not is_supported[made]) { return none }
-  }
-
-  state
+pub fn Spotter.start(self) -> Progress {
+  Progress { state: @nodes[0].next[gap], has_mention: false }
 }
 
-// Whether each claim that a headline makes is supported.
-pub spec fn is_honest(headline: [u8], wordings: [Text], is_supported: [Bool]) -> Bool {
-  every i, wording in wordings { is_supported.get(i) == true or not makes(headline, wording) }
+// Reads more simplified text. Returns none if that breaks the rule.
+pub fn Spotter.advance(self, from: Progress, text: [u8], rule: Rule) -> Progress? {
+  claim result == @after(from, text, rule)
+
+  var progress = from
+  for done, byte in text {
+    invariant @after(from, text[..done], rule) == progress
+
+    progress.state = @nodes[progress.state].next[byte]
+    if byte == gap and @nodes[progress.state].claims.any(made => rule.restricts(made)) {
+      if rule is not :once or progress.has_mention { return none }
+
+      // The mention that ends first leaves the most room for another. Starting again from this gap
+      // passes over those that share a word with it.
+      progress = Progress { ..@start(), has_mention: true }
+    }
+  }
+
+  progress
+}
+
+fn Rule.restricts(self, wording: Size) -> Bool {
+  match self {
+    :if_supported(is_supported) => not is_supported[wording]
+    :once => true
+  }
+}
+
+// Whether the rule says something about each of these wordings, and they can all be counted.
+pub spec fn Spotter.can_check(self, rule: Rule) -> Bool {
+  match rule {
+    :if_supported(is_supported) => is_supported.size == @wordings.size
+    :once => every wording in @wordings { words_in(wording, @signs).size > 1 }
+  }
+}
+
+// Whether a headline keeps the rule, by a plain search.
+pub spec fn Spotter.accepts(self, headline: [u8], rule: Rule) -> Bool {
+  said = words_in(headline, @signs)
+  match rule {
+    :if_supported(is_supported) => every i, wording in @wordings {
+      is_supported.get(i) == true or not said.contains(words_in(wording, @signs))
+    }
+    :once => not has_two(said, patterns_of(@wordings, @signs))
+  }
 }
 
 // What `advance` returns, for the unbounded texts of a proof.
-pub spec fn Spotter.after(self, from: State, text: [u8], is_supported: [Bool]) -> State? {
+pub spec fn Spotter.after(self, from: Progress, text: [u8], rule: Rule) -> Progress? {
   byte = text.last() else return from
-  before = try @after(from, text[..text.size - 1], is_supported)
-  state = (try @nodes.get(before)).next[byte]
-  if byte == gap and any made in (try @nodes.get(state)).claims { is_supported.get(made) != true } {
-    none
+  before = try @after(from, text[..text.size - 1], rule)
+  state = (try @nodes.get(before.state)).next[byte]
+  is_restricted = any made in (try @nodes.get(state)).claims {
+    not (rule is :if_supported(is_supported) and is_supported.get(made) == true)
+  }
+
+  if byte != gap or not is_restricted { return Progress { ..before, state } }
+  if rule is :once and not before.has_mention {
+    Progress { state: 1, has_mention: true }
   } else {
-    state
+    none
   }
 }

@@ -5,7 +5,7 @@ import ./words { Pending, signs_for, simplified, simplified_after, spaced }
 
 // Returns whether a whole headline makes only claims that are supported.
 fn Spotter.allows(self, headline: Str, is_supported: [Bool]) -> Bool {
-  @advance(@start(), simplified(headline, @signs) + [gap], is_supported) is not none
+  @advance(@start(), simplified(headline, @signs) + [gap], :if_supported(is_supported)) is not none
 }
 
 fn is_spotted(headline: Str, wording: Str) -> Bool {
@@ -271,4 +271,45 @@ test "it agrees with a plain search" (claims: List<(Word, List<Word>, Bool)>, wo
   }
 
   expect Spotter.new(wordings, :gaps).allows(sentence(words), is_supported) == is_clean
+}
+
+fn is_repeated(headline: Str, wordings: [Text]) -> Bool {
+  spotter = Spotter.new(wordings, :gaps)
+  spotter.advance(spotter.start(), simplified(headline, :gaps) + [gap], :once) is none
+}
+
+test is_repeated {
+  "Sale", ["sale"]                     => false
+  "Sale -- !", ["sale"]                => false
+  "Sale, SALE", ["sale"]               => true
+  "Sale on Wholesale", ["sale"]        => false
+  "Sale", ["sale", "SALE"]             => false
+  "%%", ["%"]                          => true
+  "a a a", ["a a"]                     => false
+  "a a a a", ["a a"]                   => true
+  "a b c", ["a b", "b c"]              => false
+  "a b c d", ["a b", "b c", "c d"]     => true
+  "a b c d e", ["a b c d e", "b"]      => false
+  "a b c d e", ["a b c d e", "b", "d"] => true
+  "a a", []                            => false
+}
+
+test "a repeat is any two mentions that share no word" (seed: u64) {
+  var rng = random.new(seed)
+  for _ in 0..100 {
+    words = List.filled_by(rng.below(8), _ => Word.all[rng.below(3)])
+    listed = List.filled_by(3, _ => List.filled_by(1 + rng.below(3), _ => Word.all[rng.below(3)]))
+
+    var mentions = List<(Int, Int)>()
+    for wording in listed {
+      for at in 0..words.size {
+        if words[at..].first_items(wording.size) == wording {
+          mentions.push((at, at + wording.size))
+        }
+      }
+    }
+
+    expect is_repeated(sentence(words), listed.map(wording => sentence(wording)))
+      == mentions.any(((_, end)) => mentions.any(((start, _)) => end <= start))
+  }
 }

@@ -74,20 +74,19 @@ proof fn ends_the_same(patterns: [List<u8>], text: [u8], state: [u8]) {
 
 pub proof fn reads_in_pieces(
   spotter: Spotter,
-  from: State,
+  from: Progress,
   first: [u8],
   rest: [u8],
-  is_supported: [Bool],
+  rule: Rule,
 ) {
   decreases rest.size
-  claim spotter.after(from, first + rest, is_supported)
-    == match spotter.after(from, first, is_supported) {
-      some(state) => spotter.after(state, rest, is_supported)
-      none => none
-    }
+  claim spotter.after(from, first + rest, rule) == match spotter.after(from, first, rule) {
+    some(progress) => spotter.after(progress, rest, rule)
+    none => none
+  }
 
   if rest.size > 0 {
-    reads_in_pieces(spotter, from, first, rest[..rest.size - 1], is_supported)
+    reads_in_pieces(spotter, from, first, rest[..rest.size - 1], rule)
   }
 }
 
@@ -102,13 +101,13 @@ proof fn contains_one_more(text: [u8], byte: u8, pattern: [u8]) {
 }
 
 // A claim of no words is made before anything is read, and is only noticed at the first gap.
-proof fn follows_the_text(spotter: Spotter, text: [u8], is_supported: [Bool]) {
+proof fn follows_the_text(spotter: Spotter, text: [u8], is_supported: List<Bool>) {
   decreases text.size
 
   spec patterns = patterns_of(spotter.wordings, spotter.signs)
   spec so_far = extended([gap], text)
-  claim match spotter.after(1, text, is_supported) {
-    some(state) => stands_for(patterns, spotter.prefixes, state, so_far)
+  claim match spotter.after(spotter.start(), text, :if_supported(is_supported)) {
+    some(progress) => stands_for(patterns, spotter.prefixes, progress.state, so_far)
       and every i, pattern in patterns {
         is_supported.get(i) == true
           or not so_far.contains(pattern)
@@ -127,7 +126,8 @@ proof fn follows_the_text(spotter: Spotter, text: [u8], is_supported: [Bool]) {
       contains_one_more(extended([gap], before), byte, pattern)
     }
 
-    if spotter.after(1, before, is_supported) is some(state) {
+    if spotter.after(spotter.start(), before, :if_supported(is_supported))
+        is some(Progress { state, .. }) {
       next = spotter.prefixes[spotter.nodes[state].next[byte]].text
       reads_a_byte(patterns, extended([gap], before), spotter.prefixes[state].text, next, byte)
       ends_the_same(patterns, so_far, next)
@@ -140,10 +140,12 @@ proof fn follows_the_text(spotter: Spotter, text: [u8], is_supported: [Bool]) {
   }
 }
 
-pub proof fn agrees_with_a_search(spotter: Spotter, headline: [u8], is_supported: [Bool]) {
-  claim (spotter.after(spotter.start(), simple(headline, spotter.signs) + [gap], is_supported)
-      is not none)
-    == is_honest(headline, spotter.wordings, is_supported)
+pub proof fn agrees_with_a_search(spotter: Spotter, headline: [u8], rule: Rule) {
+  require spotter.can_check(rule)
+  claim (spotter.after(spotter.start(), simple(headline, spotter.signs) + [gap], rule) is not none)
+    == spotter.accepts(headline, rule)
 
-  follows_the_text(spotter, simple(headline, spotter.signs) + [gap], is_supported)
+  if rule is :if_supported(is_supported) {
+    follows_the_text(spotter, simple(headline, spotter.signs) + [gap], is_supported)
+  }
 }

@@ -37,6 +37,18 @@ pub spec fn makes(headline: [u8], wording: [u8]) -> Bool {
   words_in(headline, signs).contains(words_in(wording, signs))
 }
 
+// Whether some words have two mentions that share no word. All are as `words_in` gives them, so the
+// gap that ends one mention may begin the next.
+pub spec fn has_two(said: [u8], wordings: [List<u8>]) -> Bool {
+  any between in 0..said.size {
+    has_one(said[..between + 1], wordings) and has_one(said[between..], wordings)
+  }
+}
+
+pub spec fn has_one(said: [u8], wordings: [List<u8>]) -> Bool {
+  any wording in wordings { said.contains(wording) }
+}
+
 // The simplified words, with one gap between them and one at each end.
 pub spec fn words_in(text: [u8], signs: Signs) -> [u8] {
   claim result.first() == gap and result.last() == gap
