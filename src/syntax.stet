@@ -13,9 +13,14 @@ pub type Pattern = part(Size) | rule(Size) | sequence(List<Pattern>) | choice(Li
 // Words that a headline may only contain if the product's data supports the condition.
 pub data Claim { words: Text, condition: Condition }
 
+// Wordings that a headline may mention at most once between them. Each is made of words and
+// details.
+pub data OnceList { wordings: List<List<Part>> }
+
 pub data Syntax {
   kinds: Map<Text, Kind>,
   claims: List<Claim>,
+  lists: List<OnceList>,
   parts: List<Part>,
   rules: List<Pattern>,  // A rule only uses those before it, so there are no cycles.
   headline: Size,
@@ -27,12 +32,13 @@ const max_nesting = 100
 const name_bytes = ascii_set_where(c => c is 'a'..='z' | 'A'..='Z' | '0'..='9' | '_')
 const digits = ascii_set("0123456789")
 const special_in_phrase = ascii_set("\"\\\{}\r\n")
-const keywords: List<Text> = ["text", "number", "flag", "claim", "if", "not", "and", "or"]
+const keywords: List<Text> = ["text", "number", "flag", "claim", "once", "if", "not", "and", "or"]
 
 type Parser {
   input: scan.Scanner,
   kinds: Map<Text, Kind> = Map(),
   claims: List<Claim> = [],
+  lists: List<OnceList> = [],
   parts: List<Part> = [],
   rules: List<Pattern> = [],
   rule_positions: Map<Text, Size> = Map(),
@@ -54,6 +60,7 @@ pub fn parse(source: Str) -> Syntax {
   Syntax {
     kinds: parser.kinds,
     claims: parser.claims,
+    lists: parser.lists,
     parts: parser.parts,
     rules: parser.rules,
     headline,
@@ -74,6 +81,7 @@ fn with_plain_line_breaks(source: Str) -> Text {
 
 fn Parser.statement(edit self) {
   if @input.eat_keyword("claim", name_bytes) { return @claim_statement() }
+  if @input.eat_keyword("once", name_bytes) { return @once_statement() }
 
   if Kind.from_name(@peek_name()) is some(kind) {
     _ = @input.eat_word(name_bytes)
@@ -105,6 +113,40 @@ fn Parser.claimed_words(edit self) -> Text {
   words = @quoted_text()
   if not has_a_word(words) { fail @input.error_at(start, "a claim needs a word") }
   words
+}
+
+fn Parser.once_statement(edit self) {
+  var wordings: List<List<Part>> = [@listed_wording()]
+  while @input.eat_token(",") { wordings.push(@listed_wording()) }
+
+  start = @token_start()
+  if @peek_name() == "if" { fail @input.error_at(start, "a list can't have an `if`") }
+  @lists.push(OnceList { wordings })
+}
+
+fn Parser.listed_wording(edit self) -> List<Part> {
+  start = @token_start()
+  if not @input.eat("\"") {
+    fail @input.error("a list needs a wording in straight quotes")
+  }
+
+  var parts: List<Part> = [:words(@words())]
+  while not @phrase_ends() {
+    name_start = @token_start()
+    if @rule_positions.has(@peek_name()) {
+      fail @input.error_at(name_start, "`{@peek_name()}` is a rule, which a list can't use")
+    }
+
+    parts.push(@detail())
+    @input.expect_token("}")
+    parts.push(:words(@words()))
+  }
+
+  if parts is [:words(words)] and not has_a_word(words) {
+    fail @input.error_at(start, "a wording needs a word or a detail")
+  }
+
+  parts
 }
 
 // Names
@@ -204,16 +246,20 @@ fn Parser.is_at_reference(self) -> Bool {
 }
 
 fn Parser.reference(edit self) -> Pattern {
+  position = @rule_positions.get(@peek_name()) else return @add_part(@detail())
+  _ = @name()
+  :rule(position)
+}
+
+fn Parser.detail(edit self) -> Part {
   start = @token_start()
   name = @name()
-  if @rule_positions.get(name) is some(position) { return :rule(position) }
-
   kind = @kinds.get(name) else fail @input.error_at(start, "`{name}` isn't defined above")
   if kind is :flag {
     fail @input.error_at(start, "`{name}` is a flag, which has no wording")
   }
 
-  @add_part(:detail(name))
+  :detail(name)
 }
 
 // Reads what follows an opening quote.
@@ -222,13 +268,19 @@ fn Parser.phrase(edit self) -> Pattern {
   loop {
     words = @words()
     if not words.is_empty() { items.push(@add_part(:words(words))) }
-    if @input.eat("\"") { return :sequence(items) }
-    if @input.peek() == '}' { fail @input.error(`write \} for a brace`) }
-    if not @input.eat("\{") { fail @input.error("the phrase has no closing quote") }
+    if @phrase_ends() { return :sequence(items) }
 
     items.push(@reference())
     @input.expect_token("}")
   }
+}
+
+// Reads the closing quote after a phrase's own text, or else the brace that opens a name.
+fn Parser.phrase_ends(edit self) -> Bool {
+  if @input.eat("\"") { return true }
+  if @input.peek() == '}' { fail @input.error(`write \} for a brace`) }
+  if not @input.eat("\{") { fail @input.error("the phrase has no closing quote") }
+  false
 }
 
 // Reads a phrase's own text, up to a quote, a brace or the end of the line.

@@ -101,3 +101,38 @@ test "each line break counts once in a mistake's position" {
     column: 12,
   }
 }
+
+test "a list's wording is split into words and details, as a phrase is" {
+  syntax = parse(details + `once "#", "\{{ brand }\"{stock}" headline = name once "{name}"`)
+  expect syntax.lists.map(list => list.wordings) == [
+    [[:words("#")], [:words("\{"), :detail("brand"), :words(`"`), :detail("stock"), :words("")]],
+    [[:words(""), :detail("name"), :words("")]],
+  ]
+}
+
+test "a list may stand wherever a claim may" {
+  before = each("", "flag d", `x = "a"`, `x = name`, `x = "a" if a`, `claim "a" if a`, `once "b"`)
+  expect parse(details + before + ` once "a" headline = "b"`).lists.last()
+    == OnceList { wordings: [[:words("a")]] }
+}
+
+test "a name may begin with once" {
+  expect parse(`text once_more  onces = once_more  headline = onces`).lists == []
+}
+
+test "a mistake in a list is refused where it is" {
+  expect mistake_in(`once headline = "a"`) == "6: a list needs a wording in straight quotes"
+  expect mistake_in(`once`) == "5: a list needs a wording in straight quotes"
+  expect mistake_in(`once "a", x = "a"`) == "11: a list needs a wording in straight quotes"
+  expect mistake_in(`once "!"`) == "6: a wording needs a word or a detail"
+  expect mistake_in(`once "a", ""`) == "11: a wording needs a word or a detail"
+  expect mistake_in(`once "{a}"`) == "8: `a` is a flag, which has no wording"
+  expect mistake_in(`v = "a" once "{v}"`) == "16: `v` is a rule, which a list can't use"
+  expect mistake_in(`once "{color}" text color`) == "8: `color` isn't defined above"
+  expect mistake_in(`once "a" if a`) == "10: a list can't have an `if`"
+  expect mistake_in(`once "a}"`) == `8: write \} for a brace`
+  expect mistake_in(`once "a`) == "8: the phrase has no closing quote"
+  expect mistake_in(`text once`) == "6: `once` can't be used as a name"
+  expect mistake_in(`x = "{once}"`) == "7: `once` can't be used as a name"
+  expect mistake_in(`claim "{name}" if a`) == "8: expected a closing quote"
+}
