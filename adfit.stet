@@ -4,12 +4,13 @@
 import scan
 import ./src/claims { ClaimGroup }
 import ./src/graph { Graph }
+import ./src/lists
 import ./src/meaning { allowed_headline }
 import ./src/numbering { Numbering, Variant }
-import ./src/paths { Combination, Paths }
+import ./src/paths { Combination, Paths, wording_of }
 import ./src/product { Condition, Kind, Product, is_true }
 import ./src/sample
-import ./src/syntax { Part, Syntax }
+import ./src/syntax { OnceList, Part, Syntax }
 import ./src/tally
 import ./src/words { makes, reading_for }
 
@@ -47,11 +48,12 @@ pub type Grammar {
   kinds: Map<Text, Kind>,
   without_signs: ClaimGroup,
   with_signs: ClaimGroup,
+  once_lists: List<OnceList>,
   parts: List<Part>,
   graph: Graph,
   syntax: ProofOnly<Syntax>,
 }
-  claim identical((@kinds, @parts), (@syntax.kinds, @syntax.parts))
+  claim identical((@kinds, @once_lists, @parts), (@syntax.kinds, @syntax.lists, @syntax.parts))
   claim @graph.spells_out(@syntax)
   claim @without_signs.claims
     == @syntax.claims.filter(declared => reading_for(declared.words) == :gaps)
@@ -98,6 +100,7 @@ export fn Grammar.compile_within(source: Str, max_size: Size) -> Grammar fails G
     kinds: parsed.kinds,
     without_signs: ClaimGroup.new(parsed.claims, :gaps),
     with_signs: ClaimGroup.new(parsed.claims, :words),
+    once_lists: parsed.lists,
     parts: parsed.parts,
     graph: written_out,
   }
@@ -138,21 +141,13 @@ export fn Grammar.headlines(self, product: Product, limit: Size) -> Headlines fa
   paths = Paths { graph: @graph, wordings }
   proof graph.paths_are_headlines(paths, @syntax, product)
 
-  allowed = @with_signs.screen(@without_signs.screen(paths, product), product)
+  honest = @with_signs.screen(@without_signs.screen(paths, product), product)
+  allowed = lists.screen(honest, @once_lists, product)
   prove are_allowed(allowed, @syntax, product)
 
   numbered = Numbering.new(allowed, limit)
   if numbered.count() == tally.ceiling { fail :too_many }
   Headlines { numbering: numbered, syntax: @syntax, product: proof_only(product) }
-}
-
-// Returns what a part says for this product, or none if no headline for it may use the part.
-fn wording_of(part: Part, product: Product) -> Text? {
-  match part {
-    :words(words) => words
-    :detail(name) => product.wording(name)
-    :only_if(condition) => if product.supports(condition) { "" } else { none }
-  }
 }
 
 // Returns how many combinations of choices are allowed and fit.

@@ -283,3 +283,124 @@ test "a sign can be a claim by itself, and matches only its own forms" {
       == signs.filter(sign => unicode.nfkd(sign) == unicode.nfkd(claimed))
   }
 }
+
+test "an offer is made only once, and the headlines that remain keep their order and choices" {
+  source = `once "in stock"  once "free shipping", "ships free"`
+    + ` offer = "In Stock" | "Free Shipping" | "Ships Free"  headline = offer [" - " offer]`
+  expected: List<Text> = [
+    "In Stock - Free Shipping",
+    "In Stock - Ships Free",
+    "In Stock",
+    "Free Shipping - In Stock",
+    "Free Shipping",
+    "Ships Free - In Stock",
+    "Ships Free",
+  ]
+
+  expect texts(source, mug(), 40) == expected
+
+  headlines = Grammar.compile(source).headlines(mug(), 40)
+  expect headlines.variant(3)?.choices == [1, 0, 0]
+  expect headlines.sample(10, each(0, 2027)).map(found => found.text).sorted() == expected.sorted()
+
+  shorter = Grammar.compile(source).headlines(mug(), 21)
+  expect shorter.count() == 5 and shorter.variant(3)?.text == "Ships Free - In Stock"
+}
+
+fn branded(brand: Str, name: Str) -> Product {
+  product_with([("brand", :text(brand)), ("name", :text(name))])
+}
+
+test "a brand is said only once, even in the product's own name" {
+  source = `text name, brand  once "{brand}"  headline = ["{brand} "] name`
+  expect texts(source, branded("Fjell", "Parka"), 40) == ["Fjell Parka", "Parka"]
+  expect Grammar.compile(source).headlines(branded("Fjell", "FJELL Parka"), 40).sample(2, 0)
+    == [Variant { number: 0, text: "FJELL Parka", choices: [1] }]
+
+  expect texts(source, branded("Fjell", "Fjellheim Parka"), 40)
+    == ["Fjell Fjellheim Parka", "Fjellheim Parka"]
+
+  expect texts(source, branded("Fjell", "Fjell Parka by Fjell"), 40).is_empty()
+  expect texts(source, branded(" ", "Fjell Parka by Fjell"), 40).size == 1
+  expect texts(source, branded("***", "Fjell Parka by Fjell"), 40).size == 2
+}
+
+test "mentions that overlap are no repeat" {
+  source = `once "free shipping", "ships free", "shipping"  once "bora bora"`
+    + ` headline = "Free Shipping" | "Ships Free Shipping" | "Free Shipping, Fast Shipping"`
+    + ` | "Bora Bora Bora" | "Bora Bora, Bora Bora"`
+  expect texts(source, mug(), 40) == ["Free Shipping", "Bora Bora Bora"]
+}
+
+test "a list's wording has the product's number, and is ignored without one" {
+  source = `number stock  once "{stock} left", "in stock"`
+    + ` headline = "In Stock: 3 Left" | "In Stock: 13 Left" | "In Stock, In Stock"`
+  expect texts(source, product_with([("stock", :number(each(3, -3)))]), 40) == ["In Stock: 13 Left"]
+  expect texts(source, product_with([("stock", :number(13))]), 40) == ["In Stock: 3 Left"]
+  expect texts(source, product_with([]), 40) == ["In Stock: 3 Left", "In Stock: 13 Left"]
+}
+
+test "a list and a claim both apply" {
+  source = `text name  number off  claim "sale", "% off" if off > 0  once "sale", "% off"`
+    + ` headline = name [" Sale"] [": {off}% Off"]`
+  expect texts(source, product_with([("name", :text("Mug")), ("off", :number(20))]), 40)
+    == ["Mug Sale", "Mug: 20% Off", "Mug"]
+
+  expect texts(source, product_with([("name", :text("Mug")), ("off", :number(0))]), 40) == ["Mug"]
+  expect texts(source, product_with([("name", :text("Sale Sign")), ("off", :number(20))]), 40)
+    == ["Sale Sign"]
+}
+
+test "signs are words for the whole of a list that has one, and for no other list" {
+  source = `once "#1", "top seller"  once "sale"  once "无料"`
+    + ` headline = "#1 Top Seller" | "Top Seller, 1 Left" | "#1 Top #Seller" | "#1 Wholesale Sale"`
+    + ` | "Sa" "le #SALE" | "无料配送无料"`
+  expect texts(source, mug(), 40) == ["Top Seller, 1 Left", "#1 Top #Seller", "#1 Wholesale Sale"]
+}
+
+test "a detail can give a list a sign, and a wording that's ignored can't" {
+  twice = `headline = "Top #Seller, Top Seller"`
+  source = `text brand  once "top seller", "{brand}" ` + twice
+  expect texts(source, branded(each("No. 1", "***", " "), "Mug"), 40).size == 0
+  expect texts(source, branded(each("#1", "½ Pint", "½"), "Mug"), 40).size == 1
+  expect texts(source, branded("#", "Mug"), 40).size == 0  // The sign is itself a mention.
+
+  ranked = `number rank  once "top seller", "#{rank}" ` + twice
+  expect texts(ranked, product_with([]), 40).size == 0
+  expect texts(ranked, product_with([("rank", :number(1))]), 40).size == 1
+}
+
+test "a wording is filled in before it's split into words" {
+  source =
+    `text brand  once "{brand}s", "e{brand}"  headline = "Mugs, Mugs" | "Mug s, Mug s" | "É é"`
+  expect texts(source, branded("Mug", "Mug"), 40) == ["Mug s, Mug s", "É é"]
+  expect texts(source, branded("\u{301}", "Mug"), 40) == ["Mugs, Mugs"]
+}
+
+test "each list is checked by itself, and listing a wording twice changes nothing" {
+  source =
+    `once "a", "b", "A"  once "b", "c"  once "b", "c"  w = "a " | "b " | "c "  headline = w w`
+  expect texts(source, mug(), 40) == ["a c ", "c a "]
+  expect texts(`once "a", "A"  once "a"  headline = "a"`, mug(), 40) == ["a"]
+}
+
+test "only the headlines that remain can be too many" {
+  row = "headline =" + ` ("0 " | "1 ")`.repeat(70)
+  expect Grammar.compile(row).headlines(mug(), 140) fails :too_many
+  expect Grammar.compile(row + ` once "1"`).headlines(mug(), 140).count() == 71
+  expect Grammar.compile(row + ` once "2"`).headlines(mug(), 140) fails :too_many
+}
+
+test "a grammar with a mistake in a list is refused" {
+  source = each(
+    `once headline = "a"`,
+    `once "!"  headline = "a"`,
+    `flag f  once "{f}"  headline = "a"`,
+    `v = "a"  once "{v}"  headline = v`,
+    `once "{brand}"  text brand  headline = "a"`,
+    `flag f  once "a" if f  headline = "a"`,
+    `text once  headline = "a"`,
+  )
+
+  expect Grammar.compile(source) fails :invalid(scan.ParseError { line: 1, .. })
+}

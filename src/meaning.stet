@@ -2,12 +2,14 @@
 // definition that the graph, and so each count and headline, is proved against.
 
 import ./product { Product }
-import ./syntax { Claim, Part, Pattern, Syntax }
-import ./words { makes }
+import ./syntax { Claim, OnceList, Part, Pattern, Syntax }
+import ./words { Signs, has_two, makes, reading_for, words_in }
 
-// The headline that these choices build, unless it makes a claim that the data doesn't support.
+// The headline that these choices build, unless it makes a claim that the data doesn't support, or
+// says a thing twice.
 pub spec fn allowed_headline(syntax: Syntax, product: Product, choices: [Size]) -> [u8]? {
-  if_supported(headline_of(syntax, product, choices), syntax.claims, product)
+  honest = if_supported(headline_of(syntax, product, choices), syntax.claims, product)
+  unless_repeated(honest, syntax.lists, product)
 }
 
 pub spec fn if_supported(headline: [u8]?, claims: [Claim], product: Product) -> [u8]? {
@@ -17,6 +19,31 @@ pub spec fn if_supported(headline: [u8]?, claims: [Claim], product: Product) -> 
   }
 
   if is_unsupported { none } else { text }
+}
+
+pub spec fn unless_repeated(headline: [u8]?, lists: [OnceList], product: Product) -> [u8]? {
+  text = try headline
+  if any list in lists { repeats(text, wordings_for(list, product)) } { none } else { text }
+}
+
+// Whether a headline has two mentions of these wordings that share no word. If one of them has a
+// sign, then signs are words for them all.
+pub spec fn repeats(headline: [u8], wordings: [List<u8>]) -> Bool {
+  has_sign = any wording in wordings { reading_for(wording) == :words }
+  signs: Signs = if has_sign { :words } else { :gaps }
+  has_two(words_in(headline, signs), wordings.map(wording => words_in(wording, signs)))
+}
+
+// A list's wordings for a product, without those that lack a detail or have no word.
+pub spec fn wordings_for(list: OnceList, product: Product) -> [List<u8>] {
+  list.wordings
+    .filter_map(parts => filled_in(parts, product))
+    .filter(wording => words_in(wording, reading_for(wording)).size > 1)
+}
+
+pub spec fn filled_in(parts: [Part], product: Product) -> [u8]? {
+  last = parts.last() else return some([])
+  (try filled_in(parts[..parts.size - 1], product)) + (try said_by(last, product))
 }
 
 // The headline that these choices build, or none if they don't make each of its choices once, or

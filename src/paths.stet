@@ -1,10 +1,21 @@
 // A grammar as it applies to one product, and the definition of what a list of choices says in it.
 
 import ./graph { Graph, Step }
+import ./product { Product }
+import ./syntax { Part }
 
 pub data Paths {
   graph: Graph,
   wordings: List<Text?>,  // What each part says, or none if the product rules that part out.
+}
+
+// Returns what a part says for this product, or none if no headline for it may use the part.
+pub fn wording_of(part: Part, product: Product) -> Text? {
+  match part {
+    :words(words) => words
+    :detail(name) => product.wording(name)
+    :only_if(condition) => if product.supports(condition) { "" } else { none }
+  }
 }
 
 // Lets a claim speak of every list of choices, of any length.
