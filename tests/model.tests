@@ -338,12 +338,15 @@ test "a blank detail gives the headlines, numbers and samples that a missing one
   for round, blank in ["", " ", "\t\n", "\u{a0}\u{200b}"] {
     piece = random_grammar(missing, Int(seed) * 4 + round, "")
     declared = random_claims(missing, Int(seed) * 4 + round, piece.listing)
-    grammar = Grammar.compile(piece.source + declared.source)
+    lists = random_lists(missing, Int(seed) * 4 + round, piece.listing)
+    for ending in ["", lists.source] {
+      grammar = Grammar.compile(piece.source + declared.source + ending)
 
-    var item = product_of(missing)
-    expected = grammar.headlines(item, 30).sample(1 << 56, seed)
-    item.details["name"] = :text(blank)
-    expect grammar.headlines(item, 30).sample(1 << 56, seed) == expected
+      var item = product_of(missing)
+      expected = grammar.headlines(item, 30).sample(1 << 56, seed)
+      item.details["name"] = :text(blank)
+      expect grammar.headlines(item, 30).sample(1 << 56, seed) == expected
+    }
   }
 }
 
@@ -353,6 +356,98 @@ test "the random claims often remove some of a grammar's headlines and leave oth
     listing = random_grammar(facts, seed, "").listing
     declared = random_claims(facts, seed, listing)
     0 < listing.count(listed => declared.allow(listed)) < listing.size
+  })
+
+  expect are_split.count(is_split => is_split) >= 30
+}
+
+// Some lists, and the wordings that each has for the product.
+data Lists { source: Text = "", filled_in: List<List<Text>> = [] }
+
+// A list's wording, and what it says for the product unless it lacks a detail.
+fn Writer.listed_wording(edit self, listing: [Listed]) -> (Text, Text?) {
+  name = @facts.known_name().map(known => "{spelling(known)}")
+  match @rng.below(10) {
+    0 => (`{name}`, name)
+    1 => (`#{name}`, name.map(known => "#{known}"))
+    2 => (`{stock} left`, @facts.stock.map(stock => "{stock} left"))
+    else => {
+      words = @wording(listing)
+      (words, words)
+    }
+  }
+}
+
+fn random_lists(facts: Facts, seed: Int, listing: [Listed]) -> Lists {
+  var writer = Writer { facts, rng: random.new(seed + (1 << 48)) }, declared = Lists {}
+  for _ in 0..1 + writer.rng.below(3) {
+    wordings = List.filled_by(1 + writer.rng.below(4), _ => writer.listed_wording(listing))
+    quoted = wordings.map(((written, _)) => "\"{written}\"").join(", ")
+    declared.source.add("once {quoted}\n")
+    declared.filled_in.push(wordings.filter_map(((_, said)) => said))
+  }
+
+  declared
+}
+
+fn repeats(text: Str, wordings: [Text]) -> Bool {
+  listed = wordings.map(wording => words_of(wording)).filter(words => not words.is_empty())
+  var said = words_of(text)
+  if not listed.any(words => words.any(word => signs.has(word))) {
+    said.retain(word => not signs.has(word))
+  }
+
+  // A mention is the positions of its words.
+  var mentions = List<Set<Int>>()
+  for words in listed {
+    for at in 0..said.size {
+      if said[at..].first_items(words.size) == words {
+        mentions.push(Set.of(List.filled_by(words.size, i => at + i)))
+      }
+    }
+  }
+
+  mentions.any(first => mentions.any(second => not first.has_any(second)))
+}
+
+fn Lists.allow(self, listed: Listed) -> Bool {
+  not @filled_in.any(wordings => repeats(listed.text, wordings))
+}
+
+test "random lists remove the headlines that repeat, and no others" (facts: Facts, seed: u32) {
+  for round in 0..10 {
+    grammar = random_grammar(facts, Int(seed) * 10 + round, "")
+    lists = random_lists(facts, Int(seed) * 10 + round, grammar.listing)
+    remaining = grammar.listing.filter(listed => lists.allow(listed))
+    for limit in [8, 1000] {
+      fitting = remaining.filter(listed => listed.text.char_list().size <= limit)
+      expect fetch_all(grammar.source + lists.source, facts, limit) == fitting
+    }
+
+    claimed = random_claims(facts, Int(seed) * 10 + round, grammar.listing)
+    expect fetch_all(grammar.source + lists.source + claimed.source, facts, 1000)
+      == remaining.filter(listed => claimed.allow(listed))
+  }
+}
+
+test "lists with and without signs remove just the repeats from a row of slots" (
+  facts: Facts,
+  seed: u32,
+) {
+  any_one = choice_of(["#", "½", "a", "a ", " b "].map(phrase => saying("\"{phrase}\"", phrase)))
+  pair = joined(any_one, any_one)
+  row = joined(pair, pair)
+  lists = random_lists(facts, seed, row.listing)
+  expect fetch_all("{details_declared} {lists.source} headline = {row.source}", facts, 30)
+    == row.listing.filter(listed => lists.allow(listed))
+}
+
+test "the random lists often remove some of a grammar's headlines and leave others" {
+  facts = Facts { name: :suggestive, on_sale: true, ships_free: none, stock: 1 }
+  are_split = List.filled_by(100, seed => {
+    listing = random_grammar(facts, seed, "").listing
+    lists = random_lists(facts, seed, listing)
+    0 < listing.count(listed => lists.allow(listed)) < listing.size
   })
 
   expect are_split.count(is_split => is_split) >= 30
