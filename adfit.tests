@@ -404,3 +404,25 @@ test "a grammar with a mistake in a list is refused" {
 
   expect Grammar.compile(source) fails :invalid(scan.ParseError { line: 1, .. })
 }
+
+fn choice_among(phrases: [Text]) -> Text { phrases.map(phrase => "\"{phrase}\"").join(" | ") }
+
+test "a dozen lists and three slots for offers are counted without listing" {
+  declared = List.filled_by(12, i => "once \"t{i}\"").join(" ")
+  lead = choice_among(List.filled_by(60, i => "a{i}"))
+  tail = choice_among(List.filled_by(60, i => " z{i}"))
+  offer = choice_among(List.filled_by(60, i => " t{i / 5} v{i % 5}"))
+  source = "{declared}  lead = {lead}  tail = {tail}  offer = {offer}"
+    + " headline = lead offer offer offer tail"
+
+  headlines = Grammar.compile(source).headlines(mug(), 90)
+  expect headlines.count() == 594_000_000
+  expect headlines.variant(0)?.text == "a0 t0 v0 t1 v0 t2 v0 z0"
+  expect headlines.variant(593_999_999)?.text == "a59 t11 v4 t10 v4 t9 v4 z59"
+}
+
+test "lists whose mentions don't meet don't multiply each other's cost" {
+  declared = List.filled_by(39, i => "once \"t{i}\"").join(" ")
+  row = List.filled_by(39, i => "[\"t{i} \"] [\"t{i} \"]").join(" ")
+  expect Grammar.compile("{declared} headline = {row}").headlines(mug(), 999).count() == 3.pow(39)
+}

@@ -2,6 +2,7 @@
 // built for each product.
 
 import ./meaning { filled_in, unless_repeated }
+import ./merging { merge_equal_steps }
 import ./paths { Combination, Paths, wording_of }
 import ./product { Product }
 import ./screening
@@ -18,7 +19,7 @@ pub fn screen(take paths: Paths, lists: [OnceList], item: Product) -> Paths {
 
   var remaining = paths
   for list in lists {
-    remaining = screening.screen(remaining, spotter_for(list, item), :once)
+    remaining = merge_equal_steps(screening.screen(remaining, spotter_for(list, item), :once))
   }
 
   remaining

@@ -2,10 +2,12 @@
 
 use std::collections::HashSet;
 use std::thread;
+use std::time::{Duration, Instant};
 
 use stet_adfit::{stet::Error::Failed, Grammar, GrammarError, Product, ProductError, Value};
 
 const WINTER: &str = include_str!("../demo/winter.grammar");
+const OFFERS: &str = include_str!("../demo/offers.grammar");
 
 fn product(name: &str, ships_free: Value) -> Product {
     let details = [
@@ -50,6 +52,34 @@ fn threads_share_a_grammar_and_every_ad_keeps_the_rules() {
             });
         }
     });
+}
+
+#[test]
+fn a_product_takes_under_50_ms_with_a_dozen_lists() {
+    let grammar = Grammar::compile(OFFERS).unwrap();
+    let mut item = product("Fjell Down Parka", Value::Flag(true));
+    item.details.extend([
+        ("brand".into(), Value::Text("Fjell".into())),
+        ("stock".into(), Value::Number(3)),
+        ("discount".into(), Value::Number(20)),
+    ]);
+
+    // The best of several runs leaves out the time that other tests take from this one.
+    let times = (0..10).map(|_| {
+        let start = Instant::now();
+        grammar.headlines(&item, 90).unwrap();
+        start.elapsed()
+    });
+    assert!(times.min().unwrap() < Duration::from_millis(50));
+
+    let headlines = grammar.headlines(&item, 90).unwrap();
+    let ads = headlines.sample(2000, 7).unwrap();
+    assert_eq!(ads.len(), 2000);
+    for ad in ads {
+        let mentions = |wording| ad.text.matches(wording).count();
+        assert_eq!(mentions("Fjell"), 1, "{}", ad.text);
+        assert!(mentions("In Stock") + mentions("3 Left") <= 1, "{}", ad.text);
+    }
 }
 
 #[test]
