@@ -12,7 +12,7 @@ pub type Rule =
   | once                      // Any, but not two mentions that share no word.
 
 // How much of a claim the text so far ends with.
-pub type State = Size
+pub type State = u32
 
 // All that has to be remembered about the text so far.
 pub data Progress { state: State, has_mention: Bool }
@@ -101,7 +101,7 @@ fn next_node(patterns: [List<u8>], nodes: [Node], edit prefixes: List<Prefix>) -
       byte,
     )
     if byte == gap and prefix.last == gap {
-      node.next[byte] = nodes.size
+      node.next[byte] = State(nodes.size)
     } else if not going_on.is_empty() {
       prefixes.push(Prefix {
         text: proof_only(prefix.text + [byte]),
@@ -111,7 +111,7 @@ fn next_node(patterns: [List<u8>], nodes: [Node], edit prefixes: List<Prefix>) -
         fallback: node.next[byte],
       })
 
-      node.next[byte] = prefixes.size - 1
+      node.next[byte] = State(prefixes.size - 1)
     }
   }
 
