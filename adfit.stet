@@ -5,14 +5,14 @@ import scan
 import ./src/claims { ClaimGroup }
 import ./src/graph { Graph }
 import ./src/lists
-import ./src/meaning { allowed_headline }
+import ./src/meaning { allowed_headline, mentionable, reading_for_all, wordings_for }
 import ./src/numbering { Numbering, Variant }
 import ./src/paths { Combination, Paths, wording_of }
 import ./src/product { Condition, Kind, Product, is_true }
 import ./src/sample
 import ./src/syntax { OnceList, Part, Syntax }
 import ./src/tally
-import ./src/words { makes, reading_for }
+import ./src/words { has_two, makes, reading_for, words_in }
 
 // Why a grammar was refused.
 pub type GrammarError = invalid(scan.ParseError) | too_large(Size) | too_deep
@@ -191,6 +191,32 @@ pub proof fn no_headline_misleads(headlines: Headlines, found: Variant, real: Pr
   }
 }
 
+// Wherever a customer finds two of a list's wordings in a headline, or one of them twice, the
+// second begins before the gap that ends the first.
+pub proof fn no_headline_repeats(
+  headlines: Headlines,
+  found: Variant,
+  list: OnceList,
+  at: Size,
+  later: Size,
+) {
+  require headlines.offers(found), headlines.syntax.lists.has(list)
+
+  spec wordings = wordings_for(list, headlines.product)
+  spec signs = reading_for_all(wordings)
+  spec said = words_in(found.text, signs)
+  claim every first in mentionable(wordings, signs) {
+    every second in mentionable(wordings, signs) {
+      if appears_at(said, first, at) and appears_at(said, second, later) {
+        later < at + first.size - 1
+      }
+    }
+  } by {
+    prove not has_two(said, mentionable(wordings, signs))
+    words.separate_mentions_are_two(said, mentionable(wordings, signs), at, later)
+  }
+}
+
 // Products that differ only in whether a detail is blank or missing are allowed the same headlines.
 pub proof fn blank_is_like_missing(parsed: Syntax, a: Product, b: Product, choices: [Size]) {
   require a.describes(b), b.describes(a)
@@ -201,6 +227,9 @@ pub proof fn blank_is_like_missing(parsed: Syntax, a: Product, b: Product, choic
   }
 
   meaning.follows_alike(:rule(parsed.headline), parsed.rules, parsed.parts, a, b, choices)
+  prove every list in parsed.lists { wordings_for(list, a) == wordings_for(list, b) } by {
+    meaning.fills_in_alike(list, a, b)
+  }
 }
 
 pub proof fn numbers_select_different_choices(headlines: Headlines, a: Int, b: Int) {

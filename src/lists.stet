@@ -1,14 +1,16 @@
 // Applies a grammar's `once` lists. A list's wordings may have details in them, so its spotter is
 // built for each product.
 
-import ./meaning { filled_in, unless_repeated }
+import ./meaning {
+  bytes_of, filled_in, mentionable, reading_for_all, unless_repeated, wordings_for,
+}
 import ./merging { merge_equal_steps }
 import ./paths { Combination, Paths, wording_of }
 import ./product { Product }
 import ./screening
 import ./spotter { Spotter }
 import ./syntax { OnceList, Part }
-import ./words { Signs, has_a_word, signs_for }
+import ./words { Signs, signs_for, spaced, words_in }
 
 // Removes the paths that have two separate mentions from one list.
 pub fn screen(take paths: Paths, lists: [OnceList], item: Product) -> Paths {
@@ -18,7 +20,12 @@ pub fn screen(take paths: Paths, lists: [OnceList], item: Product) -> Paths {
   }
 
   var remaining = paths
-  for list in lists {
+  for done, list in lists {
+    invariant every path: Combination {
+      remaining.headline(path.choices)
+        == unless_repeated((old paths).headline(path.choices), lists[..done], item)
+    }
+
     remaining = merge_equal_steps(screening.screen(remaining, spotter_for(list, item), :once))
   }
 
@@ -26,15 +33,45 @@ pub fn screen(take paths: Paths, lists: [OnceList], item: Product) -> Paths {
 }
 
 fn spotter_for(list: OnceList, item: Product) -> Spotter {
-  wordings =
-    list.wordings.filter_map(parts => fill_in(parts, item)).filter(text => has_a_word(text))
+  spec said = wordings_for(list, item)
+  claim result.signs == reading_for_all(said) and result.can_check(:once)
+  claim result.wordings.map(text => words_in(text, result.signs)) == mentionable(said, result.signs)
+
+  wordings = list.wordings.filter_map(parts => fill_in(parts, item))
+  prove wordings.map(text => text.bytes) == said
+
+  // A sign is itself a word, so a wording that's left out for having no word can't affect this.
   signs: Signs = if wordings.any(text => signs_for(text) == :words) { :words } else { :gaps }
-  Spotter.new(wordings, signs)
+  Spotter.new(those_with_a_word(wordings, signs), signs)
+}
+
+fn those_with_a_word(wordings: [Text], signs: Signs) -> List<Text> {
+  claim result.map(text => words_in(text, signs))
+    == mentionable(wordings.map(text => text.bytes), signs)
+  claim every text in result { words_in(text, signs).size > 1 }
+
+  var kept = List<Text>()
+  for done, wording in wordings {
+    invariant kept.map(text => words_in(text, signs))
+      == mentionable(wordings[..done].map(text => text.bytes), signs)
+    invariant every text in kept { words_in(text, signs).size > 1 }
+
+    if spaced(wording, signs).size > 1 { kept.push(wording) }
+  }
+
+  kept
 }
 
 // Returns none if a detail is missing or blank.
 fn fill_in(parts: [Part], item: Product) -> Text? {
+  claim bytes_of(result) == filled_in(parts, item)
+
   var text = ""
-  for part in parts { text.add(try wording_of(part, item)) }
+  for done, part in parts {
+    invariant filled_in(parts[..done], item) == some(text.bytes)
+
+    text.add(try wording_of(part, item))
+  }
+
   text
 }

@@ -26,19 +26,25 @@ pub spec fn unless_repeated(headline: [u8]?, lists: [OnceList], product: Product
   if any list in lists { repeats(text, wordings_for(list, product)) } { none } else { text }
 }
 
-// Whether a headline has two mentions of these wordings that share no word. If one of them has a
-// sign, then signs are words for them all.
+// Whether a headline has two mentions of these wordings that share no word.
 pub spec fn repeats(headline: [u8], wordings: [List<u8>]) -> Bool {
-  has_sign = any wording in wordings { reading_for(wording) == :words }
-  signs: Signs = if has_sign { :words } else { :gaps }
-  has_two(words_in(headline, signs), wordings.map(wording => words_in(wording, signs)))
+  signs = reading_for_all(wordings)
+  has_two(words_in(headline, signs), mentionable(wordings, signs))
 }
 
-// A list's wordings for a product, without those that lack a detail or have no word.
+// If one of a list's wordings has a sign, then signs are words for them all.
+pub spec fn reading_for_all(wordings: [List<u8>]) -> Signs {
+  if any wording in wordings { reading_for(wording) == :words } { :words } else { :gaps }
+}
+
+// The words of each wording that has any.
+pub spec fn mentionable(wordings: [List<u8>], signs: Signs) -> [List<u8>] {
+  wordings.map(wording => words_in(wording, signs)).filter(said => said.size > 1)
+}
+
+// A list's wordings for a product, without those that lack a detail.
 pub spec fn wordings_for(list: OnceList, product: Product) -> [List<u8>] {
-  list.wordings
-    .filter_map(parts => filled_in(parts, product))
-    .filter(wording => words_in(wording, reading_for(wording)).size > 1)
+  list.wordings.filter_map(parts => filled_in(parts, product))
 }
 
 pub spec fn filled_in(parts: [Part], product: Product) -> [u8]? {
@@ -104,7 +110,7 @@ pub spec fn are_wordings_for(wordings: [Text?], parts: [Part], product: Product)
     and every i, part in parts { bytes_of(wordings[i]) == said_by(part, product) }
 }
 
-spec fn bytes_of(wording: Text?) -> [u8]? { (try wording).bytes }
+pub spec fn bytes_of(wording: Text?) -> [u8]? { (try wording).bytes }
 
 // How many patterns this one is made of, which shows that following it comes to an end.
 spec fn weight(pattern: Pattern) -> Int {
@@ -114,6 +120,14 @@ spec fn weight(pattern: Pattern) -> Int {
     :part(_) | :rule(_) => 1
     :sequence(inner) | :choice(inner) => 1 + inner.sum(item => weight(item))
   }
+}
+
+// A product only matters to a list through what each part says for it.
+pub proof fn fills_in_alike(list: OnceList, a: Product, b: Product) {
+  require every part: Part { said_by(part, a) == said_by(part, b) }
+  claim wordings_for(list, a) == wordings_for(list, b)
+
+  prove every parts in list.wordings { filled_in(parts, a) == filled_in(parts, b) }
 }
 
 // A product only matters to a pattern through what each part says for it.

@@ -2,8 +2,10 @@
 // may have been mentioned before it, even where nothing after it could mention that again. Those
 // copies are alike, and if they stayed, each list would multiply those that the last one left.
 
+part merging_proof
+
 import ./graph { Graph, Step }
-import ./paths { Combination, Paths }
+import ./paths { Combination, Paths, text_from }
 
 // Keeps one of each group of steps that do the same and then lead to the same places.
 pub fn merge_equal_steps(take paths: Paths) -> Paths {
@@ -16,7 +18,10 @@ pub fn merge_equal_steps(take paths: Paths) -> Paths {
 
   // Steps only lead downward, so those that follow one have been merged by the time that we get to
   // it.
-  for step in paths.graph.steps {
+  for at, step in paths.graph.steps {
+    invariant moved_to.size == at and are_moved(paths.graph.steps, moved_to, steps)
+    invariant every kept, position in positions { steps.get(position) == kept }
+
     merged = relinked(step, moved_to)
     if positions.get(merged) is some(position) {
       moved_to.push(position)
@@ -27,7 +32,15 @@ pub fn merge_equal_steps(take paths: Paths) -> Paths {
     }
   }
 
-  Paths { graph: Graph { steps, start: moved_to[paths.graph.start] }, wordings: paths.wordings }
+  smaller = Graph { steps, start: moved_to[paths.graph.start] }
+  prove every path: Combination {
+    text_from(smaller.steps, paths.wordings, smaller.start, path.choices)
+      == paths.headline(path.choices)
+  } by {
+    says_the_same(paths, moved_to, smaller, paths.graph.start, path.choices)
+  }
+
+  Paths { graph: smaller, wordings: paths.wordings }
 }
 
 fn relinked(step: Step, moved_to: [Size]) -> Step {

@@ -4,7 +4,7 @@
 
 part spotter_proof
 
-import ./words { Signs, extended, gap, has_two, simple, with_byte, words_in }
+import ./words { Signs, extended, gap, has_one, has_two, simple, with_byte, words_in }
 
 // What a headline may say of a spotter's wordings.
 pub type Rule =

@@ -140,12 +140,133 @@ proof fn follows_the_text(spotter: Spotter, text: [u8], is_supported: List<Bool>
   }
 }
 
+// The position of the last byte of the mention that ends first, or the size if there's no mention.
+spec fn first_end(said: [u8], patterns: [List<u8>]) -> Int {
+  claim 0 <= result <= said.size
+  claim if said.size > 0 { (result < said.size) == has_one(said, patterns) }
+
+  if said.size > 0 and has_one(said, patterns) {
+    first_end(said[..said.size - 1], patterns)
+  } else {
+    said.size
+  }
+}
+
+proof fn has_what_a_part_has(said: [u8], patterns: [List<u8>], from: Int, to: Int) {
+  require 0 <= from <= to <= said.size
+  claim if has_one(said[from..to], patterns) { has_one(said, patterns) }
+}
+
+proof fn no_mention_ends_sooner(said: [u8], patterns: [List<u8>], at: Int) {
+  require 0 <= at < said.size
+  decreases said.size
+  claim has_one(said[..at + 1], patterns) == (first_end(said, patterns) <= at)
+
+  has_what_a_part_has(said, patterns, 0, at + 1)
+  if at < said.size - 1 { no_mention_ends_sooner(said[..said.size - 1], patterns, at) }
+}
+
+// If any two mentions share no word, then one shares none with the mention that ends first.
+proof fn first_mention_is_enough(said: [u8], patterns: [List<u8>]) {
+  spec end = first_end(said, patterns)
+  claim has_two(said, patterns) == (end < said.size and has_one(said[end..], patterns))
+
+  if end < said.size { no_mention_ends_sooner(said, patterns, end) }
+  prove every between in 0..said.size {
+    if has_one(said[..between + 1], patterns) and has_one(said[between..], patterns) {
+      end <= between and has_one(said[end..], patterns)
+    }
+  } by {
+    no_mention_ends_sooner(said, patterns, between)
+    has_what_a_part_has(said[end..], patterns, between - end, said.size - end)
+    prove said[end..][between - end..said.size - end] == said[between..]
+  }
+}
+
+proof fn notices_a_mention(spotter: Spotter, state: State, said: [u8], byte: u8) {
+  spec patterns = patterns_of(spotter.wordings, spotter.signs)
+
+  require stands_for(patterns, spotter.prefixes, state, said), not has_one(said, patterns)
+
+  spec next = spotter.nodes[state].next[byte]
+  claim stands_for(patterns, spotter.prefixes, next, with_byte(said, byte))
+  claim has_one(with_byte(said, byte), patterns)
+    == (byte == gap and spotter.nodes[next].claims.size > 0)
+
+  reads_a_byte(patterns, said, spotter.prefixes[state].text, spotter.prefixes[next].text, byte)
+  ends_the_same(patterns, with_byte(said, byte), spotter.prefixes[next].text)
+  prove every pattern in patterns {
+    with_byte(said, byte).contains(pattern) == is_ending(pattern, with_byte(said, byte))
+  } by {
+    contains_one_more(said, byte, pattern)
+  }
+
+  if spotter.nodes[next].claims.first() is some(made) {
+    prove is_ending(patterns[made], with_byte(said, byte))
+  }
+}
+
+// The words that the spotter has read since it last started.
+spec fn since_first_mention(said: [u8], patterns: [List<u8>]) -> [u8] {
+  if has_one(said, patterns) { said[first_end(said, patterns)..] } else { said }
+}
+
+proof fn counts_the_mentions(spotter: Spotter, text: [u8]) {
+  require spotter.can_check(:once)
+  decreases text.size
+
+  spec patterns = patterns_of(spotter.wordings, spotter.signs)
+  spec so_far = extended([gap], text)
+  spec recent = since_first_mention(so_far, patterns)
+  claim match spotter.after(spotter.start(), text, :once) {
+    some(progress) => progress.has_mention == has_one(so_far, patterns)
+      and stands_for(patterns, spotter.prefixes, progress.state, recent)
+      and not has_one(recent, patterns)
+    none => has_one(recent, patterns)
+  }
+
+  prove not has_one([gap], patterns)
+  if text.last() is some(byte) {
+    before = text[..text.size - 1]
+    counts_the_mentions(spotter, before)
+    said = extended([gap], before)
+    one_more_since(said, patterns, byte)
+    if spotter.after(spotter.start(), before, :once) is some(progress) {
+      notices_a_mention(spotter, progress.state, since_first_mention(said, patterns), byte)
+    } else {
+      earlier = since_first_mention(said, patterns)
+      has_what_a_part_has(with_byte(earlier, byte), patterns, 0, earlier.size)
+    }
+  }
+}
+
+proof fn one_more_since(said: [u8], patterns: [List<u8>], byte: u8) {
+  require said.size > 0
+
+  spec longer = with_byte(said, byte)
+  claim if has_one(said, patterns) { has_one(longer, patterns) }
+  claim since_first_mention(longer, patterns)
+    == if has_one(longer, patterns) and not has_one(said, patterns) {
+      [byte]
+    } else {
+      with_byte(since_first_mention(said, patterns), byte)
+    }
+
+  prove longer[..said.size] == said
+  has_what_a_part_has(longer, patterns, 0, said.size)
+}
+
 pub proof fn agrees_with_a_search(spotter: Spotter, headline: [u8], rule: Rule) {
   require spotter.can_check(rule)
-  claim (spotter.after(spotter.start(), simple(headline, spotter.signs) + [gap], rule) is not none)
-    == spotter.accepts(headline, rule)
 
-  if rule is :if_supported(is_supported) {
-    follows_the_text(spotter, simple(headline, spotter.signs) + [gap], is_supported)
+  spec text = simple(headline, spotter.signs) + [gap]
+  claim (spotter.after(spotter.start(), text, rule) is not none) == spotter.accepts(headline, rule)
+
+  match rule {
+    :if_supported(is_supported) => follows_the_text(spotter, text, is_supported)
+    :once => {
+      counts_the_mentions(spotter, text)
+      first_mention_is_enough(extended([gap], text), patterns_of(spotter.wordings, spotter.signs))
+    }
   }
 }

@@ -56,3 +56,19 @@ proof fn reads_in_pieces(pending: Pending, first: [Int], rest: [Int], signs: Sig
     reads_in_pieces(pending.followed_by(char_of(code), signs).pending, first[1..], rest, signs)
   }
 }
+
+pub proof fn separate_mentions_are_two(said: [u8], wordings: [List<u8>], at: Int, later: Int) {
+  require every wording in wordings { wording.size > 0 }
+  claim every first in wordings {
+    every second in wordings {
+      if appears_at(said, first, at)
+          and appears_at(said, second, later)
+          and at + first.size - 1 <= later {
+        has_two(said, wordings)
+      }
+    }
+  } by {
+    prove appears_at(said[..later + 1], first, at) and appears_at(said[later..], second, 0)
+    prove has_one(said[..later + 1], wordings) and has_one(said[later..], wordings)
+  }
+}
