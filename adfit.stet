@@ -12,7 +12,7 @@ import ./src/product { Condition, Kind, Product, is_true }
 import ./src/sample
 import ./src/syntax { OnceList, Part, Syntax }
 import ./src/tally
-import ./src/words { has_two, makes, reading_for, words_in }
+import ./src/words { makes, reading_for, words_in }
 
 // Why a grammar was refused.
 pub type GrammarError = invalid(scan.ParseError) | too_large(Size) | too_deep
@@ -212,7 +212,6 @@ pub proof fn no_headline_repeats(
       }
     }
   } by {
-    prove not has_two(said, mentionable(wordings, signs))
     words.separate_mentions_are_two(said, mentionable(wordings, signs), at, later)
   }
 }

@@ -21,6 +21,7 @@ pub fn screen(take paths: Paths, lists: [OnceList], item: Product) -> Paths {
 
   var remaining = paths
   for done, list in lists {
+    // What remains is just the headlines that repeat nothing from the lists so far.
     invariant every path: Combination {
       remaining.headline(path.choices)
         == unless_repeated((old paths).headline(path.choices), lists[..done], item)
@@ -50,16 +51,7 @@ fn those_with_a_word(wordings: [Text], signs: Signs) -> List<Text> {
     == mentionable(wordings.map(text => text.bytes), signs)
   claim every text in result { words_in(text, signs).size > 1 }
 
-  var kept = List<Text>()
-  for done, wording in wordings {
-    invariant kept.map(text => words_in(text, signs))
-      == mentionable(wordings[..done].map(text => text.bytes), signs)
-    invariant every text in kept { words_in(text, signs).size > 1 }
-
-    if spaced(wording, signs).size > 1 { kept.push(wording) }
-  }
-
-  kept
+  wordings.filter(text => spaced(text, signs).size > 1)
 }
 
 // Returns none if a detail is missing or blank.

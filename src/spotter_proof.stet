@@ -152,17 +152,11 @@ spec fn first_end(said: [u8], patterns: [List<u8>]) -> Int {
   }
 }
 
-proof fn has_what_a_part_has(said: [u8], patterns: [List<u8>], from: Int, to: Int) {
-  require 0 <= from <= to <= said.size
-  claim if has_one(said[from..to], patterns) { has_one(said, patterns) }
-}
-
 proof fn no_mention_ends_sooner(said: [u8], patterns: [List<u8>], at: Int) {
   require 0 <= at < said.size
   decreases said.size
   claim has_one(said[..at + 1], patterns) == (first_end(said, patterns) <= at)
 
-  has_what_a_part_has(said, patterns, 0, at + 1)
   if at < said.size - 1 { no_mention_ends_sooner(said[..said.size - 1], patterns, at) }
 }
 
@@ -178,8 +172,6 @@ proof fn first_mention_is_enough(said: [u8], patterns: [List<u8>]) {
     }
   } by {
     no_mention_ends_sooner(said, patterns, between)
-    has_what_a_part_has(said[end..], patterns, between - end, said.size - end)
-    prove said[end..][between - end..said.size - end] == said[between..]
   }
 }
 
@@ -211,6 +203,7 @@ spec fn since_first_mention(said: [u8], patterns: [List<u8>]) -> [u8] {
   if has_one(said, patterns) { said[first_end(said, patterns)..] } else { said }
 }
 
+// The spotter objects just when a second mention follows the one that ends first.
 proof fn counts_the_mentions(spotter: Spotter, text: [u8]) {
   require spotter.can_check(:once)
   decreases text.size
@@ -225,35 +218,14 @@ proof fn counts_the_mentions(spotter: Spotter, text: [u8]) {
     none => has_one(recent, patterns)
   }
 
-  prove not has_one([gap], patterns)
   if text.last() is some(byte) {
     before = text[..text.size - 1]
     counts_the_mentions(spotter, before)
     said = extended([gap], before)
-    one_more_since(said, patterns, byte)
     if spotter.after(spotter.start(), before, :once) is some(progress) {
       notices_a_mention(spotter, progress.state, since_first_mention(said, patterns), byte)
-    } else {
-      earlier = since_first_mention(said, patterns)
-      has_what_a_part_has(with_byte(earlier, byte), patterns, 0, earlier.size)
     }
   }
-}
-
-proof fn one_more_since(said: [u8], patterns: [List<u8>], byte: u8) {
-  require said.size > 0
-
-  spec longer = with_byte(said, byte)
-  claim if has_one(said, patterns) { has_one(longer, patterns) }
-  claim since_first_mention(longer, patterns)
-    == if has_one(longer, patterns) and not has_one(said, patterns) {
-      [byte]
-    } else {
-      with_byte(since_first_mention(said, patterns), byte)
-    }
-
-  prove longer[..said.size] == said
-  has_what_a_part_has(longer, patterns, 0, said.size)
 }
 
 pub proof fn agrees_with_a_search(spotter: Spotter, headline: [u8], rule: Rule) {

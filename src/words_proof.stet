@@ -67,8 +67,5 @@ pub proof fn separate_mentions_are_two(said: [u8], wordings: [List<u8>], at: Int
         has_two(said, wordings)
       }
     }
-  } by {
-    prove appears_at(said[..later + 1], first, at) and appears_at(said[later..], second, 0)
-    prove has_one(said[..later + 1], wordings) and has_one(said[later..], wordings)
   }
 }
