@@ -59,7 +59,8 @@ None.
   too. But `#` and the fractions are words for the whole list, if any of its wordings that isn't
   ignored has one once it's filled in.
 - A list's wording is ignored for a product if one of its details is missing or blank, or if it has
-  no word once it's filled in. A lone `#` or fraction is a word there, so the brand "#" isn't ignored.
+  no word once it's filled in. A lone `#` or fraction is a word there, so the brand "#" isn't
+  ignored.
 - Only the words of a detail matter to a list. The brand "A+" is mentioned by any "a", and a stock of
   -3 in "{stock} left" by "3 Left".
 - A product's own name can repeat by itself. With `once "{brand}"`, Fjell's "Fjell Parka by Fjell"

@@ -77,6 +77,7 @@ fn main() -> Result<(), Box<dyn std::error::Error>> {
 | `[" Today"]` | A choice whose last option is to say nothing. |
 | `"Save on" if on_sale` | An option that needs a condition. It covers only that option, back to the last `\|`. |
 | `claim "sale", "% off" if on_sale` | Words that no headline may contain unless the condition is met. |
+| `once "in stock", "{stock} left"` | Wordings that a headline may mention at most once between them. |
 | `# …` | A comment. Otherwise line breaks mean nothing. |
 
 A condition is a flag, a comparison such as `stock >= 10` or `brand != "Fjell"`, or several of those
@@ -103,6 +104,45 @@ These signs count as words:
 "$1000" don't cover "No. 1", "1/2 price", "Sale50", "U.S.A." and "$1,000". Nor are disguises caught,
 such as "ⓈⒶⓁⒺ" or lookalike letters from another alphabet, so only use a catalog that you trust.
 
+## Say a thing only once
+
+    text name, brand
+    number stock
+    once "free shipping", "ships free"
+    once "in stock", "{stock} left"
+    once "{brand}"
+
+    offer = "Free Shipping" | "Ships Free" | "In Stock" | "Only {stock} Left"
+    headline = ["{brand} "] name ": " offer [" - " offer]
+
+These lists leave out "Mug: In Stock - Only 3 Left" and "Fjell Fjell Down Parka: Ships Free". The
+count, the numbers and the samples all go by the headlines that remain.
+
+- A mention is a place where a wording matches the finished headline, as a claim's would, even
+  inside the product's name. A headline is left out if it has two mentions from one list that share
+  no word. So `once "free shipping", "shipping"` allows "Free Shipping".
+- Each list is checked by itself, and a wording may be in several. A list has no `if`.
+- A wording may have text and number details that are declared above it. It's ignored for a product
+  if one of those is missing or blank, or if it has no word once it's filled in.
+- `#` and the fractions are words for a whole list if any of its wordings that isn't ignored has
+  one, once filled in. So `once "#1", "top seller"` finds no mention in "Top #Seller".
+
+**Lists are costly when many of them can each be mentioned in many slots.** Counting has to tell
+apart each set of lists that a headline may have mentioned so far and could mention again. These
+times are for one product, with five offers for each list, and any offer in any slot:
+
+| Lists | Slots | Time | Memory |
+|-:|-:|-:|-:|
+| 12 | 3 | 2 ms | 4 MB |
+| 24 | 3 | 14 ms | 7 MB |
+| 12 | 4 | 6 ms | 7 MB |
+| 12 | 6 | 54 ms | 39 MB |
+| 16 | 8 | 3.9 s | 670 MB |
+
+A short limit doesn't help, but giving each slot its own offers does. The campaign in
+hosts/rust/demo/offers.grammar has a dozen lists and three slots, and took 2.5 ms a product, or
+0.14 ms without its lists.
+
 ## What's proved
 
 These hold for every product and limit, and for every grammar as the parser has read it.
@@ -113,9 +153,12 @@ src/meaning.stet defines which headlines a grammar allows, and adfit.stet has th
 - Each `if` on the way is true of the product, whatever its missing or blank details turn out to be.
 - So is the condition of each declared claim whose words are in the headline, however they came
   together. A claim and a headline are compared once both are simplified, as described below.
+- It has no two mentions from one `once` list that share no word, however they came together. A
+  list's wordings are filled in, and then compared in the same way.
 - The count is exact. A combination has a number unless it's too long, uses a detail that's missing
-  or blank, has an `if` that the data doesn't support, or makes a claim that the data doesn't
-  support. A true condition is always supported if no detail that it names is missing or blank.
+  or blank, has an `if` that the data doesn't support, makes a claim that the data doesn't support,
+  or has two such mentions. A true condition is always supported if no detail that it names is
+  missing or blank.
 - A product is allowed the same headlines whether a text detail is blank or missing.
 - `variant` has a headline for each number below the count and for no other, and different numbers
   give different choices. It never aborts.
@@ -127,27 +170,29 @@ The proofs are about calls that return. They take on trust the claims of Stet's 
 
 ## What's only tested
 
-- **Reading a grammar's text,** including that the parser keeps each `if` and `claim`, and that a
-  good grammar isn't refused. Random grammars, with random conditions and claims, are compared with
-  a model that lists every headline.
+- **Reading a grammar's text,** including that the parser keeps each `if`, `claim` and `once`, and
+  that a good grammar isn't refused. Random grammars, with random conditions, claims and lists, are
+  compared with a model that lists every headline.
 - **Simplifying a character:** whether it's part of a word, a word by itself, a gap or invisible,
   what it becomes without its case, and which of its marks count, in what order (src/words.stet).
-  That includes which characters are signs. A slip there could let a claim through with every proof
-  still true. The tests go through whole Unicode scripts and categories, and compare mixed text with
-  a plain search. NOTES.md has the spellings that are known not to match.
+  That includes which characters are signs. A slip there could let a claim or a repeat through with
+  every proof still true. The tests go through whole Unicode scripts and categories, and compare
+  mixed text with a plain search. NOTES.md has the spellings that are known not to match.
 - Which texts are blank, and that a blank detail gives the same numbers and samples as a missing one.
 - That `compile`, `headlines` and `sample` don't abort. Indexes, sizes and the links between a
   graph's steps are checked as they run, so a bug there would abort the call.
 - That samples are evenly spread, that a seed gives the same one again, and that a larger one begins
   with a smaller.
+- That a product takes under 50 ms with the lists of offers.grammar.
 - The Rust binding, the campaign job and the examples on this page.
 
 ## How it works
 
 Compiling turns the grammar into a graph whose paths are its combinations (src/graph.stet). For each
-product, the paths with unsupported claims are cut out (src/screening.stet), and each step is given
-the number of ways to finish from it in each amount of room (src/tally.stet). Fetching a number is
-then one walk down the graph (src/numbering.stet).
+product, the paths with unsupported claims are cut out (src/screening.stet), and then those that
+repeat, one list at a time (src/lists.stet). Each step is given the number of ways to finish from it
+in each amount of room (src/tally.stet). Fetching a number is then one walk down the graph
+(src/numbering.stet).
 
 Counting took about 7 µs a product with the demo's grammar, and 200 µs with 330 phrases and a limit
 of 90, or 600 µs in Thai. Wordings with `#` or a fraction are cut out in a pass of their own
@@ -155,7 +200,11 @@ of 90, or 600 µs in Thai. Wordings with `#` or a fraction are cut out in a pass
 
 Only compile grammars that you trust, since the limit on their size doesn't cover these costs:
 
-- Each byte of the claims' words takes up to 2 KB.
+- Each byte of the claims' words takes about 1 KB. So does each byte of a list's, with its details,
+  while that list is checked for a product. With `once "{brand}"`, a brand of 10,000 letters took
+  8 ms.
+- Each list is a pass over the graph, as it stands after the lists before it. Three slots of 100,000
+  phrases took 0.3 s a product with one list, and 13 s and 1.3 GB with a dozen.
 - If many options each begin a different claim, what follows is copied for each. With 1,000 of those
   before a choice of 1,000 phrases, a product took 0.3 s and 230 MB.
 - Each choice keeps a count for each length up to the limit. With 16,000 optional phrases in a row

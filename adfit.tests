@@ -426,3 +426,20 @@ test "lists whose mentions don't meet don't multiply each other's cost" {
   row = List.filled_by(39, i => "[\"t{i} \"] [\"t{i} \"]").join(" ")
   expect Grammar.compile("{declared} headline = {row}").headlines(mug(), 999).count() == 3.pow(39)
 }
+
+test "the lists in README.md leave out what it says" {
+  source = `text name, brand  number stock`
+    + ` once "free shipping", "ships free"  once "in stock", "{stock} left"  once "{brand}"`
+    + ` offer = "Free Shipping" | "Ships Free" | "In Stock" | "Only {stock} Left"`
+    + ` headline = ["{brand} "] name ": " offer [" - " offer]`
+  mugs = texts(source, product_with([("name", :text("Mug")), ("stock", :number(3))]), 99)
+  expect mugs.size == 4 * 3 and not mugs.has("Mug: In Stock - Only 3 Left")
+
+  parkas = texts(source, branded("Fjell", "Fjell Down Parka"), 99)
+  expect parkas.size == 3 + 4 and not parkas.has("Fjell Fjell Down Parka: Ships Free")
+}
+
+test "only the words of a detail matter to a list" {
+  source = `text name, brand  once "{brand}"  headline = ["{brand} "] name`
+  expect texts(source, branded("A+", "Build a Kite"), 40) == ["Build a Kite"]
+}
