@@ -1,7 +1,10 @@
 # Notes
 
 ## Open questions for the owner
-None.
+- Should a product still get no ad if its fallback is too long, makes an unsupported claim or says a
+  thing twice? The ticket gives the fallback for a count of 0 "for whatever reason", but it doesn't
+  lift rules 1, 3 and 8. So they win, and that product's count stays 0. With
+  `fallback "Shop {brand} Today"` and a limit of 30, that happens to a brand of 20 letters or more.
 
 ## Rules that always hold
 1. No headline is longer than the limit, with the product's details filled in.
@@ -17,6 +20,10 @@ None.
    get without that detail.
 8. No headline has two mentions from one `once` list that share no word, however its words came
    together.
+9. A product that has a headline without the fallback gets exactly the same count, numbers and samples
+   with it.
+10. Any other product that isn't refused gets the fallback as its one headline, unless a detail in it
+    is missing or blank, or it would break rule 1, 3 or 8.
 
 ## Other rules
 - A limit counts Unicode code points, however an ad network counts.
@@ -65,9 +72,11 @@ None.
   -3 in "{stock} left" by "3 Left".
 - A product's own name can repeat by itself. With `once "{brand}"`, Fjell's "Fjell Parka by Fjell"
   can't be named in a headline.
+- A product whose only headline is the empty one doesn't get the fallback.
+- A fallback needs no word. Only `""` is refused as empty, so `" "` is a fallback like any other.
 - Any of Unicode's line breaks ends a line of a grammar, so a phrase can't have one in it.
 - A grammar is refused if its brackets or a condition nest 100 deep, if its rules nest some hundreds
   deep, or if it has over about 300,000 phrases once each rule is written out wherever it's used.
-  `Grammar::compile_within` changes the last of those limits.
+  `Grammar::compile_within` changes the last of those limits. The fallback doesn't count toward it.
 - The campaign job submits nothing if any product is refused. A SKU has to be a number, and keeps its
   leading zeros. Each row is taken by itself, even if another has the same SKU.
