@@ -443,3 +443,22 @@ test "only the words of a detail matter to a list" {
   source = `text name, brand  once "{brand}"  headline = ["{brand} "] name`
   expect texts(source, branded("A+", "Build a Kite"), 40) == ["Build a Kite"]
 }
+
+test "a grammar with a mistake in its fallback is refused" {
+  (source, column) = each(
+    (`fallback "a"  fallback "b"  headline = "c"`, 15),
+    (`fallback headline = "a"`, 10),
+    (`fallback ""  headline = "a"`, 10),
+    (`flag f  fallback "a" if f  headline = "b"`, 22),
+    (`flag f  fallback "{f}"  headline = "a"`, 20),
+    (`v = "a"  fallback "{v}"  headline = v`, 21),
+    (`fallback "{brand}"  text brand  headline = "a"`, 12),
+    (`text fallback  headline = "a"`, 6),
+    (`fallback "a"`, 13),
+  )
+
+  expect Grammar.compile(source) fails :invalid(_)
+  _ = Grammar.compile(source) catch error {
+    expect "{error}".starts_with("line 1, column {column}: ")
+  }
+}

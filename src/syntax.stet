@@ -21,6 +21,7 @@ pub data Syntax {
   kinds: Map<Text, Kind>,
   claims: List<Claim>,
   lists: List<OnceList>,
+  fallback: List<Part>?,  // The words and details for a product that would have no headline.
   parts: List<Part>,
   rules: List<Pattern>,  // A rule only uses those before it, so there are no cycles.
   headline: Size,
@@ -32,13 +33,17 @@ const max_nesting = 100
 const name_bytes = ascii_set_where(c => c is 'a'..='z' | 'A'..='Z' | '0'..='9' | '_')
 const digits = ascii_set("0123456789")
 const special_in_phrase = ascii_set("\"\\\{}\r\n")
-const keywords: List<Text> = ["text", "number", "flag", "claim", "once", "if", "not", "and", "or"]
+
+const keywords: List<Text> = [
+  "text", "number", "flag", "claim", "once", "fallback", "if", "not", "and", "or",
+]
 
 type Parser {
   input: scan.Scanner,
   kinds: Map<Text, Kind> = Map(),
   claims: List<Claim> = [],
   lists: List<OnceList> = [],
+  fallback: List<Part>? = none,
   parts: List<Part> = [],
   rules: List<Pattern> = [],
   rule_positions: Map<Text, Size> = Map(),
@@ -61,6 +66,7 @@ pub fn parse(source: Str) -> Syntax {
     kinds: parser.kinds,
     claims: parser.claims,
     lists: parser.lists,
+    fallback: parser.fallback,
     parts: parser.parts,
     rules: parser.rules,
     headline,
@@ -82,6 +88,7 @@ fn with_plain_line_breaks(source: Str) -> Text {
 fn Parser.statement(edit self) {
   if @input.eat_keyword("claim", name_bytes) { return @claim_statement() }
   if @input.eat_keyword("once", name_bytes) { return @once_statement() }
+  if @peek_name() == "fallback" { return @fallback_statement() }
 
   if Kind.from_name(@peek_name()) is some(kind) {
     _ = @input.eat_word(name_bytes)
@@ -130,20 +137,47 @@ fn Parser.listed_wording(edit self) -> List<Part> {
     fail @input.error("a list needs a wording in straight quotes")
   }
 
+  parts = @phrase_without_rules("a list")
+  if parts is [:words(words)] and not has_a_word(words) {
+    fail @input.error_at(start, "a wording needs a word or a detail")
+  }
+
+  parts
+}
+
+fn Parser.fallback_statement(edit self) {
+  if @fallback is not none { fail @input.error("a grammar can only have one fallback") }
+  _ = @input.eat_word(name_bytes)
+
+  start = @token_start()
+  if not @input.eat("\"") {
+    fail @input.error("a fallback needs a phrase in straight quotes")
+  }
+
+  parts = @phrase_without_rules("a fallback")
+  if parts is [:words("")] { fail @input.error_at(start, "a fallback can't be empty") }
+
+  next_start = @token_start()
+  if @peek_name() == "if" {
+    fail @input.error_at(next_start, "a fallback can't have an `if`")
+  }
+
+  @fallback = parts
+}
+
+// Reads the words and details that follow an opening quote. `subject` is what a mistake's message
+// says they belong to.
+fn Parser.phrase_without_rules(edit self, subject: Str) -> List<Part> {
   var parts: List<Part> = [:words(@words())]
   while not @phrase_ends() {
     name_start = @token_start()
     if @rule_positions.has(@peek_name()) {
-      fail @input.error_at(name_start, "`{@peek_name()}` is a rule, which a list can't use")
+      fail @input.error_at(name_start, "`{@peek_name()}` is a rule, which {subject} can't use")
     }
 
     parts.push(@detail())
     @input.expect_token("}")
     parts.push(:words(@words()))
-  }
-
-  if parts is [:words(words)] and not has_a_word(words) {
-    fail @input.error_at(start, "a wording needs a word or a detail")
   }
 
   parts

@@ -136,3 +136,40 @@ test "a mistake in a list is refused where it is" {
   expect mistake_in(`x = "{once}"`) == "7: `once` can't be used as a name"
   expect mistake_in(`claim "{name}" if a`) == "8: expected a closing quote"
 }
+
+test "a fallback is split into words and details, as a phrase is" {
+  expect parse(details + `fallback "\{{ brand }\} \"#{stock}\\" headline = name`).fallback
+    == some([:words("\{"), :detail("brand"), :words(`} "#`), :detail("stock"), :words(`\`)])
+}
+
+test "a fallback may stand wherever a claim may, and changes nothing else" {
+  before = each("", "flag d", `x = "a"`, `x = name`, `x = "a" if a`, `claim "a" if a`, `once "b"`)
+  (above, below) = each(("", `headline = "b"`), (`headline = "b" `, ""))
+  without = parse("{details}{above}{before} {below}")
+  expect without.fallback is none
+  expect parse("{details}{above}{before} fallback \"c\" {below}")
+    == Syntax { ..without, fallback: some([:words("c")]) }
+}
+
+test "a name may begin with fallback" {
+  expect parse(`text fallback_name  fallbacks = fallback_name  headline = fallbacks`).fallback
+    is none
+}
+
+test "a mistake in a fallback is refused where it is" {
+  expect mistake_in(`fallback "a"  fallback "b"`) == "15: a grammar can only have one fallback"
+  expect mistake_in(`fallback headline = "a"`) == "10: a fallback needs a phrase in straight quotes"
+  expect mistake_in(`fallback brand`) == "10: a fallback needs a phrase in straight quotes"
+  expect mistake_in(`fallback = "a"`) == "10: a fallback needs a phrase in straight quotes"
+  expect mistake_in(`fallback`) == "9: a fallback needs a phrase in straight quotes"
+  expect mistake_in(`fallback ""`) == "10: a fallback can't be empty"
+  expect mistake_in(`fallback "a" if a`) == "14: a fallback can't have an `if`"
+  expect mistake_in(`fallback "{a}"`) == "12: `a` is a flag, which has no wording"
+  expect mistake_in(`v = "a" fallback "{v}"`) == "20: `v` is a rule, which a fallback can't use"
+  expect mistake_in(`fallback "{color}" text color`) == "12: `color` isn't defined above"
+  expect mistake_in(`fallback "a" ` + each(`"b"`, `| "b"`, `, "b"`)) == "14: expected a name"
+  expect mistake_in(`fallback "a`) == "12: the phrase has no closing quote"
+  expect mistake_in(`fallback "a"`) == "13: there's no rule named `headline`"
+  expect mistake_in(`text fallback`) == "6: `fallback` can't be used as a name"
+  expect mistake_in(`x = "{fallback}"`) == "7: `fallback` can't be used as a name"
+}
