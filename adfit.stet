@@ -49,6 +49,7 @@ pub type Grammar {
   without_signs: ClaimGroup,
   with_signs: ClaimGroup,
   once_lists: List<OnceList>,
+  fallback: List<Part>?,
   parts: List<Part>,
   graph: Graph,
   syntax: ProofOnly<Syntax>,
@@ -101,6 +102,7 @@ export fn Grammar.compile_within(source: Str, max_size: Size) -> Grammar fails G
     without_signs: ClaimGroup.new(parsed.claims, :gaps),
     with_signs: ClaimGroup.new(parsed.claims, :words),
     once_lists: parsed.lists,
+    fallback: parsed.fallback,
     parts: parsed.parts,
     graph: written_out,
   }
@@ -111,7 +113,8 @@ spec fn Grammar.is_from(self, source: Str) -> Bool {
   syntax.parse(source) returns parsed and identical(@syntax, parsed)
 }
 
-// Finds the product's headlines that have at most `limit` characters (Unicode code points).
+// Finds the product's headlines that have at most `limit` characters (Unicode code points). If it
+// has none, it gets the grammar's fallback, so long as that fits and keeps the claims and lists.
 export fn Grammar.headlines(self, product: Product, limit: Size) -> Headlines fails ProductError {
   claim if succeeds {
     result.numbering.limit == limit
@@ -141,13 +144,22 @@ export fn Grammar.headlines(self, product: Product, limit: Size) -> Headlines fa
   paths = Paths { graph: @graph, wordings }
   proof graph.paths_are_headlines(paths, @syntax, product)
 
-  honest = @with_signs.screen(@without_signs.screen(paths, product), product)
-  allowed = lists.screen(honest, @once_lists, product)
+  allowed = @screen(paths, product)
   prove are_allowed(allowed, @syntax, product)
 
-  numbered = Numbering.new(allowed, limit)
+  var numbered = Numbering.new(allowed, limit)
   if numbered.count() == tally.ceiling { fail :too_many }
+  if @fallback is some(phrase) and numbered.count() == 0 {
+    numbered = Numbering.new(@screen(Paths.of_phrase(phrase, product), product), limit)
+  }
+
   Headlines { numbering: numbered, syntax: @syntax, product: proof_only(product) }
+}
+
+// Removes the paths that make an unsupported claim, or say a thing twice.
+fn Grammar.screen(self, take paths: Paths, item: Product) -> Paths {
+  honest = @with_signs.screen(@without_signs.screen(paths, item), item)
+  lists.screen(honest, @once_lists, item)
 }
 
 // Returns how many combinations of choices are allowed and fit.

@@ -462,3 +462,100 @@ test "a grammar with a mistake in its fallback is refused" {
     expect "{error}".starts_with("line 1, column {column}: ")
   }
 }
+
+const with_fallback =
+  `text name, brand  fallback "Shop {brand} Today"  headline = ("Shop " | "Get ") name`
+
+const long_name = "Extra-Wide Insulated Sleeping Pad"
+
+test "a product with no headline gets the fallback as its only one" {
+  headlines = Grammar.compile(with_fallback).headlines(branded("Fjell", long_name), 30)
+  expected = Variant { number: 0, text: "Shop Fjell Today", choices: [] }
+  expect headlines.count() == 1
+  expect headlines.variant(0) == expected and headlines.variant(1) is none
+  expect headlines.sample(each(1, 5), 2027) == [expected]
+  expect headlines.sample(0, 2027).is_empty()
+}
+
+test "a product with a headline doesn't get the fallback" {
+  expect Grammar.compile(with_fallback).headlines(branded("Fjell", long_name), 37).sample(5, 0)
+    == [Variant { number: 0, text: "Get {long_name}", choices: [1] }]
+
+  expect texts(with_fallback, branded("Fjell", "Mug"), 30) == ["Shop Mug", "Get Mug"]
+  expect texts(`fallback "a"  headline = ["Too Long"]`, mug(), 1) == [""]
+}
+
+test "the fallback needs its own details, and no others" {
+  expect texts(with_fallback, product_with([("brand", :text("Fjell"))]), 30) == ["Shop Fjell Today"]
+  expect texts(with_fallback, product_with([("name", :text(long_name))]), 30).is_empty()
+  expect texts(with_fallback, branded(" ", long_name), 30).is_empty()
+}
+
+test "a product that's refused doesn't get the fallback" {
+  item = product_with([("brand", :text("Fjell")), ("name", :number(5))])
+  expect texts(with_fallback, item, 30) fails ProductError.wrong_kind(WrongKind {
+    name: "name",
+    declared: :text,
+  })
+
+  huge = Grammar.compile(`fallback "a"  headline =` + ` ("0" | "1")`.repeat(63))
+  expect huge.headlines(mug(), 63) fails :too_many
+}
+
+test "the fallback is filled in as any phrase is" {
+  source = `text name  number stock  headline = "Last One: {name}" if stock == 1`
+    + `  fallback "\"{name}\" ({stock})"`
+  expect texts(source, product_with([("name", :text("Mug")), ("stock", :number(12))]), 30)
+    == [`"Mug" (12)`]
+
+  expect texts(source, product_with([("name", :text("Mug")), ("stock", :number(1))]), 30)
+    == ["Last One: Mug"]
+}
+
+test "a product gets the fallback if a claim or a list removes all its headlines" {
+  source = `text name  flag on_sale  claim "sale" if on_sale  fallback "See Our Range"`
+    + `  headline = "Shop {name}"`
+  var sign = product_with([("name", :text("Garage Sale Sign"))])
+  expect texts(source, sign, 30) == ["See Our Range"]
+
+  sign.details["on_sale"] = :flag(false)
+  expect texts(source, sign, 30) == ["See Our Range"]
+
+  sign.details["on_sale"] = :flag(true)
+  expect texts(source, sign, 30) == ["Shop Garage Sale Sign"]
+  expect texts(source + ` once "shop", "sale"`, sign, 30) == ["See Our Range"]
+}
+
+test "the fallback has to fit the limit, in characters, once it's filled in" {
+  brand = each("a", "é").repeat(19)
+  expect texts(with_fallback, branded(brand, long_name), 30) == ["Shop {brand} Today"]
+  expect texts(with_fallback, branded(brand + "a", long_name), 30).is_empty()
+  expect texts(with_fallback, branded("Fjell", "Mug"), 0).is_empty()
+}
+
+test "a claim in the fallback needs support, even if a detail helps to make it" {
+  source = with_fallback + ` flag backed  claim "sale", "#1", "free today" if backed`
+  brand = each("SALE", "#1", "Sugar-Free")
+  var item = branded(brand, long_name)
+  expect texts(source, item, 30).is_empty()
+
+  item.details["backed"] = :flag(true)
+  expect texts(source, item, 30) == ["Shop {brand} Today"]
+}
+
+test "the fallback can't say a thing twice" {
+  source = with_fallback + ` once "{brand}"`
+  expect texts(source, branded("Today", long_name), 30).is_empty()
+  expect texts(source, branded("Fjell", long_name), 30) == ["Shop Fjell Today"]
+}
+
+test "a fallback needs no word" {
+  phrase = each(" ", "!")
+  expect texts("fallback \"{phrase}\"  headline = \"Too Long\"", mug(), 1) == [phrase]
+}
+
+test "a fallback doesn't count toward a grammar's size" {
+  source = `headline = "a"` + each("", ` fallback "b"`)
+  expect Grammar.compile_within(source, 4).headlines(mug(), 1).count() == 1
+  expect Grammar.compile_within(source, 3) fails :too_large(3)
+}

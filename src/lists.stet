@@ -1,15 +1,13 @@
 // Applies a grammar's `once` lists. A list's wordings may have details in them, so its spotter is
 // built for each product.
 
-import ./meaning {
-  bytes_of, filled_in, mentionable, reading_for_all, unless_repeated, wordings_for,
-}
+import ./meaning { mentionable, reading_for_all, unless_repeated, wordings_for }
 import ./merging { merge_equal_steps }
-import ./paths { Combination, Paths, wording_of }
+import ./paths { Combination, Paths, fill_in }
 import ./product { Product }
 import ./screening
 import ./spotter { Spotter }
-import ./syntax { OnceList, Part }
+import ./syntax { OnceList }
 import ./words { Signs, signs_for, spaced, words_in }
 
 // Removes the paths that have two separate mentions from one list.
@@ -52,18 +50,4 @@ fn those_with_a_word(wordings: [Text], signs: Signs) -> List<Text> {
   claim every text in result { words_in(text, signs).size > 1 }
 
   wordings.filter(text => spaced(text, signs).size > 1)
-}
-
-// Returns none if a detail is missing or blank.
-fn fill_in(parts: [Part], item: Product) -> Text? {
-  claim bytes_of(result) == filled_in(parts, item)
-
-  var text = ""
-  for done, part in parts {
-    invariant filled_in(parts[..done], item) == some(text.bytes)
-
-    text.add(try wording_of(part, item))
-  }
-
-  text
 }

@@ -1,6 +1,7 @@
 // A grammar as it applies to one product, and the definition of what a list of choices says in it.
 
 import ./graph { Graph, Step }
+import ./meaning { bytes_of, filled_in }
 import ./product { Product }
 import ./syntax { Part }
 
@@ -16,6 +17,25 @@ pub fn wording_of(part: Part, product: Product) -> Text? {
     :detail(name) => product.wording(name)
     :only_if(condition) => if product.supports(condition) { "" } else { none }
   }
+}
+
+// Returns none if a detail is missing or blank.
+pub fn fill_in(parts: [Part], item: Product) -> Text? {
+  claim bytes_of(result) == filled_in(parts, item)
+
+  var text = ""
+  for done, part in parts {
+    invariant filled_in(parts[..done], item) == some(text.bytes)
+
+    text.add(try wording_of(part, item))
+  }
+
+  text
+}
+
+// Returns one path, which has no choices and says the phrase, unless it lacks a detail.
+pub fn Paths.of_phrase(parts: [Part], item: Product) -> Paths {
+  Paths { graph: Graph { steps: [:end, :say(0, 0)], start: 1 }, wordings: [fill_in(parts, item)] }
 }
 
 // Lets a claim speak of every list of choices, of any length.
