@@ -339,7 +339,8 @@ test "a blank detail gives the headlines, numbers and samples that a missing one
     piece = random_grammar(missing, Int(seed) * 4 + round, "")
     declared = random_claims(missing, Int(seed) * 4 + round, piece.listing)
     lists = random_lists(missing, Int(seed) * 4 + round, piece.listing)
-    for ending in ["", lists.source] {
+    fallback = random_fallback(missing, Int(seed) * 4 + round)
+    for ending in ["", lists.source, lists.source + fallback.source] {
       grammar = Grammar.compile(piece.source + declared.source + ending)
 
       var item = product_of(missing)
@@ -451,4 +452,91 @@ test "the random lists often remove some of a grammar's headlines and leave othe
   })
 
   expect are_split.count(is_split => is_split) >= 30
+}
+
+// A fallback, and what it says for the product unless it lacks a detail.
+fn random_fallback(facts: Facts, seed: Int) -> Piece {
+  var rng = random.new(seed + (1 << 49))
+  var written = "", said = saying("", "")
+  while written.is_empty() or rng.below(3) > 0 {
+    phrase = phrases[rng.below(phrases.size)]
+    next = match rng.below(6) {
+      0 => saying(`{name}`, facts.known_name().map(name => "{spelling(name)}"))
+      1 => saying(`{stock}`, facts.stock.map(stock => "{stock}"))
+      else => saying(phrase, phrase)
+    }
+
+    written.add(next.source)
+    said = joined(said, next)
+  }
+
+  // A short phrase would seldom repeat a word by chance.
+  if rng.below(3) == 0 {
+    written = "{written} {written}"
+    said = joined(said, joined(saying(" ", " "), said))
+  }
+
+  Piece { source: "fallback \"{written}\"\n", listing: said.listing }
+}
+
+// A grammar with claims and lists, which take their words from its fallback and a few headlines.
+data Campaign { grammar: Piece, fallback: Piece, claimed: Claims, lists: Lists }
+
+fn random_campaign(facts: Facts, seed: Int) -> Campaign {
+  grammar = random_grammar(facts, seed, "")
+  fallback = random_fallback(facts, seed)
+  listing = fallback.listing + grammar.listing.first_items(2)
+
+  // Claims remove most of the fallbacks that a list would, so half of the campaigns have none.
+  claimed = if seed % 2 == 0 { random_claims(facts, seed, listing) } else { Claims {} }
+  Campaign { grammar, fallback, claimed, lists: random_lists(facts, seed, listing) }
+}
+
+fn Campaign.remaining(self, listing: [Listed], limit: Size) -> List<Listed> {
+  listing.filter(listed => {
+    listed.text.char_list().size <= limit and @claimed.allow(listed) and @lists.allow(listed)
+  })
+}
+
+test "a random fallback only replaces a count of 0, and keeps the limit, claims and lists" (
+  facts: Facts,
+  seed: u32,
+) {
+  item = product_of(facts)
+  for round in 0..5 {
+    campaign = random_campaign(facts, Int(seed) * 5 + round)
+    without = campaign.grammar.source + campaign.claimed.source + campaign.lists.source
+    source = without + campaign.fallback.source
+    for limit in [4, 13, 1000] {
+      usual = campaign.remaining(campaign.grammar.listing, limit)
+      if usual.is_empty() {
+        expect fetch_all(source, facts, limit)
+          == campaign.remaining(campaign.fallback.listing, limit)
+      } else {
+        expect fetch_all(source, facts, limit) == usual
+        expect Grammar.compile(source).headlines(item, limit).sample(5, seed)
+          == Grammar.compile(without).headlines(item, limit).sample(5, seed)
+      }
+    }
+  }
+}
+
+test "the random fallbacks are often given, and often withheld for each reason" {
+  facts = Facts { name: :suggestive, on_sale: true, ships_free: none, stock: none }
+  needy = List
+    .filled_by(500, seed => random_campaign(facts, seed))
+    .filter(campaign => campaign.remaining(campaign.grammar.listing, 13).is_empty())
+
+  var outcomes = Map<Text, Int>()
+  for campaign in needy {
+    outcomes.increment(match campaign.fallback.listing.first() {
+      none => "lacks a detail"
+      some(listed) if listed.text.char_list().size > 13 => "too long"
+      some(listed) if not campaign.claimed.allow(listed) => "unsupported"
+      some(listed) if not campaign.lists.allow(listed) => "repeats"
+      else => "given"
+    })
+  }
+
+  expect outcomes.size == 5 and outcomes.all((_, count) => count >= 5)
 }

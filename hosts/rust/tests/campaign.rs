@@ -173,3 +173,23 @@ fn a_refused_product_stops_the_job_before_any_ad_is_submitted() {
         }
     }
 }
+
+#[test]
+fn a_fallback_is_submitted_like_any_other_ad_unless_it_breaks_a_rule() {
+    let source = fs::read_to_string(GRAMMAR).unwrap() + r#"fallback "Shop {brand} Today""#;
+    let grammar = saved("fallback.grammar", &source);
+    let rows = fs::read_to_string(CATALOG).unwrap()
+        + "105\t\tGreat Northern Outfitters\t\t\t\n"
+        + "106\t\tYard Sale\t\t0\t\n";
+    let catalog = saved("fallback.tsv", &rows);
+
+    let (_, without, _) = campaign(&[GRAMMAR, &catalog, "30", "2", "2027"]);
+    assert_eq!(
+        campaign(&[&grammar, &catalog, "30", "2", "2027"]),
+        (
+            0,
+            without + "104\t#0 of 1\tShop Fjell Today\n",
+            "105: no allowed headline fits\n106: no allowed headline fits\n".into()
+        )
+    );
+}
