@@ -5,7 +5,10 @@ import scan
 import ./src/claims { ClaimGroup }
 import ./src/graph { Graph }
 import ./src/lists
-import ./src/meaning { allowed_headline, mentionable, reading_for_all, wordings_for }
+import ./src/meaning {
+  allowed_fallback, allowed_headline, has_headline, if_allowed, is_within, mentionable,
+  offered_headline, reading_for_all, wordings_for,
+}
 import ./src/numbering { Numbering, Variant }
 import ./src/paths { Combination, Paths, wording_of }
 import ./src/product { Condition, Kind, Product, is_true }
@@ -55,6 +58,7 @@ pub type Grammar {
   syntax: ProofOnly<Syntax>,
 }
   claim identical((@kinds, @once_lists, @parts), (@syntax.kinds, @syntax.lists, @syntax.parts))
+  claim identical(@fallback, @syntax.fallback)
   claim @graph.spells_out(@syntax)
   claim @without_signs.claims
     == @syntax.claims.filter(declared => reading_for(declared.words) == :gaps)
@@ -64,12 +68,19 @@ pub type Grammar {
 // The headlines that one product may have within one limit.
 pub type Headlines { numbering: Numbering, syntax: ProofOnly<Syntax>, product: ProofOnly<Product> }
   claim @numbering.count() < tally.ceiling
-  claim are_allowed(@numbering.paths, @syntax, @product)
+  claim are_offered(@numbering.paths, @syntax, @product, @numbering.limit)
 
 // Whether the paths are all of the headlines that the grammar allows the product, and no others.
 spec fn are_allowed(paths: Paths, parsed: Syntax, item: Product) -> Bool {
   every path: Combination {
     paths.headline(path.choices) == allowed_headline(parsed, item, path.choices)
+  }
+}
+
+// Like `are_allowed`, with the fallback in their place if none of them fits.
+spec fn are_offered(paths: Paths, parsed: Syntax, item: Product, limit: Size) -> Bool {
+  every path: Combination {
+    paths.headline(path.choices) == offered_headline(parsed, item, limit, path.choices)
   }
 }
 
@@ -149,8 +160,12 @@ export fn Grammar.headlines(self, product: Product, limit: Size) -> Headlines fa
 
   var numbered = Numbering.new(allowed, limit)
   if numbered.count() == tally.ceiling { fail :too_many }
+
+  proof numbering.count_is_zero_unless_one_fits(numbered)
+  prove (numbered.count() > 0) == has_headline(@syntax, product, limit)
   if @fallback is some(phrase) and numbered.count() == 0 {
     numbered = Numbering.new(@screen(Paths.of_phrase(phrase, product), product), limit)
+    proof numbering.at_most_one_without_choices(numbered)
   }
 
   Headlines { numbering: numbered, syntax: @syntax, product: proof_only(product) }
@@ -158,6 +173,10 @@ export fn Grammar.headlines(self, product: Product, limit: Size) -> Headlines fa
 
 // Removes the paths that make an unsupported claim, or say a thing twice.
 fn Grammar.screen(self, take paths: Paths, item: Product) -> Paths {
+  claim every path: Combination {
+    result.headline(path.choices) == if_allowed((old paths).headline(path.choices), @syntax, item)
+  }
+
   honest = @with_signs.screen(@without_signs.screen(paths, item), item)
   lists.screen(honest, @once_lists, item)
 }
@@ -189,7 +208,8 @@ export fn Headlines.sample(self, size: Size, seed: u64) -> List<Variant> {
 // What holds of each headline that leaves the library.
 spec fn Headlines.offers(self, found: Variant) -> Bool {
   found.text.char_count() <= @numbering.limit
-    and allowed_headline(@syntax, @product, found.choices) == some(found.text.bytes)
+    and offered_headline(@syntax, @product, @numbering.limit, found.choices)
+      == some(found.text.bytes)
     and @numbering.number_of(found.choices) == found.number
 }
 
@@ -229,18 +249,38 @@ pub proof fn no_headline_repeats(
 }
 
 // Products that differ only in whether a detail is blank or missing are allowed the same headlines.
-pub proof fn blank_is_like_missing(parsed: Syntax, a: Product, b: Product, choices: [Size]) {
+pub proof fn blank_is_like_missing(
+  parsed: Syntax,
+  a: Product,
+  b: Product,
+  limit: Size,
+  choices: [Size],
+) {
   require a.describes(b), b.describes(a)
   claim allowed_headline(parsed, a, choices) == allowed_headline(parsed, b, choices)
+  claim offered_headline(parsed, a, limit, choices) == offered_headline(parsed, b, limit, choices)
 
   prove every condition: Condition { a.verdict(condition) == b.verdict(condition) } by {
     product.verdict_ignores_blanks(a, b, condition)
   }
 
-  meaning.follows_alike(:rule(parsed.headline), parsed.rules, parsed.parts, a, b, choices)
   prove every list in parsed.lists { wordings_for(list, a) == wordings_for(list, b) } by {
     meaning.fills_in_alike(list, a, b)
   }
+
+  prove every path: Combination {
+    allowed_headline(parsed, a, path.choices) == allowed_headline(parsed, b, path.choices)
+  } by {
+    meaning.follows_alike(:rule(parsed.headline), parsed.rules, parsed.parts, a, b, path.choices)
+  }
+
+  meaning.follows_alike(:rule(parsed.headline), parsed.rules, parsed.parts, a, b, choices)
+  prove has_headline(parsed, a, limit) == has_headline(parsed, b, limit)
+  prove if parsed.fallback is some(phrase) {
+    meaning.filled_in(phrase, a) == meaning.filled_in(phrase, b)
+  }
+
+  prove allowed_fallback(parsed, a) == allowed_fallback(parsed, b)
 }
 
 pub proof fn numbers_select_different_choices(headlines: Headlines, a: Int, b: Int) {
@@ -258,5 +298,38 @@ pub proof fn count_misses_nothing(headlines: Headlines, choices: [Size]) {
     found.choices == choices
   }
 
+  path = Combination { choices }
+  prove is_within(
+    allowed_headline(headlines.syntax, headlines.product, path.choices),
+    headlines.numbering.limit,
+  )
   numbering.every_fit_has_a_number(headlines.numbering, choices)
+}
+
+// A product that has a headline without the fallback gets only what the `headline` rule builds.
+pub proof fn fallback_is_a_last_resort(headlines: Headlines, found: Variant) {
+  require has_headline(headlines.syntax, headlines.product, headlines.numbering.limit)
+  require headlines.offers(found)
+  claim allowed_headline(headlines.syntax, headlines.product, found.choices)
+    == some(found.text.bytes)
+}
+
+// Any other product gets just the fallback if that's allowed and fits, and otherwise nothing.
+pub proof fn fallback_is_the_one_headline(headlines: Headlines) {
+  require not has_headline(headlines.syntax, headlines.product, headlines.numbering.limit)
+
+  spec fallback = allowed_fallback(headlines.syntax, headlines.product)
+  claim headlines.count() == if is_within(fallback, headlines.numbering.limit) { 1 } else { 0 }
+  claim if headlines.variant(0) returns some(found) {
+    fallback == some(found.text.bytes) and found.choices.is_empty()
+  }
+
+  if is_within(fallback, headlines.numbering.limit) {
+    numbering.every_fit_has_a_number(headlines.numbering, [])
+  }
+
+  numbering.count_is_zero_unless_one_fits(headlines.numbering)
+  if headlines.syntax.fallback is not none {
+    numbering.at_most_one_without_choices(headlines.numbering)
+  }
 }

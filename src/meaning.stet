@@ -1,15 +1,50 @@
 // What a grammar says about a product, straight from its patterns. Nothing here runs. It's the
 // definition that the graph, and so each count and headline, is proved against.
 
+import ./paths { Combination }
 import ./product { Product }
 import ./syntax { Claim, OnceList, Part, Pattern, Syntax }
 import ./words { Signs, has_two, makes, reading_for, words_in }
 
+// What these choices give a product, if it fits the limit. The fallback has no choices, and stands
+// in when none of the allowed headlines fits.
+pub spec fn offered_headline(
+  syntax: Syntax,
+  product: Product,
+  limit: Size,
+  choices: [Size],
+) -> [u8]? {
+  if syntax.fallback is none or has_headline(syntax, product, limit) {
+    return allowed_headline(syntax, product, choices)
+  }
+
+  if choices.size == 0 { allowed_fallback(syntax, product) } else { none }
+}
+
+// Whether the product has a headline without the fallback.
+pub spec fn has_headline(syntax: Syntax, product: Product, limit: Size) -> Bool {
+  any path: Combination {
+    is_within(allowed_headline(syntax, product, path.choices), limit)
+  }
+}
+
+pub spec fn is_within(headline: [u8]?, limit: Size) -> Bool {
+  headline is some(text) and text.char_count() <= limit
+}
+
 // The headline that these choices build, unless it makes a claim that the data doesn't support, or
 // says a thing twice.
 pub spec fn allowed_headline(syntax: Syntax, product: Product, choices: [Size]) -> [u8]? {
-  honest = if_supported(headline_of(syntax, product, choices), syntax.claims, product)
-  unless_repeated(honest, syntax.lists, product)
+  if_allowed(headline_of(syntax, product, choices), syntax, product)
+}
+
+// The fallback with the product's details, which is held to the same rules.
+pub spec fn allowed_fallback(syntax: Syntax, product: Product) -> [u8]? {
+  if_allowed(filled_in(try syntax.fallback, product), syntax, product)
+}
+
+pub spec fn if_allowed(headline: [u8]?, syntax: Syntax, product: Product) -> [u8]? {
+  unless_repeated(if_supported(headline, syntax.claims, product), syntax.lists, product)
 }
 
 pub spec fn if_supported(headline: [u8]?, claims: [Claim], product: Product) -> [u8]? {

@@ -2,6 +2,7 @@
 
 part numbering_proof
 
+import ./meaning { is_within }
 import ./paths { Combination, Paths, text_from }
 import ./tally { Count, Tally }
 
@@ -162,5 +163,48 @@ pub proof fn every_fit_has_a_number(numbered: Numbering, choices: [Size]) {
   rank_is_below_ways(numbered.paths, start, numbered.limit, choices)
   if numbered.variant(number) returns found {
     ranks_differ(numbered.paths, start, numbered.limit, choices, found.choices)
+  }
+}
+
+proof fn every_number_has_a_fit(numbered: Numbering, number: Int) {
+  require 0 <= number < numbered.count()
+  claim any path: Combination {
+    is_within(numbered.paths.headline(path.choices), numbered.limit)
+      and numbered.number_of(path.choices) == number
+  }
+
+  start = numbered.paths.graph.start
+  each_rank_is_taken(numbered.paths, start, numbered.limit, number)
+  found = Combination { choices: with_rank(numbered.paths, start, numbered.limit, number) }
+  prove is_within(numbered.paths.headline(found.choices), numbered.limit)
+    and numbered.number_of(found.choices) == number
+}
+
+pub proof fn count_is_zero_unless_one_fits(numbered: Numbering) {
+  claim (numbered.count() > 0) == any path: Combination {
+    is_within(numbered.paths.headline(path.choices), numbered.limit)
+  }
+
+  if numbered.count() > 0 {
+    every_number_has_a_fit(numbered, 0)
+  } else {
+    prove every path: Combination {
+      if is_within(numbered.paths.headline(path.choices), numbered.limit) { numbered.count() > 0 }
+    } by {
+      every_fit_has_a_number(numbered, path.choices)
+    }
+  }
+}
+
+pub proof fn at_most_one_without_choices(numbered: Numbering) {
+  require every path: Combination {
+    path.choices.size == 0 or numbered.paths.headline(path.choices) is none
+  }
+
+  claim numbered.count() <= 1
+
+  if numbered.count() > 1 {
+    every_number_has_a_fit(numbered, 0)
+    every_number_has_a_fit(numbered, 1)
   }
 }

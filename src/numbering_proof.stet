@@ -136,6 +136,75 @@ proof fn ranks_differ(paths: Paths, at: Size, room: Int, a: [Size], b: [Size]) {
   }
 }
 
+// The choices that have this rank. A proof can't use `variant` to find them, since that might run
+// out of memory.
+spec fn with_rank(paths: Paths, at: Size, room: Int, number: Int) -> [Size] {
+  decreases at
+
+  if at >= paths.graph.steps.size { return [] }
+  match paths.graph.steps[at] {
+    :end => []
+    :say(part, next) => {
+      some(some(words)) = paths.wordings.get(part) else return []
+      if next < at {
+        with_rank(paths, next, room - words.bytes.char_count(), number)
+      } else {
+        []
+      }
+    }
+    :choose(options) => {
+      choice = option_with_rank(paths, at, options, options.size, room, number)
+      next = options.get(choice) else return []
+      if next >= at { return [] }
+      [choice]
+        + with_rank(paths, next, room, number - ways_before(paths, at, options, choice, room))
+    }
+  }
+}
+
+// Which of the options before `end` has the path with this rank.
+spec fn option_with_rank(
+  paths: Paths,
+  at: Size,
+  options: [Size],
+  end: Size,
+  room: Int,
+  number: Int,
+) -> Size {
+  decreases end
+  claim if 0 <= number < ways_before(paths, at, options, end, room) {
+    result < end
+      and ways_before(paths, at, options, result, room) <= number
+      and number < ways_before(paths, at, options, result + 1, room)
+  }
+
+  if end == 0 { return 0 }
+  if ways_before(paths, at, options, end - 1, room) <= number { return end - 1 }
+  option_with_rank(paths, at, options, end - 1, room, number)
+}
+
+proof fn each_rank_is_taken(paths: Paths, at: Size, room: Int, number: Int) {
+  require 0 <= number < ways(paths, at, room)
+  decreases at
+
+  spec choices = with_rank(paths, at, room, number)
+  claim fits(paths, at, room, choices) and rank(paths, at, room, choices) == number
+
+  match paths.graph.steps[at] {
+    :end => {}
+    :say(part, next) => {
+      if paths.wordings[part] is some(words) {
+        each_rank_is_taken(paths, next, room - words.bytes.char_count(), number)
+      }
+    }
+    :choose(options) => {
+      choice = option_with_rank(paths, at, options, options.size, room, number)
+      skipped = ways_before(paths, at, options, choice, room)
+      each_rank_is_taken(paths, options[choice], room, number - skipped)
+    }
+  }
+}
+
 // Whether `choices` lead from the start to this step, saying `text` and passing over `skipped`
 // paths.
 spec fn arrives(

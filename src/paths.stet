@@ -35,6 +35,11 @@ pub fn fill_in(parts: [Part], item: Product) -> Text? {
 
 // Returns one path, which has no choices and says the phrase, unless it lacks a detail.
 pub fn Paths.of_phrase(parts: [Part], item: Product) -> Paths {
+  claim every path: Combination {
+    result.headline(path.choices)
+      == if path.choices.size == 0 { filled_in(parts, item) } else { none }
+  }
+
   Paths { graph: Graph { steps: [:end, :say(0, 0)], start: 1 }, wordings: [fill_in(parts, item)] }
 }
 
