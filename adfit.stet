@@ -298,11 +298,6 @@ pub proof fn count_misses_nothing(headlines: Headlines, choices: [Size]) {
     found.choices == choices
   }
 
-  path = Combination { choices }
-  prove is_within(
-    allowed_headline(headlines.syntax, headlines.product, path.choices),
-    headlines.numbering.limit,
-  )
   numbering.every_fit_has_a_number(headlines.numbering, choices)
 }
 

@@ -175,9 +175,6 @@ proof fn every_number_has_a_fit(numbered: Numbering, number: Int) {
 
   start = numbered.paths.graph.start
   each_rank_is_taken(numbered.paths, start, numbered.limit, number)
-  found = Combination { choices: with_rank(numbered.paths, start, numbered.limit, number) }
-  prove is_within(numbered.paths.headline(found.choices), numbered.limit)
-    and numbered.number_of(found.choices) == number
 }
 
 pub proof fn count_is_zero_unless_one_fits(numbered: Numbering) {
