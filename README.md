@@ -57,7 +57,7 @@ fn main() -> Result<(), Box<dyn std::error::Error>> {
 }
 ```
 
-- A limit counts Unicode code points. If nothing fits, the count is 0.
+- A limit counts Unicode code points. If nothing fits, not even a fallback, the count is 0.
 - Headlines are numbered from 0, in the order that their options are written. A number only keeps
   its meaning for the same grammar, product data and limit.
 - `choices` lists the option taken at each choice, counted from 0. It doesn't depend on the product
@@ -78,6 +78,7 @@ fn main() -> Result<(), Box<dyn std::error::Error>> {
 | `"Save on" if on_sale` | An option that needs a condition. It covers only that option, back to the last `\|`. |
 | `claim "sale", "% off" if on_sale` | Words that no headline may contain unless the condition is met. |
 | `once "in stock", "{stock} left"` | Wordings that a headline may mention at most once between them. |
+| `fallback "Shop {brand} Today"` | The one headline for a product that would have none. |
 | `# …` | A comment. Otherwise line breaks mean nothing. |
 
 A condition is a flag, a comparison such as `stock >= 10` or `brand != "Fjell"`, or several of those
@@ -143,13 +144,32 @@ A short limit doesn't help, but giving each slot its own offers does. The campai
 hosts/rust/demo/offers.grammar has a dozen lists and three slots, and took 2.5 ms a product, or
 0.14 ms without its lists.
 
+## Give a fallback
+
+    text name, brand
+    fallback "Shop {brand} Today"
+    headline = ("Shop " | "Get ") name
+
+A product that would have a count of 0 gets the fallback as its one headline. So at a limit of 30,
+Fjell's "Extra-Wide Insulated Sleeping Pad" has a count of 1, and number 0 is "Shop Fjell Today",
+with no choices. A mug still gets just "Shop Mug" and "Get Mug".
+
+- A grammar may have one fallback, and still needs its `headline` rule.
+- It's a single phrase, which can't be `""` or have an `if`. It may have text and number details
+  that are declared above it, but no rules.
+- **It's held to the same rules as any headline.** The count stays 0 if one of its details is missing
+  or blank, or if, once it's filled in, it's over the limit, makes a claim that the data doesn't
+  support, or has two mentions from a `once` list that share no word. So keep it short and plain.
+
 ## What's proved
 
 These hold for every product and limit, and for every grammar as the parser has read it.
-src/meaning.stet defines which headlines a grammar allows, and adfit.stet has the claims.
+src/meaning.stet defines which headlines a grammar allows, and adfit.stet has the claims. A
+fallback that a product gets is a headline here too.
 
 - Every headline from `variant` or `sample` fits the limit.
-- Its text is what its choices build from the grammar's phrases and the product's own details.
+- Its text is what its choices build from the grammar's phrases, or else the fallback, with the
+  product's own details.
 - Each `if` on the way is true of the product, whatever its missing or blank details turn out to be.
 - So is the condition of each declared claim whose words are in the headline, however they came
   together. A claim and a headline are compared once both are simplified, as described below.
@@ -159,6 +179,8 @@ src/meaning.stet defines which headlines a grammar allows, and adfit.stet has th
   or blank, has an `if` that the data doesn't support, makes a claim that the data doesn't support,
   or has two such mentions. A true condition is always supported if no detail that it names is
   missing or blank.
+- A product gets the fallback only if none of those combinations is left. Its count is then 1, with
+  no choices, or 0 if the fallback is ruled out for one of the same reasons.
 - A product is allowed the same headlines whether a text detail is blank or missing.
 - `variant` has a headline for each number below the count and for no other, and different numbers
   give different choices. It never aborts.
@@ -170,16 +192,17 @@ The proofs are about calls that return. They take on trust the claims of Stet's 
 
 ## What's only tested
 
-- **Reading a grammar's text,** including that the parser keeps each `if`, `claim` and `once`, and
-  that a good grammar isn't refused. Random grammars, with random conditions, claims and lists, are
-  compared with a model that lists every headline.
+- **Reading a grammar's text,** including that the parser keeps each `if`, `claim`, `once` and
+  `fallback`, and that a good grammar isn't refused. Random grammars, with random conditions, claims,
+  lists and fallbacks, are compared with a model that lists every headline.
 - **Simplifying a character:** whether it's part of a word, a word by itself, a gap or invisible,
   what it becomes without its case, and which of its marks count, in what order (src/words.stet).
   That includes which characters are signs. A slip there could let a claim or a repeat through with
   every proof still true. The tests go through whole Unicode scripts and categories, and compare
   mixed text with a plain search. NOTES.md has the spellings that are known not to match.
 - Which texts are blank, and that a blank detail gives the same numbers and samples as a missing one.
-- That `compile`, `headlines` and `sample` don't abort. Indexes, sizes and the links between a
+- That adding a fallback doesn't change the numbers and samples of a product that has a headline.
+lines` and `sample` don't abort. Indexes, sizes and the links between a
   graph's steps are checked as they run, so a bug there would abort the call.
 - That samples are evenly spread, that a seed gives the same one again, and that a larger one begins
   with a smaller.
@@ -192,7 +215,8 @@ Compiling turns the grammar into a graph whose paths are its combinations (src/g
 product, the paths with unsupported claims are cut out (src/screening.stet), and then those that
 repeat, one list at a time (src/lists.stet). Each step is given the number of ways to finish from it
 in each amount of room (src/tally.stet). Fetching a number is then one walk down the graph
-(src/numbering.stet).
+(src/numbering.stet). If the count is 0, the fallback goes through the same passes, as a graph with
+one path.
 
 Counting took about 7 µs a product with the demo's grammar, and 200 µs with 330 phrases and a limit
 of 90, or 600 µs in Thai. Wordings with `#` or a fraction are cut out in a pass of their own
