@@ -163,46 +163,48 @@ with no choices. A mug still gets just "Shop Mug" and "Get Mug".
 
 ## What's proved
 
-These hold for every product and limit, and for every grammar as the parser has read it.
-src/meaning.stet defines which headlines a grammar allows, and adfit.stet has the claims. A
-fallback that a product gets is a headline here too.
+These hold for every grammar, product and limit. The fallback counts as a headline.
 
-- Every headline from `variant` or `sample` fits the limit.
+- Every headline fits the limit.
 - Its text is what its choices build from the grammar's phrases, or else the fallback, with the
-  product's own details.
-- Each `if` on the way is true of the product, whatever its missing or blank details turn out to be.
-- So is the condition of each declared claim whose words are in the headline, however they came
-  together. A claim and a headline are compared once both are simplified, as described below.
-- It has no two mentions from one `once` list that share no word, however they came together. A
-  list's wordings are filled in, and then compared in the same way.
-- The count is exact. A combination has a number unless it's too long, uses a detail that's missing
-  or blank, has an `if` that the data doesn't support, makes a claim that the data doesn't support,
-  or has two such mentions. A true condition is always supported if no detail that it names is
-  missing or blank.
-- A product gets the fallback only if none of those combinations is left. Its count is then 1, with
-  no choices, or 0 if the fallback is ruled out for one of the same reasons.
+  product's own details filled in.
+- A phrase with an `if` is used only if the condition is true of the product, whatever its missing
+  or blank details turn out to be.
+- A headline has a declared claim's words only if the claim's condition is true in the same way. That
+  holds even if the words come from several phrases, or from a detail.
+- No headline has two mentions from one `once` list that share no word.
+- The count is exact. A combination of choices is left out only if it's too long, uses a missing or
+  blank detail, has an `if` or a claim that the data doesn't support, or breaks a `once` list. A true
+  condition is always supported if none of its details is missing or blank.
+- A product gets the fallback only if every combination is left out. Its count is then 1, or 0 if the
+  fallback is left out too, for one of the same reasons. The fallback has no choices.
 - A product is allowed the same headlines whether a text detail is blank or missing.
 - `variant` has a headline for each number below the count and for no other, and different numbers
   give different choices. It never aborts.
-- A sample has no combination twice, and has as many as were asked for, or else all of them.
+- A sample has as many combinations as were asked for, or else all of them, and none twice. But if a
+  grammar builds the same text in two ways, that counts twice, and a sample may have both.
 - A product is refused only if a detail is of the wrong kind, or if 2^63 - 1 headlines or more fit.
 
-The proofs are about calls that return. They take on trust the claims of Stet's `unicode` and
-`random` libraries.
+**The proofs rely on three things that are only tested:** that the grammar's text is read correctly,
+which spellings count as the same word, and which texts are blank. A slip in one of those could let
+a false claim or a repeat through with every proof still true.
+
+Nothing is proved about time or memory, and only `variant` is proved not to abort. A limit or a
+sample size over 2^56, such as `usize::MAX`, is an error. The proofs also trust Stet's `unicode` and
+`random` libraries. To read the claims, see adfit.stet, and src/meaning.stet for their definitions.
 
 ## What's only tested
 
 - **Reading a grammar's text,** including that the parser keeps each `if`, `claim`, `once` and
   `fallback`, and that a good grammar isn't refused. Random grammars, with random conditions, claims,
   lists and fallbacks, are compared with a model that lists every headline.
-- **Simplifying a character:** whether it's part of a word, a word by itself, a gap or invisible,
-  what it becomes without its case, and which of its marks count, in what order (src/words.stet).
-  That includes which characters are signs. A slip there could let a claim or a repeat through with
-  every proof still true. The tests go through whole Unicode scripts and categories, and compare
-  mixed text with a plain search. NOTES.md has the spellings that are known not to match.
+- **Which spellings count as the same word** (src/words.stet): whether a character is part of a
+  word, a word by itself, a sign, a gap or invisible, what it becomes without its case, and which of
+  its marks count, in what order. The tests go through whole Unicode scripts and categories, and
+  compare mixed text with a plain search. NOTES.md has the spellings that are known not to match.
 - Which texts are blank, and that a blank detail gives the same numbers and samples as a missing one.
 - That adding a fallback doesn't change the numbers and samples of a product that has a headline.
-lines` and `sample` don't abort. Indexes, sizes and the links between a
+- That `compile`, `headlines` and `sample` don't abort. Indexes, sizes and the links between a
   graph's steps are checked as they run, so a bug there would abort the call.
 - That samples are evenly spread, that a seed gives the same one again, and that a larger one begins
   with a smaller.
