@@ -559,3 +559,28 @@ test "a fallback doesn't count toward a grammar's size" {
   expect Grammar.compile_within(source, 4).headlines(mug(), 1).count() == 1
   expect Grammar.compile_within(source, 3) fails :too_large(3)
 }
+
+// The headlines of a product that has only its name for one, if `ok` supports these claims.
+fn texts_for_name(name: Str, claimed: Str, ok: Bool?) -> List<Text> {
+  var item = product_with([("name", :text(name))])
+  if ok is some(flag) { item.details["ok"] = :flag(flag) }
+  texts("text name  flag ok  claim {claimed} if ok  headline = name", item, 30)
+}
+
+test "a claim needs support in a spelling that reads the same" {
+  claimed = "\"CO2 neutral\", \"pre\u{21b}\", \"را\u{6cc}گان\", \"\u{6a9}م\""
+  name = each("CO₂ Neutral Tee", "CO2 Neutral²", "PRE\u{162} MIC", "را\u{64a}گان", "\u{643}م")
+  expect texts_for_name(name, claimed, none).is_empty()
+  expect texts_for_name(name, claimed, true) == [name]
+  expect texts_for_name("Pret a Porter", claimed, none).size == 1
+  expect texts_for_name("Pret a Porter", claimed, true).size == 1
+}
+
+test "a subscript digit in a claim is part of its word" {
+  expect texts_for_name("CO2 Neutral Tee", `"CO₂ neutral"`, none).is_empty()
+  expect texts_for_name("Acme Co. Neutral Tee", `"CO₂ neutral"`, none).size == 1
+}
+
+test "a list finds a mention whose subscript digit is in another phrase" {
+  expect texts(`once "CO2"  headline = "Low CO2" [", Less CO" "₂"]`, mug(), 30) == ["Low CO2"]
+}
