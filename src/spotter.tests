@@ -197,6 +197,65 @@ test "any character is the same as the parts that Unicode defines it by" {
     == 0
 }
 
+// Characters that a reader takes for each other.
+const twins: List<(Text, Text)> = [
+  ("\u{326}", "\u{327}"),
+  ("\u{6cc}", "\u{64a}"),
+  ("\u{6a9}", "\u{643}"),
+  ("₀", "0"),
+  ("₁", "1"),
+  ("₂", "2"),
+  ("₃", "3"),
+  ("₄", "4"),
+  ("₅", "5"),
+  ("₆", "6"),
+  ("₇", "7"),
+  ("₈", "8"),
+  ("₉", "9"),
+]
+
+fn read_the_same(a: Str, b: Str) -> Bool {
+  Signs.all.all(signs => spaced(a, signs) == spaced(b, signs))
+}
+
+test "a character reads as its twin in any text" (before: Text, after: Text) {
+  for (one, twin) in twins {
+    expect read_the_same(before + one + after, before + twin + after)
+  }
+}
+
+test "a character reads as its twin inside each letter or digit that's made from it" {
+  for char in chars_with(each("Letter", "Decimal_Number")) {
+    parts = unicode.nfkd("{char}")
+    for (one, twin) in twins {
+      if parts.contains(one) { expect read_the_same("{char}", parts.replace(one, twin)) }
+      if parts.contains(twin) { expect read_the_same("{char}", parts.replace(twin, one)) }
+    }
+  }
+}
+
+test "a comma below reads as a cedilla beside any other mark, however Unicode orders them" {
+  for mark in chars_with("Mark") {
+    for with_comma in ["t\u{326}{mark}", "t{mark}\u{326}"] {
+      with_cedilla = with_comma.replace("\u{326}", "\u{327}")
+      expect [with_cedilla, unicode.nfc(with_cedilla), unicode.nfc(with_comma)].all(
+        form => read_the_same(form, with_comma)
+      )
+    }
+  }
+}
+
+test "a twin isn't ignored, or taken for one of another pair" {
+  spellings = twins.map(((one, _)) => "t{one}") + ["t"]
+  for spelling in spellings {
+    expect spellings.filter(other => read_the_same(other, spelling)) == [spelling]
+  }
+}
+
+test "a superscript digit marks a footnote, and isn't part of a word" {
+  expect "⁰¹²³⁴⁵⁶⁷⁸⁹".chars.all(digit => read_the_same("sale{digit}", "sale"))
+}
+
 test "with no claims, anything is allowed" (headline: Text) {
   expect Spotter.new([], :gaps).allows(headline, [])
 }
