@@ -60,6 +60,8 @@
 - In the scripts from Chinese to Burmese, a claim also matches inside a longer word, or with a mark
   after its last letter. In Korean it may end inside a syllable, so "특가" covers "특강".
 - So that case never matters, i, ı, I and İ are all one letter, and Greek accents are ignored.
+- A subscript digit joins its word as a plain one does, so "sale" doesn't cover "Sale₂".
+- A comma below or a cedilla matches wherever it comes among a letter's accents.
 - Up to four marks on a letter match in any order that Unicode calls the same. An accent with no
   letter before it is ignored.
 - A list's wording matches as a claim's does, so the lines above on words and spellings hold for it

@@ -93,6 +93,11 @@ that come together from several phrases, or from a product's own name. It matche
 ignoring case and punctuation, so "free shipping" covers "FREE-Shipping!", and "sale" doesn't cover
 "Wholesale".
 
+A few spellings read the same, and match each other: a subscript digit and its plain digit, a comma
+below and a cedilla, and the Persian and Arabic forms of yeh (U+06CC, U+064A) and of kaf (U+06A9,
+U+0643). So "CO2" covers "CO₂", and "preț" covers "Preţ". A superscript digit is punctuation, since
+it marks a footnote.
+
 These signs count as words:
 
 - `%` and the currency signs, always.

@@ -270,7 +270,7 @@ test "a wording with no sign ignores a headline's signs, even beside one that ha
 
 test "of all punctuation and numbers that aren't digits, just %, # and the fractions are words" {
   others = (chars_with("Punctuation") + chars_with("Other_Number")).filter(
-    char => char is not '"' | '\\' | '{' | '}'
+    char => char is not '"' | '\\' | '{' | '}' | '₀'..='₉'
   )
   signs = others.filter(char => may_be_named("a b", "a{char}b")).map(char => "{char}")
   expect signs.join("") == "#%\u{66a}﹟﹪＃％¼½¾⅐⅑⅒⅓⅔⅕⅖⅗⅘⅙⅚⅛⅜⅝⅞"

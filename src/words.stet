@@ -161,6 +161,10 @@ pub fn Pending.settled(self) -> Text {
 fn Piece.add(edit self, char: Char) {
   if role_of(char) is :invisible { return }
 
+  // A comma below is read as a cedilla. Unicode lets one or the other change places with each mark
+  // that can be pending, so they go ahead of them all.
+  if char is '\u{326}' | '\u{327}' { return @write('\u{327}') }
+
   if may_change_places(char) and @pending.marks.char_count() < max_pending_marks {
     @pending.marks.push_char(char)
   } else {
@@ -178,7 +182,9 @@ fn Piece.settle(edit self) {
 // Case is dropped last, since that turns one mark, Greek's subscript iota, into a letter.
 fn Piece.write(edit self, char: Char) {
   if Int(char) < 128 { return @write_caseless(char.lower_ascii()) }
-  if char == 'ı' { return @write_caseless('i') }  // Either may be the small form of I.
+  if char == 'ı' { return @write_caseless('i') }              // Either may be the small form of I.
+  if char == '\u{6cc}' { return @write_caseless('\u{64a}') }  // Persian's yeh is read as Arabic's,
+  if char == '\u{6a9}' { return @write_caseless('\u{643}') }  // and so is its kaf.
   for caseless in unicode.fold_full("{char}").chars { @write_caseless(caseless) }
 }
 
@@ -212,6 +218,7 @@ fn plainer_form(char: Char) -> Text {
 fn may_have_usual_form(char: Char) -> Bool {
   unicode.is_letter(char)
     or unicode.is_digit(char)
+    or char is '₀'..='₉'             // Not the superscripts, which mark footnotes.
     or unicode.script(char) is :han  // A radical is a symbol, but looks just like its ideograph.
     or char is '％' | '﹪' | '＄' | '﹩' | '￠' | '￡' | '￥' | '￦'
 }
