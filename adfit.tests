@@ -149,8 +149,20 @@ test "a detail goes in exactly as it's given" {
     == [" a\t\{b}\n-9223372036854775808"]
 }
 
-test "the empty headline is counted like any other" {
-  expect texts(`headline = ["a"]`, mug(), 0) == [""]
+test "a blank headline is left out, but one needs no word" {
+  expect texts(`headline = ["a"]`, mug(), 0).is_empty()
+  expect texts(each(`headline = ""`, "headline = \"\u{200b}\""), mug(), 30).is_empty()
+  expect texts(`headline = "!"`, mug(), 30) == ["!"]
+}
+
+test "the headlines that aren't blank keep their order and choices" {
+  headlines = Grammar.compile(`headline = ("" | "New") " " ("" | "Mug")`).headlines(mug(), 30)
+  expect headlines.count() == 3
+  expect headlines.sample(4, 2027).sorted_by(found => found.number) == [
+    Variant { number: 0, text: " Mug", choices: [0, 1] },
+    Variant { number: 1, text: "New ", choices: [1, 0] },
+    Variant { number: 2, text: "New Mug", choices: [1, 1] },
+  ]
 }
 
 test "a claim below a comment is kept in a file whose lines end with CR" {
@@ -482,7 +494,16 @@ test "a product with a headline doesn't get the fallback" {
     == [Variant { number: 0, text: "Get {long_name}", choices: [1] }]
 
   expect texts(with_fallback, branded("Fjell", "Mug"), 30) == ["Shop Mug", "Get Mug"]
-  expect texts(`fallback "a"  headline = ["Too Long"]`, mug(), 1) == [""]
+}
+
+const all_optional = `text name  fallback "See Our Range"  headline = ["Shop {name}"]`
+
+test "a product whose only headline would be blank gets the fallback" {
+  expect Grammar.compile(all_optional).headlines(mug(), 30).sample(2, 0)
+    == [Variant { number: 0, text: "Shop Mug", choices: [0] }]
+
+  expect texts(all_optional, product_with([("name", :text(long_name))]), 30) == ["See Our Range"]
+  expect texts(`fallback "a"  headline = ["Too Long"]`, mug(), 1) == ["a"]
 }
 
 test "the fallback needs its own details, and no others" {
@@ -549,9 +570,9 @@ test "the fallback can't say a thing twice" {
   expect texts(source, branded("Fjell", long_name), 30) == ["Shop Fjell Today"]
 }
 
-test "a fallback needs no word" {
-  phrase = each(" ", "!")
-  expect texts("fallback \"{phrase}\"  headline = \"Too Long\"", mug(), 1) == [phrase]
+test "a fallback needs no word, but a blank one leaves the count at 0" {
+  expect texts(`fallback "!"  headline = "Too Long"`, mug(), 1) == ["!"]
+  expect texts(`fallback " "  headline = "Too Long"`, mug(), 1).is_empty()
 }
 
 test "a fallback doesn't count toward a grammar's size" {
