@@ -11,7 +11,7 @@ import ./src/meaning {
 }
 import ./src/numbering { Numbering, Variant }
 import ./src/paths { Combination, Paths, wording_of }
-import ./src/product { Condition, Kind, Product, is_true }
+import ./src/product { Condition, Kind, Product, can_be_seen, is_true }
 import ./src/sample
 import ./src/syntax { OnceList, Part, Syntax }
 import ./src/tally
@@ -211,6 +211,12 @@ spec fn Headlines.offers(self, found: Variant) -> Bool {
     and offered_headline(@syntax, @product, @numbering.limit, found.choices)
       == some(found.text.bytes)
     and @numbering.number_of(found.choices) == found.number
+}
+
+// No customer is shown an ad with nothing in it to see.
+pub proof fn no_headline_is_blank(headlines: Headlines, found: Variant) {
+  require headlines.offers(found)
+  claim can_be_seen(found.text)
 }
 
 // No customer reads a declared claim that's false, whatever the catalog has left out or blank.

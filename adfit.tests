@@ -165,6 +165,21 @@ test "the headlines that aren't blank keep their order and choices" {
   ]
 }
 
+test "blank headlines are left out without listing them, and can't be too many" {
+  source = `headline = "a" |` + ` [" "]`.repeat(70)
+  expect texts(source, mug(), 70) == ["a"]
+}
+
+test "a headline is blank just when a detail with the same text is" {
+  chars = chars_with(each("White_Space", "Cc", "Cf", "Variation_Selector", "Dash"))
+    .filter(char => char is not '\n'..='\r' | '\u{85}' | '\u{2028}' | '\u{2029}')  // Line breaks.
+  for char in chars {
+    item = product_with([("name", :text("{char} {char}"))])
+    expect texts("headline = \"{char}\" \" {char}\"", item, 3)
+      == texts("text name  headline = name", item, 3)
+  }
+}
+
 test "a claim below a comment is kept in a file whose lines end with CR" {
   source = "flag on_sale\rheadline = \"Sale\"\r# From Legal\rclaim \"sale\" if on_sale\r"
   expect texts(source, mug(), 30).is_empty()

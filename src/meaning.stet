@@ -2,7 +2,7 @@
 // definition that the graph, and so each count and headline, is proved against.
 
 import ./paths { Combination }
-import ./product { Product }
+import ./product { Product, is_blank }
 import ./syntax { Claim, OnceList, Part, Pattern, Syntax }
 import ./words { Signs, has_two, makes, reading_for, words_in }
 
@@ -32,8 +32,8 @@ pub spec fn is_within(headline: [u8]?, limit: Size) -> Bool {
   headline is some(text) and text.char_count() <= limit
 }
 
-// The headline that these choices build, unless it makes a claim that the data doesn't support, or
-// says a thing twice.
+// The headline that these choices build, unless it's blank, makes a claim that the data doesn't
+// support, or says a thing twice.
 pub spec fn allowed_headline(syntax: Syntax, product: Product, choices: [Size]) -> [u8]? {
   if_allowed(headline_of(syntax, product, choices), syntax, product)
 }
@@ -44,7 +44,12 @@ pub spec fn allowed_fallback(syntax: Syntax, product: Product) -> [u8]? {
 }
 
 pub spec fn if_allowed(headline: [u8]?, syntax: Syntax, product: Product) -> [u8]? {
-  unless_repeated(if_supported(headline, syntax.claims, product), syntax.lists, product)
+  honest = if_supported(unless_blank(headline), syntax.claims, product)
+  unless_repeated(honest, syntax.lists, product)
+}
+
+pub spec fn unless_blank(headline: [u8]?) -> [u8]? {
+  if is_blank(try headline) { none } else { headline }
 }
 
 pub spec fn if_supported(headline: [u8]?, claims: [Claim], product: Product) -> [u8]? {

@@ -1,6 +1,7 @@
 // A product's data, and the conditions that a grammar puts on it.
 
 import unicode
+import ./words { char_of }
 
 // One detail of a product.
 pub type Value = text(Text) | number(Int) | flag(Bool)
@@ -44,7 +45,21 @@ pub fn Product.wording(self, name: Str) -> Text? {
 }
 
 // A text that can't be seen is blank, and counts as not known.
-pub fn can_be_seen(text: Str) -> Bool { text.chars.any(char => not is_unseen(char)) }
+pub fn can_be_seen(text: Str) -> Bool {
+  claim result == not is_blank(text)
+
+  for char in text.chars {
+    invariant is_blank(_rest) == is_blank(text)
+
+    if not is_unseen(char) { return true }
+  }
+
+  false
+}
+
+pub spec fn is_blank(text: [u8]) -> Bool {
+  every code in utf8_chars(text) { is_unseen(char_of(code)) }
+}
 
 fn is_unseen(char: Char) -> Bool {
   char.is_space() or unicode.is_default_ignorable(char) or unicode.category(char) is :control

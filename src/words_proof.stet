@@ -31,7 +31,7 @@ pub spec fn pending_after(pending: Pending, codes: [Int], signs: Signs) -> Pendi
 }
 
 // Valid text has no code that needs the replacement character.
-spec fn char_of(code: Int) -> Char {
+pub spec fn char_of(code: Int) -> Char {
   if 0 <= code <= 0x10ffff and Char.of(u32(code)) is some(char) { char } else { '\u{fffd}' }
 }
 

@@ -16,6 +16,11 @@ fn Facts.known_name(self) -> Name? {
 
 data Listed { text: Text, choices: List<Size> }
 
+// Whether it fits, and isn't blank. The space is all that can't be seen in these grammars.
+fn Listed.shows_within(self, limit: Size) -> Bool {
+  @text.char_list().size <= limit and not @text.is_blank()
+}
+
 // Some of a grammar, and all that it can say about the product.
 data Piece { source: Text, listing: List<Listed> }
 
@@ -215,14 +220,23 @@ fn fetch_all(source: Str, facts: Facts, limit: Size) -> List<Listed> {
   })
 }
 
-test "the headlines are those in a full listing that fit" (facts: Facts, seed: u32) {
+test "the headlines are those in a full listing that fit and aren't blank" (
+  facts: Facts,
+  seed: u32,
+) {
   for round in 0..5 {
     grammar = random_grammar(facts, Int(seed) * 5 + round, "")
     for limit in [0, 1, 4, 5, 8, 9, 13, 20, 1000] {
-      fitting = grammar.listing.filter(listed => listed.text.char_list().size <= limit)
+      fitting = grammar.listing.filter(listed => listed.shows_within(limit))
       expect fetch_all(grammar.source, facts, limit) == fitting
     }
   }
+}
+
+test "the random grammars often have some headlines that are blank and others that aren't" {
+  facts = Facts { name: :mug, on_sale: true, ships_free: none, stock: 1 }
+  listings = List.filled_by(500, seed => random_grammar(facts, seed, "").listing)
+  expect listings.count(all => 0 < all.count(listed => listed.text.is_blank()) < all.size) >= 25
 }
 
 const claims = `claim "sale" if on_sale  claim "free shipping" if stock > 3`
@@ -254,7 +268,7 @@ test "claims remove the dishonest headlines, and no others" (facts: Facts, seed:
     grammar = random_grammar(facts, Int(seed) * 20 + round, claims)
     honest = grammar.listing.filter(listed => is_honest(listed.text, facts))
     for limit in [4, 13, 20, 1000] {
-      fitting = honest.filter(listed => listed.text.char_list().size <= limit)
+      fitting = honest.filter(listed => listed.shows_within(limit))
       expect fetch_all(grammar.source, facts, limit) == fitting
     }
   }
@@ -312,7 +326,7 @@ test "random claims remove the headlines that make them unsupported" (facts: Fac
     declared = random_claims(facts, Int(seed) * 20 + round, grammar.listing)
     honest = grammar.listing.filter(listed => declared.allow(listed))
     for limit in [8, 1000] {
-      fitting = honest.filter(listed => listed.text.char_list().size <= limit)
+      fitting = honest.filter(listed => listed.shows_within(limit))
       expect fetch_all(grammar.source + declared.source, facts, limit) == fitting
     }
   }
@@ -421,13 +435,13 @@ test "random lists remove the headlines that repeat, and no others" (facts: Fact
     lists = random_lists(facts, Int(seed) * 10 + round, grammar.listing)
     remaining = grammar.listing.filter(listed => lists.allow(listed))
     for limit in [8, 1000] {
-      fitting = remaining.filter(listed => listed.text.char_list().size <= limit)
+      fitting = remaining.filter(listed => listed.shows_within(limit))
       expect fetch_all(grammar.source + lists.source, facts, limit) == fitting
     }
 
     claimed = random_claims(facts, Int(seed) * 10 + round, grammar.listing)
     expect fetch_all(grammar.source + lists.source + claimed.source, facts, 1000)
-      == remaining.filter(listed => claimed.allow(listed))
+      == remaining.filter(listed => listed.shows_within(1000) and claimed.allow(listed))
   }
 }
 
@@ -494,7 +508,7 @@ fn random_campaign(facts: Facts, seed: Int) -> Campaign {
 
 fn Campaign.remaining(self, listing: [Listed], limit: Size) -> List<Listed> {
   listing.filter(listed => {
-    listed.text.char_list().size <= limit and @claimed.allow(listed) and @lists.allow(listed)
+    listed.shows_within(limit) and @claimed.allow(listed) and @lists.allow(listed)
   })
 }
 
@@ -532,11 +546,12 @@ test "the random fallbacks are often given, and often withheld for each reason" 
     outcomes.increment(match campaign.fallback.listing.first() {
       none => "lacks a detail"
       some(listed) if listed.text.char_list().size > 13 => "too long"
+      some(listed) if listed.text.is_blank() => "blank"
       some(listed) if not campaign.claimed.allow(listed) => "unsupported"
       some(listed) if not campaign.lists.allow(listed) => "repeats"
       else => "given"
     })
   }
 
-  expect outcomes.size == 5 and outcomes.all((_, count) => count >= 5)
+  expect outcomes.size == 6 and outcomes.all((_, count) => count >= 5)
 }
