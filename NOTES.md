@@ -1,10 +1,7 @@
 # Notes
 
 ## Open questions for the owner
-- Should a product still get no ad if its fallback is too long, makes an unsupported claim or says a
-  thing twice? The ticket gives the fallback for a count of 0 "for whatever reason", but it doesn't
-  lift rules 1, 3 and 8. So they win, and that product's count stays 0. With
-  `fallback "Shop {brand} Today"` and a limit of 30, that happens to a brand of 20 letters or more.
+None.
 
 ## Rules that always hold
 1. No headline is longer than the limit, with the product's details filled in.
@@ -23,7 +20,8 @@
 9. A product that has a headline without the fallback gets exactly the same count, numbers and samples
    with it.
 10. Any other product that isn't refused gets the fallback as its one headline, unless a detail in it
-    is missing or blank, or it would break rule 1, 3 or 8.
+    is missing or blank, or it would break rule 1, 3, 8 or 11.
+11. No headline is blank, in the sense that a text detail is, however its pieces came together.
 
 ## Other rules
 - A limit counts Unicode code points, however an ad network counts.
@@ -46,7 +44,7 @@
 - A detail that the grammar doesn't declare is ignored.
 - A text that isn't blank is compared exactly, including its case and its spaces.
 - A missing detail doesn't matter if the others settle the condition, as in `a or b` when `a` is true.
-- If a grammar can say nothing at all, the empty headline is counted like any other.
+- A grammar that can only build blank headlines still compiles.
 - Words that are declared in several claims need all of those conditions.
 - A claim matches across any punctuation, so "Sugar-Free, Shipping Now" counts as "free shipping".
 - In a claim, `%` and each currency sign is a word, and so is each letter or mark of Chinese,
@@ -74,8 +72,7 @@
   -3 in "{stock} left" by "3 Left".
 - A product's own name can repeat by itself. With `once "{brand}"`, Fjell's "Fjell Parka by Fjell"
   can't be named in a headline.
-- A product whose only headline is the empty one doesn't get the fallback.
-- A fallback needs no word. Only `""` is refused as empty, so `" "` is a fallback like any other.
+- A fallback needs no word. Only `""` is refused as empty. `" "` compiles, but no product gets it.
 - Any of Unicode's line breaks ends a line of a grammar, so a phrase can't have one in it.
 - A grammar is refused if its brackets or a condition nest 100 deep, if its rules nest some hundreds
   deep, or if it has over about 300,000 phrases once each rule is written out wherever it's used.

@@ -58,6 +58,8 @@ fn main() -> Result<(), Box<dyn std::error::Error>> {
 ```
 
 - A limit counts Unicode code points. If nothing fits, not even a fallback, the count is 0.
+- A headline is left out if it's blank: if it has only spaces, control characters and invisible
+  characters.
 - Headlines are numbered from 0, in the order that their options are written. A number only keeps
   its meaning for the same grammar, product data and limit.
 - `choices` lists the option taken at each choice, counted from 0. It doesn't depend on the product
@@ -163,14 +165,15 @@ with no choices. A mug still gets just "Shop Mug" and "Get Mug".
 - It's a single phrase, which can't be `""` or have an `if`. It may have text and number details
   that are declared above it, but no rules.
 - **It's held to the same rules as any headline.** The count stays 0 if one of its details is missing
-  or blank, or if, once it's filled in, it's over the limit, makes a claim that the data doesn't
-  support, or has two mentions from a `once` list that share no word. So keep it short and plain.
+  or blank, or if, once it's filled in, it's blank or over the limit, makes a claim that the data
+  doesn't support, or has two mentions from a `once` list that share no word. So keep it short and
+  plain.
 
 ## What's proved
 
 These hold for every grammar, product and limit. The fallback counts as a headline.
 
-- Every headline fits the limit.
+- Every headline fits the limit, and none is blank.
 - Its text is what its choices build from the grammar's phrases, or else the fallback, with the
   product's own details filled in.
 - A phrase with an `if` is used only if the condition is true of the product, whatever its missing
@@ -178,9 +181,9 @@ These hold for every grammar, product and limit. The fallback counts as a headli
 - A headline has a declared claim's words only if the claim's condition is true in the same way. That
   holds even if the words come from several phrases, or from a detail.
 - No headline has two mentions from one `once` list that share no word.
-- The count is exact. A combination of choices is left out only if it's too long, uses a missing or
-  blank detail, has an `if` or a claim that the data doesn't support, or breaks a `once` list. A true
-  condition is always supported if none of its details is missing or blank.
+- The count is exact. A combination of choices is left out only if it's blank or too long, uses a
+  missing or blank detail, has an `if` or a claim that the data doesn't support, or breaks a `once`
+  list. A true condition is always supported if none of its details is missing or blank.
 - A product gets the fallback only if every combination is left out. Its count is then 1, or 0 if the
   fallback is left out too, for one of the same reasons. The fallback has no choices.
 - A product is allowed the same headlines whether a text detail is blank or missing.
@@ -192,7 +195,7 @@ These hold for every grammar, product and limit. The fallback counts as a headli
 
 **The proofs rely on three things that are only tested:** that the grammar's text is read correctly,
 which spellings count as the same word, and which texts are blank. A slip in one of those could let
-a false claim or a repeat through with every proof still true.
+a false claim, a repeat or a blank ad through with every proof still true.
 
 Nothing is proved about time or memory, and only `variant` is proved not to abort. A limit or a
 sample size over 2^56, such as `usize::MAX`, is an error. The proofs also trust Stet's `unicode` and
@@ -219,11 +222,11 @@ sample size over 2^56, such as `usize::MAX`, is an error. The proofs also trust 
 ## How it works
 
 Compiling turns the grammar into a graph whose paths are its combinations (src/graph.stet). For each
-product, the paths with unsupported claims are cut out (src/screening.stet), and then those that
-repeat, one list at a time (src/lists.stet). Each step is given the number of ways to finish from it
-in each amount of room (src/tally.stet). Fetching a number is then one walk down the graph
-(src/numbering.stet). If the count is 0, the fallback goes through the same passes, as a graph with
-one path.
+product, the blank paths are cut out (src/blanks.stet), then those with unsupported claims
+(src/screening.stet), and then those that repeat, one list at a time (src/lists.stet). Each step is
+given the number of ways to finish from it in each amount of room (src/tally.stet). Fetching a number
+is then one walk down the graph (src/numbering.stet). If the count is 0, the fallback goes through
+the same passes, as a graph with one path.
 
 Counting took about 7 µs a product with the demo's grammar, and 200 µs with 330 phrases and a limit
 of 90, or 600 µs in Thai. Wordings with `#` or a fraction are cut out in a pass of their own

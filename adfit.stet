@@ -2,6 +2,7 @@
 // product, and fetches any one by number.
 
 import scan
+import ./src/blanks
 import ./src/claims { ClaimGroup }
 import ./src/graph { Graph }
 import ./src/lists
@@ -125,7 +126,7 @@ spec fn Grammar.is_from(self, source: Str) -> Bool {
 }
 
 // Finds the product's headlines that have at most `limit` characters (Unicode code points). If it
-// has none, it gets the grammar's fallback, so long as that fits and keeps the claims and lists.
+// has none, it gets the grammar's fallback, so long as that keeps the rules for a headline.
 export fn Grammar.headlines(self, product: Product, limit: Size) -> Headlines fails ProductError {
   claim if succeeds {
     result.numbering.limit == limit
@@ -171,13 +172,13 @@ export fn Grammar.headlines(self, product: Product, limit: Size) -> Headlines fa
   Headlines { numbering: numbered, syntax: @syntax, product: proof_only(product) }
 }
 
-// Removes the paths that make an unsupported claim, or say a thing twice.
+// Removes the paths that are blank, make an unsupported claim, or say a thing twice.
 fn Grammar.screen(self, take paths: Paths, item: Product) -> Paths {
   claim every path: Combination {
     result.headline(path.choices) == if_allowed((old paths).headline(path.choices), @syntax, item)
   }
 
-  honest = @with_signs.screen(@without_signs.screen(paths, item), item)
+  honest = @with_signs.screen(@without_signs.screen(blanks.screen(paths), item), item)
   lists.screen(honest, @once_lists, item)
 }
 

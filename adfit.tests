@@ -451,7 +451,8 @@ test "a dozen lists and three slots for offers are counted without listing" {
 test "lists whose mentions don't meet don't multiply each other's cost" {
   declared = List.filled_by(39, i => "once \"t{i}\"").join(" ")
   row = List.filled_by(39, i => "[\"t{i} \"] [\"t{i} \"]").join(" ")
-  expect Grammar.compile("{declared} headline = {row}").headlines(mug(), 999).count() == 3.pow(39)
+  expect Grammar.compile("{declared} headline = {row}").headlines(mug(), 999).count()
+    == 3.pow(39) - 1  // One combination says nothing.
 }
 
 test "the lists in README.md leave out what it says" {

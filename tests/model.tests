@@ -477,6 +477,7 @@ fn random_fallback(facts: Facts, seed: Int) -> Piece {
     next = match rng.below(6) {
       0 => saying(`{name}`, facts.known_name().map(name => "{spelling(name)}"))
       1 => saying(`{stock}`, facts.stock.map(stock => "{stock}"))
+      2 => saying(" ", " ")
       else => saying(phrase, phrase)
     }
 
