@@ -621,3 +621,22 @@ test "a subscript digit in a claim is part of its word" {
 test "a list finds a mention whose subscript digit is in another phrase" {
   expect texts(`once "CO2"  headline = "Low CO2" [", Less CO" "₂"]`, mug(), 30) == ["Low CO2"]
 }
+
+const claims_with_signs = `"5★", "A+++", "18+", "№1", "#1 seller", "free shipping"`
+
+test "a claim with a plus, a star or № doesn't cover its words without the sign" {
+  name = each("Only 5 Left", "5-Star Mug", "Get a Mug", "A+ Fridge", "18 oz Mug", "3-in-1 Jacket")
+  expect texts_for_name(name, claims_with_signs, none) == [name]
+}
+
+test "a claim with a plus, a star or № needs support, and they hide no other claim" {
+  name = each("Rated 5 ⭐", "a+++ Fridge", "Ages 18＋", "№ 1 Tent", "#1 ★ Seller", "Free+Shipping")
+  expect texts_for_name(name, claims_with_signs, none).is_empty()
+  expect texts_for_name(name, claims_with_signs, true) == [name]
+}
+
+test "the brand A+ isn't mentioned by every a" {
+  source = `text brand  once "{brand}"  headline = ["{brand}: "] "Get a Mug from {brand}"`
+  expect Grammar.compile(source).headlines(product_with([("brand", :text("A+"))]), 30).sample(2, 0)
+    == [Variant { number: 0, text: "Get a Mug from A+", choices: [1] }]
+}
