@@ -303,11 +303,26 @@ test "of all punctuation and numbers that aren't digits, just %, # and the fract
   expect signs.join("") == "#%\u{66a}﹟﹪＃％¼½¾⅐⅑⅒⅓⅔⅕⅖⅗⅘⅙⅚⅛⅜⅝⅞"
 }
 
-test "a sign can be a claim by itself, and matches only its own forms" {
-  signs = "#﹟＃¼½¾⅐⅑⅒⅓⅔⅕⅖⅗⅘⅙⅚⅛⅜⅝⅞".chars.map(sign => "{sign}")
+test "of all symbols but currency signs and radicals, just the plus, the star and № are words" {
+  others = (
+    chars_with("Math_Symbol") + chars_with("Modifier_Symbol") + chars_with("Other_Symbol")
+  ).filter(char => unicode.script(char) is not :han)
+  signs = others.filter(char => may_be_named("a b", "a{char}b")).map(char => "{char}")
+  expect signs.join("") == "+﹢＋№★☆⭐"
+}
+
+fn usual_form(sign: Str) -> Text {
+  if sign is "☆" | "⭐" { "★" } else { unicode.nfkd(sign) }
+}
+
+test "a sign can be a claim or a list's wording by itself, and matches only its own forms" {
+  signs = "#﹟＃¼½¾⅐⅑⅒⅓⅔⅕⅖⅗⅘⅙⅚⅛⅜⅝⅞+＋﹢★☆⭐№".chars.map(sign => "{sign}")
   for claimed in signs {
-    expect signs.filter(sign => not may_be_named("a{sign}b", claimed))
-      == signs.filter(sign => unicode.nfkd(sign) == unicode.nfkd(claimed))
+    forms = signs.filter(sign => usual_form(sign) == usual_form(claimed))
+    expect signs.filter(sign => not may_be_named("a{sign}b", claimed)) == forms
+
+    twice = "text name  once \"{claimed}\"  headline = name name"
+    expect signs.filter(sign => texts(twice, branded("", sign), 2).is_empty()) == forms
   }
 }
 

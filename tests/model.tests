@@ -34,6 +34,7 @@ table spelling(name: Name) -> Str {
 
 const phrases: List<Text> = [
   "", " ", "-", "é", "Free", "free ", "ship", "ping", "shipping", " shipping ", "Sale", "#", "½",
+  "+",
 ]
 
 const details_declared = "text name\nnumber stock\nflag on_sale, ships_free"
@@ -241,20 +242,37 @@ test "the random grammars often have some headlines that are blank and others th
 
 const claims = `claim "sale" if on_sale  claim "free shipping" if stock > 3`
 
-const signs: List<Text> = ["#", "½", "⅞"]
+const symbols: List<Text> = ["+", "★", "№"]
+const signs: List<Text> = ["#", "½", "⅞"] + symbols
+
+const other_forms: List<(Text, Text)> = [
+  ("＃", "#"),
+  ("＋", "+"),
+  ("﹢", "+"),
+  ("☆", "★"),
+  ("⭐", "★"),
+]
 
 // Each sign is a word. Spaces, hyphens and the cup are all that come between words in these
 // grammars.
 fn words_of(text: Str) -> List<Text> {
-  var spaced = text.lower_ascii().replace("-", " ").replace("☕", " ").replace("＃", "#")
+  var spaced = text.lower_ascii().replace("-", " ").replace("☕", " ")
+  for (form, sign) in other_forms { spaced = spaced.replace(form, sign) }
   for sign in signs { spaced = spaced.replace(sign, " {sign} ") }
   spaced.words().map(word => "{word}")
 }
 
+// A text's words, as they're read by a claim's wording or a whole list that has these words.
+fn words_for(text: Str, own: [Text]) -> List<Text> {
+  said = words_of(text)
+  if own.any(word => symbols.has(word)) { return said }
+  if own.any(word => signs.has(word)) { return said.filter(word => not symbols.has(word)) }
+  said.filter(word => not signs.has(word))
+}
+
 fn makes(text: Str, wording: Str) -> Bool {
   claimed = words_of(wording)
-  var said = words_of(text)
-  if not claimed.any(word => signs.has(word)) { said.retain(word => not signs.has(word)) }
+  said = words_for(text, claimed)
   " {said.join(" ")} ".contains(" {claimed.join(" ")} ")
 }
 
@@ -407,10 +425,7 @@ fn random_lists(facts: Facts, seed: Int, listing: [Listed]) -> Lists {
 
 fn repeats(text: Str, wordings: [Text]) -> Bool {
   listed = wordings.map(wording => words_of(wording)).filter(words => not words.is_empty())
-  var said = words_of(text)
-  if not listed.any(words => words.any(word => signs.has(word))) {
-    said.retain(word => not signs.has(word))
-  }
+  said = words_for(text, listed.flat_map(words => words))
 
   // A mention is the positions of its words.
   var mentions = List<Set<Int>>()
@@ -454,6 +469,26 @@ test "lists with and without signs remove just the repeats from a row of slots" 
   row = joined(pair, pair)
   lists = random_lists(facts, seed, row.listing)
   expect fetch_all("{details_declared} {lists.source} headline = {row.source}", facts, 30)
+    == row.listing.filter(listed => lists.allow(listed))
+}
+
+test "any mix of signs is read by each claim and each list in its own way" (
+  facts: Facts,
+  seed: u32,
+) {
+  var rng = random.new(seed)
+  forms = signs + other_forms.map(((form, _)) => form)
+  few = List.filled_by(3, _ => forms[rng.below(forms.size)]) + ["1", "a "]
+  any_one = choice_of(few.map(phrase => saying("\"{phrase}\"", phrase)))
+  row = joined(any_one, joined(any_one, any_one))
+  source = "{details_declared} headline = {row.source}\n"
+
+  claimed = random_claims(facts, seed, row.listing)
+  expect fetch_all(source + claimed.source, facts, 30)
+    == row.listing.filter(listed => claimed.allow(listed))
+
+  lists = random_lists(facts, seed, row.listing)
+  expect fetch_all(source + lists.source, facts, 30)
     == row.listing.filter(listed => lists.allow(listed))
 }
 
