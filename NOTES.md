@@ -7,8 +7,8 @@ None.
 1. No headline is longer than the limit, with the product's details filled in.
 2. A phrase with a condition is used only if the product's data shows that the condition is true.
    Missing data shows nothing.
-3. No headline makes a declared claim that the product's data doesn't support, with or without `#` or
-   a fraction, however its words came together.
+3. No headline makes a declared claim that the product's data doesn't support, with or without
+   signs, however its words came together.
 4. Each number below the count gives a different combination of choices.
 5. The count is exact: every allowed combination that fits has a number. A `once` list removes the
    headlines that repeat, and no others.
@@ -51,10 +51,11 @@ None.
   Japanese, Korean, Thai, Lao, Khmer and Burmese. Invisible characters are ignored, and accents
   aren't. A wide form of a letter, a digit or one of those signs matches the usual form. So do a
   Kangxi radical, the Arabic percent sign and a stretched Arabic word.
-- `#` or a fraction can be a claim by itself, as `%` can. "½ price" also covers "1½ Price".
-- Once a claim's wording has one sign, they all count. So "½ price" covers "#½ Price" but not
-  "½ #Price", and "#1 seller" doesn't cover "#1 #Seller". Hashtag spellings are for the grammar's
-  writer to list.
+- `#`, a fraction, a plus, a star or № can be a wording by itself, as `%` can. "½ price" also covers
+  "1½ Price". Each sign only matches its own forms, so "№1" doesn't cover "#1".
+- The signs that are words for a wording count wherever they come. So "½ price" covers "#½ Price" but
+  not "½ #Price", "#1 seller" doesn't cover "#1 #Seller", and "5★ rated" doesn't cover "5★ #Rated" or
+  "5★★ Rated". Such spellings are for the grammar's writer to list.
 - In the scripts from Chinese to Burmese, a claim also matches inside a longer word, or with a mark
   after its last letter. In Korean it may end inside a syllable, so "특가" covers "특강".
 - So that case never matters, i, ı, I and İ are all one letter, and Greek accents are ignored.
@@ -63,12 +64,12 @@ None.
 - Up to four marks on a letter match in any order that Unicode calls the same. An accent with no
   letter before it is ignored.
 - A list's wording matches as a claim's does, so the lines above on words and spellings hold for it
-  too. But `#` and the fractions are words for the whole list, if any of its wordings that isn't
-  ignored has one once it's filled in.
+  too. But a sign is a word for the whole list, if it's one for any of its wordings that isn't
+  ignored, once that's filled in.
 - A list's wording is ignored for a product if one of its details is missing or blank, or if it has
-  no word once it's filled in. A lone `#` or fraction is a word there, so the brand "#" isn't
+  no word once it's filled in. A lone sign is a word there, so the brands "#" and "+" aren't
   ignored.
-- Only the words of a detail matter to a list. The brand "A+" is mentioned by any "a", and a stock of
+- Only the words of a detail matter to a list. The brand "A*" is mentioned by any "a", and a stock of
   -3 in "{stock} left" by "3 Left".
 - A product's own name can repeat by itself. With `once "{brand}"`, Fjell's "Fjell Parka by Fjell"
   can't be named in a headline.

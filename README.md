@@ -105,8 +105,14 @@ These signs count as words:
 - `%` and the currency signs, always.
 - `#`, with its wide and small forms, and the one-character fractions (¼, ½, ¾, and U+2150 to U+215E),
   for a wording that has any of them. So "#1" covers "Tent#1" but not "Only 1 Left", and "½ price"
-  doesn't cover "Low Price". To any other wording they're punctuation, even in the same claim's list,
-  so "free shipping" covers "#Free #Shipping".
+  doesn't cover "Low Price". To a wording with no such sign, and none of those below, they're
+  punctuation, even in the same claim's list, so "free shipping" covers "#Free #Shipping".
+- The plus (+, ＋ or ﹢), the star (★, ☆ or ⭐) and №, for a wording that has any of them. `#` and the
+  fractions are words for that wording too. So "5★" covers "Rated 5 ⭐" but not "Only 5 Left". To any
+  other wording they're punctuation, so "#1 seller" covers "#1 ★ Seller".
+
+Signs have limits. "A+" covers "A+++", which has its two words in a row. "5★" doesn't cover "5-Star".
+Other symbols are punctuation, so "-50%" covers "50% Wool".
 
 **Synonyms and other spellings aren't caught, so list them.** "#1", "½ price", "sale", "USA" and
 "$1000" don't cover "No. 1", "1/2 price", "Sale50", "U.S.A." and "$1,000". Nor are disguises caught,
@@ -133,7 +139,8 @@ count, the numbers and the samples all go by the headlines that remain.
 - A wording may have text and number details that are declared above it. It's ignored for a product
   if one of those is missing or blank, or if it has no word once it's filled in.
 - `#` and the fractions are words for a whole list if any of its wordings that isn't ignored has
-  one, once filled in. So `once "#1", "top seller"` finds no mention in "Top #Seller".
+  one, once filled in. So `once "#1", "top seller"` finds no mention in "Top #Seller". The same goes for
+  the plus, the star and №, which make words of `#` and the fractions too.
 
 **Lists are costly when many of them can each be mentioned in many slots.** Counting has to tell
 apart each set of lists that a headline may have mentioned so far and could mention again. These
@@ -230,7 +237,8 @@ the same passes, as a graph with one path.
 
 Counting took about 7 µs a product with the demo's grammar, and 200 µs with 330 phrases and a limit
 of 90, or 600 µs in Thai. Wordings with `#` or a fraction are cut out in a pass of their own
-(src/claims.stet), so a product with unsupported claims of both kinds takes two or three times as long.
+(src/claims.stet), and so are those with a plus, a star or №. A product with unsupported claims of two
+kinds takes two or three times as long, and a third kind adds another pass.
 
 Only compile grammars that you trust, since the limit on their size doesn't cover these costs:
 

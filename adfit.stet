@@ -51,7 +51,8 @@ ProductError is Shown {
 pub type Grammar {
   kinds: Map<Text, Kind>,
   without_signs: ClaimGroup,
-  with_signs: ClaimGroup,
+  with_number_signs: ClaimGroup,
+  with_all_signs: ClaimGroup,
   once_lists: List<OnceList>,
   fallback: List<Part>?,
   parts: List<Part>,
@@ -63,8 +64,10 @@ pub type Grammar {
   claim @graph.spells_out(@syntax)
   claim @without_signs.claims
     == @syntax.claims.filter(declared => reading_for(declared.words) == :gaps)
-  claim @with_signs.claims
-    == @syntax.claims.filter(declared => reading_for(declared.words) == :words)
+  claim @with_number_signs.claims
+    == @syntax.claims.filter(declared => reading_for(declared.words) == :number_signs)
+  claim @with_all_signs.claims
+    == @syntax.claims.filter(declared => reading_for(declared.words) == :all_signs)
 
 // The headlines that one product may have within one limit.
 pub type Headlines { numbering: Numbering, syntax: ProofOnly<Syntax>, product: ProofOnly<Product> }
@@ -112,7 +115,8 @@ export fn Grammar.compile_within(source: Str, max_size: Size) -> Grammar fails G
     syntax: proof_only(parsed),
     kinds: parsed.kinds,
     without_signs: ClaimGroup.new(parsed.claims, :gaps),
-    with_signs: ClaimGroup.new(parsed.claims, :words),
+    with_number_signs: ClaimGroup.new(parsed.claims, :number_signs),
+    with_all_signs: ClaimGroup.new(parsed.claims, :all_signs),
     once_lists: parsed.lists,
     fallback: parsed.fallback,
     parts: parsed.parts,
@@ -178,8 +182,11 @@ fn Grammar.screen(self, take paths: Paths, item: Product) -> Paths {
     result.headline(path.choices) == if_allowed((old paths).headline(path.choices), @syntax, item)
   }
 
-  honest = @with_signs.screen(@without_signs.screen(blanks.screen(paths), item), item)
-  lists.screen(honest, @once_lists, item)
+  var remaining = blanks.screen(paths)
+  remaining = @without_signs.screen(remaining, item)
+  remaining = @with_number_signs.screen(remaining, item)
+  remaining = @with_all_signs.screen(remaining, item)
+  lists.screen(remaining, @once_lists, item)
 }
 
 // Returns how many combinations of choices are allowed and fit.

@@ -134,6 +134,13 @@ test may_be_named {
   "U.S.A.", "USA"                             => true
   "$1,000", "$1000"                           => true
   "#½ Price", "½ price"                       => false
+  "Sale₂", "sale"                             => true
+  "A+++", "A+"                                => false
+  "50% Wool", "-50%"                          => false
+  "5\u{2b50}\u{fe0f} Rated", "5★ rated"       => false
+  "5★ #Rated", "5★ rated"                     => true
+  "5★★ Rated", "5★ rated"                     => true
+  "#1", "№1"                                  => true
 }
 
 test "`not recalled` is only met if the data says so" {
@@ -484,7 +491,8 @@ test "the lists in README.md leave out what it says" {
 
 test "only the words of a detail matter to a list" {
   source = `text name, brand  once "{brand}"  headline = ["{brand} "] name`
-  expect texts(source, branded("A+", "Build a Kite"), 40) == ["Build a Kite"]
+  expect texts(source, branded("A*", "Build a Kite"), 40) == ["Build a Kite"]
+  expect texts(source, branded("A+", "Build a Kite"), 40) == ["A+ Build a Kite", "Build a Kite"]
 }
 
 test "a grammar with a mistake in its fallback is refused" {

@@ -40,8 +40,15 @@ fn spotter_for(list: OnceList, item: Product) -> Spotter {
   prove wordings.map(text => text.bytes) == said
 
   // A sign is itself a word, so a wording that's left out for having no word can't affect this.
-  signs: Signs = if wordings.any(text => signs_for(text) == :words) { :words } else { :gaps }
+  signs = signs_for_all(wordings)
   Spotter.new(those_with_a_word(wordings, signs), signs)
+}
+
+fn signs_for_all(wordings: [Text]) -> Signs {
+  claim result == reading_for_all(wordings.map(text => text.bytes))
+
+  if wordings.any(text => signs_for(text) == :all_signs) { return :all_signs }
+  if wordings.any(text => signs_for(text) == :number_signs) { :number_signs } else { :gaps }
 }
 
 fn those_with_a_word(wordings: [Text], signs: Signs) -> List<Text> {

@@ -72,9 +72,11 @@ pub spec fn repeats(headline: [u8], wordings: [List<u8>]) -> Bool {
   has_two(words_in(headline, signs), mentionable(wordings, signs))
 }
 
-// If one of a list's wordings has a sign, then signs are words for them all.
+// A sign that's a word for one of a list's wordings is a word for them all.
 pub spec fn reading_for_all(wordings: [List<u8>]) -> Signs {
-  if any wording in wordings { reading_for(wording) == :words } { :words } else { :gaps }
+  if any wording in wordings { reading_for(wording) == :all_signs } { return :all_signs }
+  if any wording in wordings { reading_for(wording) == :number_signs } { return :number_signs }
+  :gaps
 }
 
 // The words of each wording that has any.

@@ -7,22 +7,51 @@ import unicode
 // Stands for any run of spaces and punctuation, and for both ends of the headline.
 pub const gap: u8 = ' '
 
-// What # and the one-character fractions are read as.
-pub type Signs = gaps | words
+// Which signs are read as words. The rest are gaps.
+pub type Signs =
+  | gaps          // None of them.
+  | number_signs  // Just # and the one-character fractions.
+  | all_signs     // Those, and the symbols: the plus, the star and №.
 
 // Signs only matter to a wording that has one. So "#1" doesn't cover "Only 1 Left", and yet
-// "free shipping" covers "#Free #Shipping".
+// "free shipping" covers "#Free #Shipping". Likewise "#1 seller" covers "#1 ★ Seller".
 pub fn signs_for(wording: Str) -> Signs {
   claim result == reading_for(wording)
 
-  if wording.chars.any(char => sign_of(char) is not none) { :words } else { :gaps }
+  var signs: Signs = :gaps
+  for char in wording.chars {
+    invariant signs != :all_signs and has_symbol(wording) == has_symbol(_rest)
+    invariant has_number_sign(wording) == (signs == :number_signs or has_number_sign(_rest))
+
+    if symbol_of(char) is not none { return :all_signs }
+    if number_sign_of(char) is not none { signs = :number_signs }
+  }
+
+  signs
 }
 
-// Returns a sign in its usual form, or none for any other character.
-fn sign_of(char: Char) -> Char? {
+// Returns a sign in its usual form if it's read as a word, or none for any other character.
+fn sign_of(char: Char, signs: Signs) -> Char? {
+  match signs {
+    :gaps => none
+    :number_signs => number_sign_of(char)
+    :all_signs => number_sign_of(char) else symbol_of(char)
+  }
+}
+
+fn number_sign_of(char: Char) -> Char? {
   match char {
     '#' | '＃' | '﹟' => '#'
     '¼' | '½' | '¾' | '\u{2150}'..='\u{215e}' => char
+    else => none
+  }
+}
+
+fn symbol_of(char: Char) -> Char? {
+  match char {
+    '+' | '＋' | '﹢' => '+'
+    '★' | '☆' | '⭐' => '★'
+    '№' => char
     else => none
   }
 }
@@ -137,7 +166,7 @@ pub fn simplified_after(pending: Pending, text: Str, signs: Signs) -> Piece {
 }
 
 fn Pending.followed_by(self, char: Char, signs: Signs) -> Piece {
-  if signs is :words and sign_of(char) is some(sign) {
+  if sign_of(char, signs) is some(sign) {
     return Piece { text: "{@settled()} {sign} ", pending: Pending {} }
   }
 

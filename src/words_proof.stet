@@ -5,8 +5,16 @@ part of words
 
 // What `signs_for` returns.
 pub spec fn reading_for(wording: [u8]) -> Signs {
-  has_sign = any code in utf8_chars(wording) { sign_of(char_of(code)) is not none }
-  if has_sign { :words } else { :gaps }
+  if has_symbol(wording) { return :all_signs }
+  if has_number_sign(wording) { :number_signs } else { :gaps }
+}
+
+spec fn has_symbol(text: [u8]) -> Bool {
+  any code in utf8_chars(text) { symbol_of(char_of(code)) is not none }
+}
+
+spec fn has_number_sign(text: [u8]) -> Bool {
+  any code in utf8_chars(text) { number_sign_of(char_of(code)) is not none }
 }
 
 // What `simplified` returns.
