@@ -189,7 +189,26 @@ fn a_fallback_is_submitted_like_any_other_ad_unless_it_breaks_a_rule() {
         (
             0,
             without + "104\t#0 of 1\tShop Fjell Today\n",
-            "105: no allowed headline fits\n106: no allowed headline fits\n".into()
+            "104: got the fallback\n105: no allowed headline fits\n106: no allowed headline fits\n"
+                .into()
         )
     );
+}
+
+#[test]
+fn a_fallback_does_not_hide_a_wrong_detail_name() {
+    let source = r#"text title, brand  fallback "Shop {brand} Today"  headline = "Shop {title}""#;
+    let run = |source: &str| campaign(&[&saved("title.grammar", source), CATALOG, "30", "2", "1"]);
+
+    let (code, output, messages) = run(source);
+    let ads = [101, 103, 104].map(|sku| format!("{sku}\t#0 of 1\tShop Fjell Today\n"));
+    assert_eq!((code, output), (0, ads.concat()));
+    assert_eq!(
+        messages,
+        "101: got the fallback\n102: no allowed headline fits\n\
+         103: got the fallback\n104: got the fallback\n"
+    );
+
+    let (code, _, messages) = run(&source.replace("title", "name"));
+    assert_eq!((code, &*messages), (0, "104: got the fallback\n"));
 }
