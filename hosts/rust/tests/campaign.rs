@@ -212,3 +212,31 @@ fn a_fallback_does_not_hide_a_wrong_detail_name() {
     let (code, _, messages) = run(&source.replace("title", "name"));
     assert_eq!((code, &*messages), (0, "104: got the fallback\n"));
 }
+
+#[test]
+fn each_product_without_an_ordinary_headline_is_named_in_the_catalogs_order() {
+    // An ordinary headline here has no choices, and may say just what the fallback would.
+    let source = r#"text name, brand  flag ships_free  claim "free" if ships_free  once "mug"
+                    fallback "{brand}"  headline = name"#;
+    let cells = ["Mug", "", " ", "Far Too Long", "Free Mug", "Mug Mug"];
+
+    let (mut rows, mut expected) = (format!("{HEADER}\n"), String::new());
+    let mut sku = 100;
+    for name in cells {
+        for brand in cells {
+            sku -= 1;
+            rows += &format!("{sku}\t{name}\t{brand}\t\t\t\n");
+            match (name, brand) {
+                ("Mug", _) => {}
+                (_, "Mug") => expected += &format!("{sku}: got the fallback\n"),
+                _ => expected += &format!("{sku}: no allowed headline fits\n"),
+            }
+        }
+    }
+
+    let (grammar, catalog) = (saved("named.grammar", source), saved("named.tsv", &rows));
+    for ads in ["0", "2"] {
+        let (code, _, messages) = campaign(&[&grammar, &catalog, "10", ads, "1"]);
+        assert_eq!((code, &messages), (0, &expected));
+    }
+}
