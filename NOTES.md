@@ -22,6 +22,7 @@ None.
 10. Any other product that isn't refused gets the fallback as its one headline, unless a detail in it
     is missing or blank, or it would break rule 1, 3, 8 or 11.
 11. No headline is blank, in the sense that a text detail is, however its pieces came together.
+12. A caller is told that a product got the fallback exactly when it did.
 
 ## Other rules
 - A limit counts Unicode code points, however an ad network counts.

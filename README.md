@@ -49,6 +49,7 @@ fn main() -> Result<(), Box<dyn std::error::Error>> {
     let headlines = grammar.headlines(&Product { details: details.into() }, 35)?;
     assert_eq!(headlines.count()?, 4); // Nothing says that these socks ship free.
     assert_eq!(headlines.variant(2)?.unwrap().text, "Save on Wool Socks Today");
+    assert!(!headlines.got_fallback()?);
     for ad in headlines.sample(3, 2027)? {
         println!("{} {:?} {}", ad.number, ad.choices, ad.text);
     }
@@ -168,6 +169,8 @@ A product that would have a count of 0 gets the fallback as its one headline. So
 Fjell's "Extra-Wide Insulated Sleeping Pad" has a count of 1, and number 0 is "Shop Fjell Today",
 with no choices. A mug still gets just "Shop Mug" and "Get Mug".
 
+- **A fallback can hide a mistake,** such as a detail's wrong name, so ask `headlines.got_fallback()`.
+  Empty `choices` don't tell, since an ordinary headline may have none.
 - A grammar may have one fallback, and still needs its `headline` rule.
 - It's a single phrase, which can't be `""` or have an `if`. It may have text and number details
   that are declared above it, but no rules.
@@ -193,6 +196,7 @@ These hold for every grammar, product and limit. The fallback counts as a headli
   list. A true condition is always supported if none of its details is missing or blank.
 - A product gets the fallback only if every combination is left out. Its count is then 1, or 0 if the
   fallback is left out too, for one of the same reasons. The fallback has no choices.
+- `got_fallback` is true just when the product got the fallback.
 - A product is allowed the same headlines whether a text detail is blank or missing.
 - `variant` has a headline for each number below the count and for no other, and different numbers
   give different choices. It never aborts.

@@ -70,7 +70,13 @@ pub type Grammar {
     == @syntax.claims.filter(declared => reading_for(declared.words) == :all_signs)
 
 // The headlines that one product may have within one limit.
-pub type Headlines { numbering: Numbering, syntax: ProofOnly<Syntax>, product: ProofOnly<Product> }
+pub type Headlines {
+  numbering: Numbering,
+  has_ordinary: Bool,  // Whether it has any without the fallback.
+  syntax: ProofOnly<Syntax>,
+  product: ProofOnly<Product>,
+}
+  claim @has_ordinary == has_headline(@syntax, @product, @numbering.limit)
   claim @numbering.count() < tally.ceiling
   claim are_offered(@numbering.paths, @syntax, @product, @numbering.limit)
 
@@ -166,14 +172,15 @@ export fn Grammar.headlines(self, product: Product, limit: Size) -> Headlines fa
   var numbered = Numbering.new(allowed, limit)
   if numbered.count() == tally.ceiling { fail :too_many }
 
+  has_ordinary = numbered.count() > 0
   proof numbering.count_is_zero_unless_one_fits(numbered)
-  prove (numbered.count() > 0) == has_headline(@syntax, product, limit)
-  if @fallback is some(phrase) and numbered.count() == 0 {
+  prove has_ordinary == has_headline(@syntax, product, limit)
+  if @fallback is some(phrase) and not has_ordinary {
     numbered = Numbering.new(@screen(Paths.of_phrase(phrase, product), product), limit)
     proof numbering.at_most_one_without_choices(numbered)
   }
 
-  Headlines { numbering: numbered, syntax: @syntax, product: proof_only(product) }
+  Headlines { numbering: numbered, has_ordinary, syntax: @syntax, product: proof_only(product) }
 }
 
 // Removes the paths that are blank, make an unsupported claim, or say a thing twice.
@@ -191,6 +198,19 @@ fn Grammar.screen(self, take paths: Paths, item: Product) -> Paths {
 
 // Returns how many combinations of choices are allowed and fit.
 export fn Headlines.count(self) -> Int { @numbering.count() }
+
+// Returns whether the product's one headline is the grammar's fallback. It's false if the count
+// is 0.
+export fn Headlines.got_fallback(self) -> Bool {
+  claim result
+    == (not has_headline(@syntax, @product, @numbering.limit)
+      and is_within(allowed_fallback(@syntax, @product), @numbering.limit))
+
+  if @has_ordinary { return false }
+
+  proof fallback_is_the_one_headline(self)
+  @count() > 0
+}
 
 // Returns the headline with this number, or none unless it's at least 0 and below the count.
 export fn Headlines.variant(self, number: Int) -> Variant? {

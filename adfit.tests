@@ -545,6 +545,22 @@ test "a product whose only headline would be blank gets the fallback" {
   expect texts(`fallback "a"  headline = ["Too Long"]`, mug(), 1) == ["a"]
 }
 
+fn got_fallback(source: Str, name: Str) -> Bool {
+  Grammar.compile(source).headlines(product_with([("name", :text(name))]), 30).got_fallback()
+}
+
+test "a caller is told whether a product got the fallback" {
+  expect got_fallback(all_optional, long_name)
+  expect not got_fallback(all_optional, "Mug")
+  expect not got_fallback(`text name  fallback "Mug"  headline = name`, "Mug")
+}
+
+test "a product with a count of 0 didn't get the fallback" {
+  source = all_optional.replace(`fallback "See Our Range"`, each(`fallback " "`, ""))
+  expect texts(source, product_with([("name", :text(long_name))]), 30).is_empty()
+  expect not got_fallback(source, long_name)
+}
+
 test "the fallback needs its own details, and no others" {
   expect texts(with_fallback, product_with([("brand", :text("Fjell"))]), 30) == ["Shop Fjell Today"]
   expect texts(with_fallback, product_with([("name", :text(long_name))]), 30).is_empty()

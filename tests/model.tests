@@ -559,12 +559,14 @@ test "a random fallback only replaces a count of 0, and keeps the limit, claims 
     source = without + campaign.fallback.source
     for limit in [4, 13, 1000] {
       usual = campaign.remaining(campaign.grammar.listing, limit)
+      fallback = campaign.remaining(campaign.fallback.listing, limit)
+      headlines = Grammar.compile(source).headlines(item, limit)
+      expect headlines.got_fallback() == (usual.is_empty() and not fallback.is_empty())
       if usual.is_empty() {
-        expect fetch_all(source, facts, limit)
-          == campaign.remaining(campaign.fallback.listing, limit)
+        expect fetch_all(source, facts, limit) == fallback
       } else {
         expect fetch_all(source, facts, limit) == usual
-        expect Grammar.compile(source).headlines(item, limit).sample(5, seed)
+        expect headlines.sample(5, seed)
           == Grammar.compile(without).headlines(item, limit).sample(5, seed)
       }
     }
