@@ -81,3 +81,5 @@ None.
   `Grammar::compile_within` changes the last of those limits. The fallback doesn't count toward it.
 - The campaign job submits nothing if any product is refused. A SKU has to be a number, and keeps its
   leading zeros. Each row is taken by itself, even if another has the same SKU.
+- The job warns of a product's fallback even if it's asked for 0 ads. If a warning can't be written,
+  the ads are still submitted.

@@ -20,6 +20,9 @@ for each product, with the seed 2027.
     103	#1 of 4	Shop Down Parka
     103	#0 of 4	Shop Fjell Down Parka
 
+For each product that has no ordinary headline, in the catalog's order, the job writes a line such as
+`104: no allowed headline fits` or `104: got the fallback` to standard error.
+
 From the project's top folder, test/hosts.sh runs the job's tests, and test/readme.sh runs this
 page's examples.
 

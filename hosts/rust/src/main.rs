@@ -41,7 +41,9 @@ fn run() -> Result<(), Box<dyn Error>> {
 
         let count = headlines.count()?;
         if count == 0 {
-            eprintln!("{}: no allowed headline fits", item.sku);
+            warn(&item.sku, "no allowed headline fits");
+        } else if headlines.got_fallback()? {
+            warn(&item.sku, "got the fallback");
         }
 
         // Each product has its own seed, or similar products would all get the same choices.
@@ -55,6 +57,11 @@ fn run() -> Result<(), Box<dyn Error>> {
     }
 
     Ok(io::stdout().write_all(&output)?)
+}
+
+/// A warning that can't be written mustn't stop the ads, as it would with `eprintln!`.
+fn warn(sku: &str, message: &str) {
+    let _ = io::stderr().write_all(format!("{sku}: {message}\n").as_bytes());
 }
 
 fn load<T, E: std::fmt::Display>(path: &str, parse: fn(&str) -> Result<T, E>) -> Result<T, String> {

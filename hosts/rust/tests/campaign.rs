@@ -240,3 +240,17 @@ fn each_product_without_an_ordinary_headline_is_named_in_the_catalogs_order() {
         assert_eq!((code, &messages), (0, &expected));
     }
 }
+
+#[cfg(target_os = "linux")]
+#[test]
+fn a_warning_that_cannot_be_written_does_not_stop_the_ads() {
+    let source = r#"text title  fallback "Shop"  headline = title"#;
+    let run = Command::new(env!("CARGO_BIN_EXE_campaign"))
+        .args([&saved("full.grammar", source), CATALOG, "30", "2", "1"])
+        .stderr(fs::File::options().write(true).open("/dev/full").unwrap())
+        .output()
+        .unwrap();
+    let ads = [101, 102, 103, 104].map(|sku| format!("{sku}\t#0 of 1\tShop\n"));
+    assert_eq!(run.status.code(), Some(0));
+    assert_eq!(run.stdout, ads.concat().as_bytes());
+}

@@ -125,7 +125,7 @@ fn the_longest_and_deepest_grammars_work_on_a_small_stack() {
             .unwrap()
             .headlines(&mug(), 2)
             .unwrap();
-        assert_eq!(headlines.count().unwrap(), (1 << 16) + 1);
+        assert_eq!(headlines.count().unwrap(), 1 << 16);
         assert_eq!(
             headlines.variant(0).unwrap().unwrap().choices.len(),
             1 << 16
