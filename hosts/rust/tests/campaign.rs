@@ -1,6 +1,7 @@
 //! Runs the campaign job itself.
 
 use std::collections::BTreeSet;
+use std::ffi::OsStr;
 use std::fs;
 use std::path::Path;
 use std::process::Command;
@@ -10,7 +11,7 @@ const CATALOG: &str = "demo/catalog.tsv";
 const HEADER: &str = "sku\tname\tbrand\tstock\tdiscount\tships_free";
 
 /// Returns the job's exit code, its output and its messages.
-fn campaign(args: &[&str]) -> (i32, String, String) {
+fn campaign(args: &[impl AsRef<OsStr>]) -> (i32, String, String) {
     let run = Command::new(env!("CARGO_BIN_EXE_campaign"))
         .args(args)
         .output()
@@ -253,4 +254,34 @@ fn a_warning_that_cannot_be_written_does_not_stop_the_ads() {
     let ads = [101, 102, 103, 104].map(|sku| format!("{sku}\t#0 of 1\tShop\n"));
     assert_eq!(run.status.code(), Some(0));
     assert_eq!(run.stdout, ads.concat().as_bytes());
+}
+
+// Other systems may refuse such a name.
+#[cfg(target_os = "linux")]
+#[test]
+fn an_argument_that_is_not_utf8_names_a_file_or_gets_a_plain_error() {
+    use std::os::unix::ffi::OsStrExt;
+
+    let path = |name| Path::new(env!("CARGO_TARGET_TMPDIR")).join(OsStr::from_bytes(name));
+    let (grammar, catalog) = (path(b"\xE9t\xE9.grammar"), path(b"caf\xE9.tsv"));
+    fs::write(&grammar, fs::read(GRAMMAR).unwrap()).unwrap();
+    fs::write(&catalog, fs::read(CATALOG).unwrap()).unwrap();
+
+    let usual = [GRAMMAR, CATALOG, "30", "2", "2027"].map(OsStr::new);
+    let mut renamed = usual;
+    (renamed[0], renamed[1]) = (grammar.as_os_str(), catalog.as_os_str());
+    let run = campaign(&renamed);
+    assert_eq!(run, campaign(&usual));
+    assert_eq!((run.0, run.1.lines().count()), (0, 6));
+
+    for at in 0..usual.len() {
+        let mut args = usual;
+        args[at] = OsStr::from_bytes(b"3\xE9");
+        let (code, output, messages) = campaign(&args);
+        assert_eq!((code, &*output), (1, ""));
+        assert!(messages.starts_with(match at {
+            0 | 1 => "3\u{fffd}: No such file",
+            _ => "usage: ",
+        }));
+    }
 }
