@@ -83,3 +83,4 @@ None.
   leading zeros. Each row is taken by itself, even if another has the same SKU.
 - The job warns of a product's fallback even if it's asked for 0 ads. If a warning can't be written,
   the ads are still submitted.
+- The job reads a file by any name. In an error, the bytes of a name that aren't UTF-8 show as U+FFFD.

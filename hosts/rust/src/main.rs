@@ -3,8 +3,11 @@
 mod catalog;
 
 use std::error::Error;
+use std::ffi::{OsStr, OsString};
+use std::fmt::Display;
 use std::io::{self, Write};
 use std::process::ExitCode;
+use std::str::FromStr;
 use std::{env, fs};
 
 use stet_adfit::Grammar;
@@ -22,11 +25,12 @@ fn main() -> ExitCode {
 }
 
 fn run() -> Result<(), Box<dyn Error>> {
-    let args: Vec<String> = env::args().skip(1).collect();
+    let args: Vec<OsString> = env::args_os().skip(1).collect();
     let [grammar_path, catalog_path, limit, ads, seed] = &args[..] else {
         return Err(USAGE.into());
     };
-    let (Ok(limit), Ok(ads), Ok(seed)) = (limit.parse(), ads.parse(), seed.parse::<u64>()) else {
+    let (Some(limit), Some(ads), Some(seed)) = (number(limit), number(ads), number::<u64>(seed))
+    else {
         return Err(USAGE.into());
     };
 
@@ -64,7 +68,12 @@ fn warn(sku: &str, message: &str) {
     let _ = io::stderr().write_all(format!("{sku}: {message}\n").as_bytes());
 }
 
-fn load<T, E: std::fmt::Display>(path: &str, parse: fn(&str) -> Result<T, E>) -> Result<T, String> {
-    let text = fs::read_to_string(path).map_err(|error| format!("{path}: {error}"))?;
-    parse(&text).map_err(|error| format!("{path}: {error}"))
+fn number<T: FromStr>(arg: &OsStr) -> Option<T> {
+    arg.to_str()?.parse().ok()
+}
+
+fn load<T, E: Display>(path: &OsStr, parse: fn(&str) -> Result<T, E>) -> Result<T, String> {
+    let name = path.to_string_lossy();
+    let text = fs::read_to_string(path).map_err(|error| format!("{name}: {error}"))?;
+    parse(&text).map_err(|error| format!("{name}: {error}"))
 }
