@@ -44,6 +44,7 @@ fn reach_while_blank(paths: Paths) -> Reach {
   var reach = Reach { has_step: List.filled(paths.graph.steps.size, false), has_end: false }
   reach.has_step[paths.graph.start] = true
   for at, step in reverse paths.graph.steps {
+    // Steps only lead downward, so we know whether each is reached by the time that we get to it.
     invariant reach.is_complete_from(at, paths)
 
     if not reach.has_step[at] { continue }

@@ -27,8 +27,6 @@ spec fn is_blank_part(part: Size, wordings: [Text?]) -> Bool {
 
 proof fn is_blank_in_pieces(first: Text, rest: [u8]) {
   claim is_blank(first.bytes + rest) == (is_blank(first) and is_blank(rest))
-
-  utf8_chars_join(first, rest)
 }
 
 proof fn none_is_blank(paths: Paths, reach: Reach) {
