@@ -20,14 +20,17 @@ pub fn screen(take paths: Paths) -> Paths {
     return paths
   }
 
-  var steps = copy paths.graph.steps, copies = Map<Size, Size>()
+  var steps = copy paths.graph.steps, copies = List<Size?>()
   for at, step in paths.graph.steps {
     invariant paths.graph.steps.is_prefix_of(steps) and are_copies(paths, copies, steps)
-    invariant every copied, _ in copies { copied < at }
+    invariant copies.size == at
 
-    if not reach.has_step[at] { continue }
-    steps.push(relinked(step, paths.wordings, copies))
-    copies[at] = steps.size - 1
+    if reach.has_step[at] {
+      steps.push(relinked(step, paths.wordings, copies))
+      copies.push(steps.size - 1)
+    } else {
+      copies.push(none)
+    }
   }
 
   larger = Graph { steps, start: copy_of(paths.graph.start, copies) }
@@ -63,7 +66,7 @@ fn reach_while_blank(paths: Paths) -> Reach {
 fn says_a_blank(wording: Text?) -> Bool { wording is some(words) and not can_be_seen(words) }
 
 // Returns a copy of the step for a headline that's blank so far. A choice of nothing is a dead end.
-fn relinked(step: Step, wordings: [Text?], copies: Map<Size, Size>) -> Step {
+fn relinked(step: Step, wordings: [Text?], copies: [Size?]) -> Step {
   match step {
     :end => :choose([])
     :say(part, next) if says_a_blank(wordings[part]) => :say(part, copy_of(next, copies))
@@ -72,6 +75,6 @@ fn relinked(step: Step, wordings: [Text?], copies: Map<Size, Size>) -> Step {
   }
 }
 
-fn copy_of(at: Size, copies: Map<Size, Size>) -> Size {
-  copies.get(at) else panic("a blank headline only reaches steps that have been copied")
+fn copy_of(at: Size, copies: [Size?]) -> Size {
+  copies[at] else panic("a blank headline only reaches steps that have been copied")
 }

@@ -58,29 +58,34 @@ proof fn says_something(paths: Paths, reach: Reach, at: Size, choices: [Size]) {
   }
 }
 
-spec fn is_copy(step: Step, wordings: [Text?], copies: Map<Size, Size>, copied: Step) -> Bool {
+spec fn is_copied_to(copies: [Size?], at: Size, position: Size) -> Bool {
+  at < copies.size and copies[at] == position
+}
+
+spec fn is_copy(step: Step, wordings: [Text?], copies: [Size?], copied: Step) -> Bool {
   match step {
     :end => copied is :choose([])
     :say(part, next) => copied is :say(same, to)
       and same == part
-      and if is_blank_part(part, wordings) { copies.get(next) == to } else { next == to }
+      and if is_blank_part(part, wordings) { is_copied_to(copies, next, to) } else { next == to }
     :choose(options) => copied is :choose(all)
       and all.size == options.size
-      and every i in 0..options.size { copies.get(options[i]) == all[i] }
+      and every i in 0..options.size { is_copied_to(copies, options[i], all[i]) }
   }
 }
 
-spec fn are_copies(paths: Paths, copies: Map<Size, Size>, steps: [Step]) -> Bool {
-  every at, position in copies {
-    at < paths.graph.steps.size
-      and position < steps.size
-      and is_copy(paths.graph.steps[at], paths.wordings, copies, steps[position])
+spec fn are_copies(paths: Paths, copies: [Size?], steps: [Step]) -> Bool {
+  copies.size <= paths.graph.steps.size and every at, copied in copies {
+    if copied is some(position) {
+      position < steps.size
+        and is_copy(paths.graph.steps[at], paths.wordings, copies, steps[position])
+    }
   }
 }
 
-proof fn keeps_what_can_be_seen(paths: Paths, copies: Map<Size, Size>, larger: Graph) {
+proof fn keeps_what_can_be_seen(paths: Paths, copies: [Size?], larger: Graph) {
   require paths.graph.steps.is_prefix_of(larger.steps), are_copies(paths, copies, larger.steps)
-  require copies.get(paths.graph.start) == larger.start
+  require is_copied_to(copies, paths.graph.start, larger.start)
   claim every path: Combination {
     text_from(larger.steps, paths.wordings, larger.start, path.choices)
       == unless_blank(paths.headline(path.choices))
@@ -91,14 +96,14 @@ proof fn keeps_what_can_be_seen(paths: Paths, copies: Map<Size, Size>, larger: G
 
 proof fn copy_says_no_blank(
   paths: Paths,
-  copies: Map<Size, Size>,
+  copies: [Size?],
   larger: Graph,
   at: Size,
   position: Size,
   choices: [Size],
 ) {
   require paths.graph.steps.is_prefix_of(larger.steps), are_copies(paths, copies, larger.steps)
-  require copies.get(at) == position
+  require is_copied_to(copies, at, position)
   decreases at
   claim text_from(larger.steps, paths.wordings, position, choices)
     == unless_blank(text_from(paths.graph.steps, paths.wordings, at, choices))
