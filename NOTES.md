@@ -75,7 +75,8 @@ None.
 - A product's own name can repeat by itself. With `once "{brand}"`, Fjell's "Fjell Parka by Fjell"
   can't be named in a headline.
 - A fallback needs no word. Only `""` is refused as empty. `" "` compiles, but no product gets it.
-- Any of Unicode's line breaks ends a line of a grammar, so a phrase can't have one in it.
+- Any of Unicode's line breaks ends a line of a grammar, so a phrase's own text can't have one. One
+  inside a phrase's braces, before or after the name, is accepted, and adds nothing to the headline.
 - A grammar is refused if its brackets or a condition nest 100 deep, if its rules nest some hundreds
   deep, or if it has over about 300,000 phrases once each rule is written out wherever it's used.
   `Grammar::compile_within` changes the last of those limits. The fallback doesn't count toward it.

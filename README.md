@@ -70,6 +70,9 @@ fn main() -> Result<(), Box<dyn std::error::Error>> {
   or the limit, so use it to compare how one wording does across products.
 - `compile` fails on a mistake, with its line and column. `headlines` fails if a detail isn't of its
   declared kind, or if 2^63 - 1 headlines or more fit.
+- **Keeping every product's `Headlines` takes much memory.** Each took about 25 KB with the demo's
+  winter.grammar, or 5 GB for 200,000 products, and 700 KB with offers.grammar. Take the ads that you
+  need and drop it, as the job does.
 
 ## Write a grammar
 
@@ -93,6 +96,9 @@ with `not`, `and`, `or` and parentheses. Missing data supports nothing: if `reca
 
 A blank text is not known, exactly as if it were missing. So `coupon != ""` is met by just the
 products whose coupon isn't blank. `coupon == ""` could never be met, and is refused.
+
+**Texts are compared exactly, so "None" and "N/A" both meet `warranty != "none"`.** Leave such a
+detail out of the product's data, or use a flag.
 
 **Declare each claim that matters,** since an `if` is easy to forget. A `claim` also covers words
 that come together from several phrases, or from a product's own name. It matches whole words,
@@ -245,7 +251,9 @@ the same passes, as a graph with one path.
 Counting took about 7 µs a product with the demo's grammar, and 200 µs with 330 phrases and a limit
 of 90, or 600 µs in Thai. Wordings with `#` or a fraction are cut out in a pass of their own
 (src/claims.stet), and so are those with a plus, a star or №. A product with unsupported claims of two
-kinds takes two or three times as long, and a third kind adds another pass.
+kinds takes two or three times as long, and a third kind adds another pass. If a product has a blank
+path, the steps that it can reach while still blank are copied. That doubled the time for a grammar
+whose every phrase was optional.
 
 Only compile grammars that you trust, since the limit on their size doesn't cover these costs:
 

@@ -187,6 +187,10 @@ test "a headline is blank just when a detail with the same text is" {
   }
 }
 
+test "a line break inside a phrase's braces is accepted" {
+  expect texts("text name  headline = \"Shop \{\nname\n} Now\"", mug(), 30) == ["Shop Mug Now"]
+}
+
 test "a claim below a comment is kept in a file whose lines end with CR" {
   source = "flag on_sale\rheadline = \"Sale\"\r# From Legal\rclaim \"sale\" if on_sale\r"
   expect texts(source, mug(), 30).is_empty()
@@ -236,7 +240,8 @@ test "a blank warranty doesn't support a claim of one" {
   expect Grammar.compile(source).headlines(item, 30).variant(0)
     == Variant { number: 0, text: "Tent", choices: [1] }
 
-  expect texts(source, tent_with("2 years"), 30) == ["Tent with Warranty", "Tent"]
+  expect texts(source, tent_with(each("2 years", "None", "N/A")), 30)
+    == ["Tent with Warranty", "Tent"]
 }
 
 test "a blank text isn't known under not, and or or, and any other keeps its spaces" {
