@@ -121,8 +121,8 @@ These signs count as words:
   fractions are words for that wording too. So "5★" covers "Rated 5 ⭐" but not "Only 5 Left". To any
   other wording they're punctuation, so "#1 seller" covers "#1 ★ Seller".
 
-Signs have limits. "A+" covers "A+++", which has its two words in a row. "5★" doesn't cover "5-Star".
-Other symbols are punctuation, so "-50%" covers "50% Wool".
+Signs have limits. "A+" covers "A+++", which begins with the same two words. "5★" doesn't cover
+"5-Star". Other symbols are punctuation, so "-50%" covers "50% Wool".
 
 **Synonyms and other spellings aren't caught, so list them.** "#1", "½ price", "sale", "USA" and
 "$1000" don't cover "No. 1", "1/2 price", "Sale50", "U.S.A." and "$1,000". Nor are disguises caught,
@@ -149,8 +149,8 @@ count, the numbers and the samples all go by the headlines that remain.
 - A wording may have text and number details that are declared above it. It's ignored for a product
   if one of those is missing or blank, or if it has no word once it's filled in.
 - `#` and the fractions are words for a whole list if any of its wordings that isn't ignored has
-  one, once filled in. So `once "#1", "top seller"` finds no mention in "Top #Seller". The same goes for
-  the plus, the star and №, which make words of `#` and the fractions too.
+  one, once filled in. So `once "#1", "top seller"` finds no mention in "Top #Seller". The same
+  goes for the plus, the star and №, which make words of `#` and the fractions too.
 
 **Lists are costly when many of them can each be mentioned in many slots.** Counting has to tell
 apart each set of lists that a headline may have mentioned so far and could mention again. These

@@ -22,6 +22,7 @@ pub fn screen(take paths: Paths) -> Paths {
 
   var steps = copy paths.graph.steps, copies = List<Size?>()
   for at, step in paths.graph.steps {
+    // The originals stay where they are, and the copies go after them.
     invariant paths.graph.steps.is_prefix_of(steps) and are_copies(paths, copies, steps)
     invariant copies.size == at
 
