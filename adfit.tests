@@ -16,8 +16,14 @@ fn product_with(details: [(Text, Value)]) -> Product { Product { details: Map.of
 fn mug() -> Product { product_with([("name", :text("Mug"))]) }
 
 fn texts(source: Str, item: Product, limit: Size) -> List<Text> {
+  variants(source, item, limit).map(found => found.text)
+}
+
+fn variants(source: Str, item: Product, limit: Size) -> List<Variant> {
   headlines = Grammar.compile(source).headlines(item, limit)
-  List.filled_by(headlines.count(), number => headlines.variant(number)?.text else "(none)")
+  List.filled_by(headlines.count(), number => {
+    headlines.variant(number) else panic("each number below the count has a headline")
+  })
 }
 
 test "headlines are numbered in the order that they're written" {
@@ -683,4 +689,72 @@ test "the brand A+ isn't mentioned by every a" {
   source = `text brand  once "{brand}"  headline = ["{brand}: "] "Get a Mug from {brand}"`
   expect Grammar.compile(source).headlines(product_with([("brand", :text("A+"))]), 30).sample(2, 0)
     == [Variant { number: 0, text: "Get a Mug from A+", choices: [1] }]
+}
+
+test "a list reads signs as its widest wording does" {
+  rest = `, "top seller"  headline = "Top #Seller, Top Seller" | "Top ★ Seller, Top Seller"`
+    + ` | "Top-Seller, Top Seller"`
+  with_hash = Variant { number: 0, text: "Top #Seller, Top Seller", choices: [0] }
+  with_star = Variant { number: 1, text: "Top ★ Seller, Top Seller", choices: [1] }
+  expect variants(`once "18+"` + rest, product_with([]), 30) == [with_hash, with_star]
+  expect variants(`once "#1"` + rest, product_with([]), 30) == [with_hash]
+  expect variants(`once "18"` + rest, product_with([]), 30).is_empty()
+}
+
+test "claims that read signs in all three ways apply together" {
+  source = `flag a, b, c  claim "sale" if a  claim "#1" if b  claim "5★" if c`
+    + `  fallback "See Our Range"  headline = ["Sale"] [" #1"] [" 5⭐"]`
+  expect texts(source, product_with([]), 30) == ["See Our Range"]
+  expect Grammar.compile(source).headlines(product_with([]), 30).got_fallback()
+
+  ranked = product_with([("b", :flag(true))])
+  expect variants(source, ranked, 30) == [Variant { number: 0, text: " #1", choices: [1, 0, 1] }]
+  expect not Grammar.compile(source).headlines(ranked, 30).got_fallback()
+
+  rated = product_with([("a", :flag(true)), ("c", :flag(true))])
+  expect variants(source, rated, 30) == [
+    Variant { number: 0, text: "Sale 5⭐", choices: [0, 1, 0] },
+    Variant { number: 1, text: "Sale", choices: [0, 1, 1] },
+    Variant { number: 2, text: " 5⭐", choices: [1, 1, 0] },
+  ]
+
+  expect not Grammar.compile(source).headlines(rated, 30).got_fallback()
+}
+
+test "a claim with a sign needs support in the fallback too" {
+  source = `text name, brand  flag ok  claim "5★" if ok  fallback "Shop {brand}"  headline = name`
+  starred = product_with([("brand", :text("5☆ Gear"))])
+  expect texts(source, starred, 30).is_empty()
+  expect not Grammar.compile(source).headlines(starred, 30).got_fallback()
+
+  backed = product_with([("brand", :text("5☆ Gear")), ("ok", :flag(true))])
+  expect texts(source, backed, 30) == ["Shop 5☆ Gear"]
+  expect Grammar.compile(source).headlines(backed, 30).got_fallback()
+  expect texts(source, product_with([("brand", :text("5 Gear"))]), 30) == ["Shop 5 Gear"]
+}
+
+test "a claim may end inside a Korean syllable, and № isn't read as No" {
+  expect texts_for_name(each("특강", "№1 Tent"), `"특가", "№1"`, none).is_empty()
+  expect texts_for_name(each("특기", "No1 Tent", "No. 1 Tent"), `"특가", "№1"`, none).size == 1
+}
+
+test "a line break inside braces is accepted in a list and a fallback too" {
+  source = "text name, brand  once \"\{\nbrand\n}\"  fallback \"\{\nbrand\n} Shop\""
+    + `  headline = "{brand} {name}"`
+  expect texts(source, branded("Fjell", "Mug"), 30) == ["Fjell Mug"]
+  expect not Grammar.compile(source).headlines(branded("Fjell", "Mug"), 30).got_fallback()
+  expect texts(source, branded("Fjell", "Fjell Mug"), 30) == ["Fjell Shop"]
+  expect Grammar.compile(source).headlines(branded("Fjell", "Fjell Mug"), 30).got_fallback()
+}
+
+test "of several details of the wrong kind, the one that's declared first is named" {
+  (declared, message) = each(
+    ("text name  number stock", "`name` has to be a text"),
+    ("number stock  text name", "`stock` has to be a number"),
+  )
+
+  grammar = Grammar.compile(declared + `  headline = "Shop"`)
+  item = product_with([("name", :number(5)), ("stock", :text("3"))])
+  expect grammar.headlines(item, 30) fails :wrong_kind(_)
+  _ = grammar.headlines(item, 30) catch error { expect "{error}" == message }
 }

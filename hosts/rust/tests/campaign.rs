@@ -24,7 +24,7 @@ fn campaign(args: &[impl AsRef<OsStr>]) -> (i32, String, String) {
     )
 }
 
-fn saved(name: &str, contents: &str) -> String {
+fn saved(name: &str, contents: &(impl AsRef<[u8]> + ?Sized)) -> String {
     let path = Path::new(env!("CARGO_TARGET_TMPDIR")).join(name);
     fs::write(&path, contents).unwrap();
     path.to_str().unwrap().into()
@@ -139,6 +139,25 @@ fn bad_input_is_named_and_no_ad_is_submitted() {
         refusal(&[&wrong_kind, CATALOG, "30", "2", "1"]),
         "101: `stock` has to be a flag\n"
     );
+}
+
+#[test]
+fn a_catalog_with_only_its_header_gives_no_ads_and_no_warnings() {
+    let catalog = saved("header.tsv", &format!("{HEADER}\n"));
+    assert_eq!(
+        campaign(&[GRAMMAR, &catalog, "30", "2", "2027"]),
+        (0, "".into(), "".into())
+    );
+}
+
+#[test]
+fn a_catalog_whose_contents_are_not_utf8_is_refused() {
+    let rows = fs::read_to_string(CATALOG).unwrap();
+    let latin1: Vec<u8> = rows.chars().map(|c| c.try_into().unwrap()).collect();
+    let catalog = saved("latin1.tsv", &latin1);
+    let (code, output, messages) = campaign(&[GRAMMAR, &catalog, "30", "2", "2027"]);
+    assert_eq!((code, &*output), (1, ""));
+    assert!(messages.starts_with(&format!("{catalog}: ")));
 }
 
 #[test]
