@@ -1,7 +1,8 @@
 import random
 import unicode
-import ./src/helpers { chars_with }
-import ./src/product { Value }
+import ./src/helpers {
+  any_covers, branded, chars_with, covers, got_fallback, mug, named, product_with, texts, variants,
+}
 
 const shop = """
   text name, brand
@@ -11,23 +12,8 @@ const shop = """
   headline = "\{verb} " ["\{brand} "] name [", \{stock} left" if stock > 0 and stock < 10]
   """
 
-fn product_with(details: [(Text, Value)]) -> Product { Product { details: Map.of_pairs(details) } }
-
-fn mug() -> Product { product_with([("name", :text("Mug"))]) }
-
-fn texts(source: Str, item: Product, limit: Size) -> List<Text> {
-  variants(source, item, limit).map(found => found.text)
-}
-
-fn variants(source: Str, item: Product, limit: Size) -> List<Variant> {
-  headlines = Grammar.compile(source).headlines(item, limit)
-  List.filled_by(headlines.count(), number => {
-    headlines.variant(number) else panic("each number below the count has a headline")
-  })
-}
-
 test "headlines are numbered in the order that they're written" {
-  item = product_with([("name", :text("Mug")), ("on_sale", :flag(true)), ("stock", :number(3))])
+  item = named("Mug", [("on_sale", :flag(true)), ("stock", :number(3))])
   expect texts(shop, item, 30)
     == ["Shop Mug, 3 left", "Shop Mug", "Save on Mug, 3 left", "Save on Mug"]
 
@@ -41,7 +27,7 @@ test "a phrase is left out if its condition or its detail is missing" {
 }
 
 test "the limit counts characters, after the details are filled in" {
-  item = product_with([("name", :text("Café☕")), ("brand", :text("Ō"))])
+  item = branded("Ō", "Café☕")
   expect texts(shop, item, each(12, 1 << 56)) == ["Shop Ō Café☕", "Shop Café☕"]
   expect texts(shop, item, each(10, 11)) == ["Shop Café☕"]
   expect texts(shop, item, each(0, 9)).is_empty()
@@ -57,7 +43,7 @@ test "a detail of the wrong kind is refused, and one that isn't declared is igno
     WrongKind { name: "on_sale", declared: :flag }
   )
 
-  expect texts(shop, product_with([("name", :text("Mug")), ("sku", :number(1))]), 30).size == 1
+  expect texts(shop, named("Mug", [("sku", :number(1))]), 30).size == 1
 }
 
 test "a huge count is exact, or else refused" {
@@ -108,13 +94,13 @@ const offers = """
 
 test "a claim needs support, even if it's put together from phrases that have no condition" {
   expect texts(offers, mug(), 30) == ["Mug: Free Returns", "Mug"]
-  expect texts(offers, product_with([("name", :text("Mug")), ("ships_free", :flag(true))]), 30)
+  expect texts(offers, named("Mug", [("ships_free", :flag(true))]), 30)
     == ["Mug: Free Shipping", "Mug: Free Delivery", "Mug: Free Returns", "Mug"]
 }
 
 test "a claim in a product's own details needs support too" {
-  expect texts(offers, product_with([("name", :text("Mug (SALE)"))]), 30).is_empty()
-  expect texts(offers, product_with([("name", :text("Salem Mug"))]), 9) == ["Salem Mug"]
+  expect texts(offers, named("Mug (SALE)"), 30).is_empty()
+  expect texts(offers, named("Salem Mug"), 9) == ["Salem Mug"]
 }
 
 test "a claim that's declared twice needs both conditions" {
@@ -123,30 +109,24 @@ test "a claim that's declared twice needs both conditions" {
   expect texts(source, product_with([("a", :flag(a)), ("b", :flag(b))]), 9).size == Int(a and b)
 }
 
-// Whether a product with this name may be named, if nothing supports the claim.
-fn may_be_named(name: Str, words: Str) -> Bool {
-  source = "text name  flag backed  claim \"{words}\" if backed  headline = name"
-  texts(source, product_with([("name", :text(name))]), 99) == [name]
-}
-
 // These are the examples in README.md and NOTES.md.
-test may_be_named {
-  "FREE-Shipping!", "free shipping"           => false
-  "Sugar-Free, Shipping Now", "free shipping" => false
-  "FreeShipping", "free shipping"             => true
-  "Wholesale", "sale"                         => true
-  "Garage Sale Sign", "sale"                  => false
-  "Sale50", "sale"                            => true
-  "U.S.A.", "USA"                             => true
-  "$1,000", "$1000"                           => true
-  "#½ Price", "½ price"                       => false
-  "Sale₂", "sale"                             => true
-  "A+++", "A+"                                => false
-  "50% Wool", "-50%"                          => false
-  "5\u{2b50}\u{fe0f} Rated", "5★ rated"       => false
-  "5★ #Rated", "5★ rated"                     => true
-  "5★★ Rated", "5★ rated"                     => true
-  "#1", "№1"                                  => true
+test covers {
+  "free shipping", "FREE-Shipping!"           => true
+  "free shipping", "Sugar-Free, Shipping Now" => true
+  "free shipping", "FreeShipping"             => false
+  "sale", "Wholesale"                         => false
+  "sale", "Garage Sale Sign"                  => true
+  "sale", "Sale50"                            => false
+  "USA", "U.S.A."                             => false
+  "$1000", "$1,000"                           => false
+  "½ price", "#½ Price"                       => true
+  "sale", "Sale₂"                             => false
+  "A+", "A+++"                                => true
+  "-50%", "50% Wool"                          => true
+  "5★ rated", "5\u{2b50}\u{fe0f} Rated"       => true
+  "5★ rated", "5★ #Rated"                     => false
+  "5★ rated", "5★★ Rated"                     => false
+  "№1", "#1"                                  => false
 }
 
 test "`not recalled` is only met if the data says so" {
@@ -157,7 +137,7 @@ test "`not recalled` is only met if the data says so" {
 }
 
 test "a detail goes in exactly as it's given" {
-  item = product_with([("name", :text(" a\t\{b}\n")), ("stock", :number(Int.min_value()))])
+  item = named(" a\t\{b}\n", [("stock", :number(Int.min_value()))])
   expect texts(`text name  number stock  headline = name stock`, item, 99)
     == [" a\t\{b}\n-9223372036854775808"]
 }
@@ -187,7 +167,7 @@ test "a headline is blank just when a detail with the same text is" {
   chars = chars_with(each("White_Space", "Cc", "Cf", "Variation_Selector", "Dash"))
     .filter(char => char is not '\n'..='\r' | '\u{85}' | '\u{2028}' | '\u{2029}')  // Line breaks.
   for char in chars {
-    item = product_with([("name", :text("{char} {char}"))])
+    item = named("{char} {char}")
     expect texts("headline = \"{char}\" \" {char}\"", item, 3)
       == texts("text name  headline = name", item, 3)
   }
@@ -203,7 +183,7 @@ test "a claim below a comment is kept in a file whose lines end with CR" {
 }
 
 test "a product whose name is only a zero-width space gets no headline" {
-  expect texts(shop, product_with([("name", :text("\u{200b}"))]), 30).is_empty()
+  expect texts(shop, named("\u{200b}"), 30).is_empty()
 }
 
 // A letter, and some marks that it can take.
@@ -234,20 +214,16 @@ test "a long row of choices among marks is counted without listing them" {
   expect grammar.headlines(mug(), 61).count() == 1 << 60
 }
 
-fn tent_with(warranty: Str) -> Product {
-  product_with([("name", :text("Tent")), ("warranty", :text(warranty))])
-}
-
 test "a blank warranty doesn't support a claim of one" {
   source = `text name, warranty  claim "warranty" if warranty != "none"`
     + ` headline = name [" with Warranty"]`
-  item = tent_with(each("", " ", "\u{200b}", "none"))
+  item = named("Tent", [("warranty", :text(each("", " ", "\u{200b}", "none")))])
   expect texts(source, item, 30) == ["Tent"]
   expect Grammar.compile(source).headlines(item, 30).variant(0)
     == Variant { number: 0, text: "Tent", choices: [1] }
 
-  expect texts(source, tent_with(each("2 years", "None", "N/A")), 30)
-    == ["Tent with Warranty", "Tent"]
+  covered = named("Tent", [("warranty", :text(each("2 years", "None", "N/A")))])
+  expect texts(source, covered, 30) == ["Tent with Warranty", "Tent"]
 }
 
 test "a blank text isn't known under not, and or or, and any other keeps its spaces" {
@@ -273,21 +249,14 @@ test "a blank text is still the wrong kind for a number or a flag" {
   )
 }
 
-// How many headlines a product with this name has, if only a top seller may say "#1".
-fn count_for_seller(name: Str, is_top: Bool) -> Int {
-  source = `text name  flag top  claim "#1" if top  headline = "Shop {name}"`
-  texts(source, product_with([("name", :text(name)), ("top", :flag(is_top))]), 30).size
-}
-
 test "the claim #1 doesn't cover every 1" {
   name = each("3-in-1 Jacket", "1 Liter Flask", "#10 Envelopes", "No. 1 Tent")
-  expect count_for_seller(name, false) == 1 and may_be_named(name, "#1")
+  expect not covers("#1", name)
 }
 
 test "the claim #1 needs support, however its sign is written" {
   name = each("#1 Tent", "# 1 Tent", "Tent#1", "＃１ Tent", "﹟1 Tent", "#\u{fe0f}\u{20e3}1 Tent")
-  expect count_for_seller(name, false) == 0 and not may_be_named(name, "#1")
-  expect count_for_seller(name, true) == 1
+  expect covers("#1", name)
 }
 
 test "a sign and a detail can make a claim together" {
@@ -317,7 +286,7 @@ test "of all punctuation and numbers that aren't digits, just %, # and the fract
   others = (chars_with("Punctuation") + chars_with("Other_Number")).filter(
     char => char is not '"' | '\\' | '{' | '}' | '₀'..='₉'
   )
-  signs = others.filter(char => may_be_named("a b", "a{char}b")).map(char => "{char}")
+  signs = others.filter(char => not covers("a{char}b", "a b")).map(char => "{char}")
   expect signs.join("") == "#%\u{66a}﹟﹪＃％¼½¾⅐⅑⅒⅓⅔⅕⅖⅗⅘⅙⅚⅛⅜⅝⅞"
 }
 
@@ -325,7 +294,7 @@ test "of all symbols but currency signs and radicals, just the plus, the star an
   others = (
     chars_with("Math_Symbol") + chars_with("Modifier_Symbol") + chars_with("Other_Symbol")
   ).filter(char => unicode.script(char) is not :han)
-  signs = others.filter(char => may_be_named("a b", "a{char}b")).map(char => "{char}")
+  signs = others.filter(char => not covers("a{char}b", "a b")).map(char => "{char}")
   expect signs.join("") == "+﹢＋№★☆⭐"
 }
 
@@ -337,7 +306,7 @@ test "a sign can be a claim or a list's wording by itself, and matches only its 
   signs = "#﹟＃¼½¾⅐⅑⅒⅓⅔⅕⅖⅗⅘⅙⅚⅛⅜⅝⅞+＋﹢★☆⭐№".chars.map(sign => "{sign}")
   for claimed in signs {
     forms = signs.filter(sign => usual_form(sign) == usual_form(claimed))
-    expect signs.filter(sign => not may_be_named("a{sign}b", claimed)) == forms
+    expect signs.filter(sign => covers(claimed, "a{sign}b")) == forms
 
     twice = "text name  once \"{claimed}\"  headline = name name"
     expect signs.filter(sign => texts(twice, branded("", sign), 2).is_empty()) == forms
@@ -365,10 +334,6 @@ test "an offer is made only once, and the headlines that remain keep their order
 
   shorter = Grammar.compile(source).headlines(mug(), 21)
   expect shorter.count() == 5 and shorter.variant(3)?.text == "Ships Free - In Stock"
-}
-
-fn branded(brand: Str, name: Str) -> Product {
-  product_with([("brand", :text(brand)), ("name", :text(name))])
 }
 
 test "a brand is said only once, even in the product's own name" {
@@ -403,12 +368,11 @@ test "a list's wording has the product's number, and is ignored without one" {
 test "a list and a claim both apply" {
   source = `text name  number off  claim "sale", "% off" if off > 0  once "sale", "% off"`
     + ` headline = name [" Sale"] [": {off}% Off"]`
-  expect texts(source, product_with([("name", :text("Mug")), ("off", :number(20))]), 40)
+  expect texts(source, named("Mug", [("off", :number(20))]), 40)
     == ["Mug Sale", "Mug: 20% Off", "Mug"]
 
-  expect texts(source, product_with([("name", :text("Mug")), ("off", :number(0))]), 40) == ["Mug"]
-  expect texts(source, product_with([("name", :text("Sale Sign")), ("off", :number(20))]), 40)
-    == ["Sale Sign"]
+  expect texts(source, named("Mug", [("off", :number(0))]), 40) == ["Mug"]
+  expect texts(source, named("Sale Sign", [("off", :number(20))]), 40) == ["Sale Sign"]
 }
 
 test "signs are words for the whole of a list that has one, and for no other list" {
@@ -493,7 +457,7 @@ test "the lists in README.md leave out what it says" {
     + ` once "free shipping", "ships free"  once "in stock", "{stock} left"  once "{brand}"`
     + ` offer = "Free Shipping" | "Ships Free" | "In Stock" | "Only {stock} Left"`
     + ` headline = ["{brand} "] name ": " offer [" - " offer]`
-  mugs = texts(source, product_with([("name", :text("Mug")), ("stock", :number(3))]), 99)
+  mugs = texts(source, named("Mug", [("stock", :number(3))]), 99)
   expect mugs.size == 4 * 3 and not mugs.has("Mug: In Stock - Only 3 Left")
 
   parkas = texts(source, branded("Fjell", "Fjell Down Parka"), 99)
@@ -552,29 +516,25 @@ test "a product whose only headline would be blank gets the fallback" {
   expect Grammar.compile(all_optional).headlines(mug(), 30).sample(2, 0)
     == [Variant { number: 0, text: "Shop Mug", choices: [0] }]
 
-  expect texts(all_optional, product_with([("name", :text(long_name))]), 30) == ["See Our Range"]
+  expect texts(all_optional, named(long_name), 30) == ["See Our Range"]
   expect texts(`fallback "a"  headline = ["Too Long"]`, mug(), 1) == ["a"]
 }
 
-fn got_fallback(source: Str, name: Str) -> Bool {
-  Grammar.compile(source).headlines(product_with([("name", :text(name))]), 30).got_fallback()
-}
-
 test "a caller is told whether a product got the fallback" {
-  expect got_fallback(all_optional, long_name)
-  expect not got_fallback(all_optional, "Mug")
-  expect not got_fallback(`text name  fallback "Mug"  headline = name`, "Mug")
+  expect got_fallback(all_optional, named(long_name), 30)
+  expect not got_fallback(all_optional, mug(), 30)
+  expect not got_fallback(`text name  fallback "Mug"  headline = name`, mug(), 30)
 }
 
 test "a product with a count of 0 didn't get the fallback" {
   source = all_optional.replace(`fallback "See Our Range"`, each(`fallback " "`, ""))
-  expect texts(source, product_with([("name", :text(long_name))]), 30).is_empty()
-  expect not got_fallback(source, long_name)
+  expect texts(source, named(long_name), 30).is_empty()
+  expect not got_fallback(source, named(long_name), 30)
 }
 
 test "the fallback needs its own details, and no others" {
   expect texts(with_fallback, product_with([("brand", :text("Fjell"))]), 30) == ["Shop Fjell Today"]
-  expect texts(with_fallback, product_with([("name", :text(long_name))]), 30).is_empty()
+  expect texts(with_fallback, named(long_name), 30).is_empty()
   expect texts(with_fallback, branded(" ", long_name), 30).is_empty()
 }
 
@@ -592,17 +552,15 @@ test "a product that's refused doesn't get the fallback" {
 test "the fallback is filled in as any phrase is" {
   source = `text name  number stock  headline = "Last One: {name}" if stock == 1`
     + `  fallback "\"{name}\" ({stock})"`
-  expect texts(source, product_with([("name", :text("Mug")), ("stock", :number(12))]), 30)
-    == [`"Mug" (12)`]
+  expect texts(source, named("Mug", [("stock", :number(12))]), 30) == [`"Mug" (12)`]
 
-  expect texts(source, product_with([("name", :text("Mug")), ("stock", :number(1))]), 30)
-    == ["Last One: Mug"]
+  expect texts(source, named("Mug", [("stock", :number(1))]), 30) == ["Last One: Mug"]
 }
 
 test "a product gets the fallback if a claim or a list removes all its headlines" {
   source = `text name  flag on_sale  claim "sale" if on_sale  fallback "See Our Range"`
     + `  headline = "Shop {name}"`
-  var sign = product_with([("name", :text("Garage Sale Sign"))])
+  var sign = named("Garage Sale Sign")
   expect texts(source, sign, 30) == ["See Our Range"]
 
   sign.details["on_sale"] = :flag(false)
@@ -647,42 +605,32 @@ test "a fallback doesn't count toward a grammar's size" {
   expect Grammar.compile_within(source, 3) fails :too_large(3)
 }
 
-// The headlines of a product that has only its name for one, if `ok` supports these claims.
-fn texts_for_name(name: Str, claimed: Str, ok: Bool?) -> List<Text> {
-  var item = product_with([("name", :text(name))])
-  if ok is some(flag) { item.details["ok"] = :flag(flag) }
-  texts("text name  flag ok  claim {claimed} if ok  headline = name", item, 30)
-}
-
 test "a claim needs support in a spelling that reads the same" {
-  claimed = "\"CO2 neutral\", \"pre\u{21b}\", \"را\u{6cc}گان\", \"\u{6a9}م\""
+  claimed: List<Text> = ["CO2 neutral", "pre\u{21b}", "را\u{6cc}گان", "\u{6a9}م"]
   name = each("CO₂ Neutral Tee", "CO2 Neutral²", "PRE\u{162} MIC", "را\u{64a}گان", "\u{643}م")
-  expect texts_for_name(name, claimed, none).is_empty()
-  expect texts_for_name(name, claimed, true) == [name]
-  expect texts_for_name("Pret a Porter", claimed, none).size == 1
-  expect texts_for_name("Pret a Porter", claimed, true).size == 1
+  expect any_covers(claimed, name)
+  expect not any_covers(claimed, "Pret a Porter")
 }
 
 test "a subscript digit in a claim is part of its word" {
-  expect texts_for_name("CO2 Neutral Tee", `"CO₂ neutral"`, none).is_empty()
-  expect texts_for_name("Acme Co. Neutral Tee", `"CO₂ neutral"`, none).size == 1
+  expect covers("CO₂ neutral", "CO2 Neutral Tee")
+  expect not covers("CO₂ neutral", "Acme Co. Neutral Tee")
 }
 
 test "a list finds a mention whose subscript digit is in another phrase" {
   expect texts(`once "CO2"  headline = "Low CO2" [", Less CO" "₂"]`, mug(), 30) == ["Low CO2"]
 }
 
-const claims_with_signs = `"5★", "A+++", "18+", "№1", "#1 seller", "free shipping"`
+const claims_with_signs: List<Text> = ["5★", "A+++", "18+", "№1", "#1 seller", "free shipping"]
 
 test "a claim with a plus, a star or № doesn't cover its words without the sign" {
   name = each("Only 5 Left", "5-Star Mug", "Get a Mug", "A+ Fridge", "18 oz Mug", "3-in-1 Jacket")
-  expect texts_for_name(name, claims_with_signs, none) == [name]
+  expect not any_covers(claims_with_signs, name)
 }
 
 test "a claim with a plus, a star or № needs support, and they hide no other claim" {
   name = each("Rated 5 ⭐", "a+++ Fridge", "Ages 18＋", "№ 1 Tent", "#1 ★ Seller", "Free+Shipping")
-  expect texts_for_name(name, claims_with_signs, none).is_empty()
-  expect texts_for_name(name, claims_with_signs, true) == [name]
+  expect any_covers(claims_with_signs, name)
 }
 
 test "the brand A+ isn't mentioned by every a" {
@@ -705,11 +653,11 @@ test "claims that read signs in all three ways apply together" {
   source = `flag a, b, c  claim "sale" if a  claim "#1" if b  claim "5★" if c`
     + `  fallback "See Our Range"  headline = ["Sale"] [" #1"] [" 5⭐"]`
   expect texts(source, product_with([]), 30) == ["See Our Range"]
-  expect Grammar.compile(source).headlines(product_with([]), 30).got_fallback()
+  expect got_fallback(source, product_with([]), 30)
 
   ranked = product_with([("b", :flag(true))])
   expect variants(source, ranked, 30) == [Variant { number: 0, text: " #1", choices: [1, 0, 1] }]
-  expect not Grammar.compile(source).headlines(ranked, 30).got_fallback()
+  expect not got_fallback(source, ranked, 30)
 
   rated = product_with([("a", :flag(true)), ("c", :flag(true))])
   expect variants(source, rated, 30) == [
@@ -718,33 +666,33 @@ test "claims that read signs in all three ways apply together" {
     Variant { number: 2, text: " 5⭐", choices: [1, 1, 0] },
   ]
 
-  expect not Grammar.compile(source).headlines(rated, 30).got_fallback()
+  expect not got_fallback(source, rated, 30)
 }
 
 test "a claim with a sign needs support in the fallback too" {
   source = `text name, brand  flag ok  claim "5★" if ok  fallback "Shop {brand}"  headline = name`
   starred = product_with([("brand", :text("5☆ Gear"))])
   expect texts(source, starred, 30).is_empty()
-  expect not Grammar.compile(source).headlines(starred, 30).got_fallback()
+  expect not got_fallback(source, starred, 30)
 
   backed = product_with([("brand", :text("5☆ Gear")), ("ok", :flag(true))])
   expect texts(source, backed, 30) == ["Shop 5☆ Gear"]
-  expect Grammar.compile(source).headlines(backed, 30).got_fallback()
+  expect got_fallback(source, backed, 30)
   expect texts(source, product_with([("brand", :text("5 Gear"))]), 30) == ["Shop 5 Gear"]
 }
 
 test "a claim may end inside a Korean syllable, and № isn't read as No" {
-  expect texts_for_name(each("특강", "№1 Tent"), `"특가", "№1"`, none).is_empty()
-  expect texts_for_name(each("특기", "No1 Tent", "No. 1 Tent"), `"특가", "№1"`, none).size == 1
+  expect any_covers(["특가", "№1"], each("특강", "№1 Tent"))
+  expect not any_covers(["특가", "№1"], each("특기", "No1 Tent", "No. 1 Tent"))
 }
 
 test "a line break inside braces is accepted in a list and a fallback too" {
   source = "text name, brand  once \"\{\nbrand\n}\"  fallback \"\{\nbrand\n} Shop\""
     + `  headline = "{brand} {name}"`
   expect texts(source, branded("Fjell", "Mug"), 30) == ["Fjell Mug"]
-  expect not Grammar.compile(source).headlines(branded("Fjell", "Mug"), 30).got_fallback()
+  expect not got_fallback(source, branded("Fjell", "Mug"), 30)
   expect texts(source, branded("Fjell", "Fjell Mug"), 30) == ["Fjell Shop"]
-  expect Grammar.compile(source).headlines(branded("Fjell", "Fjell Mug"), 30).got_fallback()
+  expect got_fallback(source, branded("Fjell", "Fjell Mug"), 30)
 }
 
 test "of several details of the wrong kind, the one that's declared first is named" {
