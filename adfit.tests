@@ -173,15 +173,6 @@ test "a headline is blank just when a detail with the same text is" {
   }
 }
 
-test "a line break inside a phrase's braces is accepted" {
-  expect texts("text name  headline = \"Shop \{\nname\n} Now\"", mug(), 30) == ["Shop Mug Now"]
-}
-
-test "a claim below a comment is kept in a file whose lines end with CR" {
-  source = "flag on_sale\rheadline = \"Sale\"\r# From Legal\rclaim \"sale\" if on_sale\r"
-  expect texts(source, mug(), 30).is_empty()
-}
-
 test "a product whose name is only a zero-width space gets no headline" {
   expect texts(shop, named("\u{200b}"), 30).is_empty()
 }
@@ -415,20 +406,6 @@ test "only the headlines that remain can be too many" {
   expect Grammar.compile(row + ` once "2"`).headlines(mug(), 140) fails :too_many
 }
 
-test "a grammar with a mistake in a list is refused" {
-  source = each(
-    `once headline = "a"`,
-    `once "!"  headline = "a"`,
-    `flag f  once "{f}"  headline = "a"`,
-    `v = "a"  once "{v}"  headline = v`,
-    `once "{brand}"  text brand  headline = "a"`,
-    `flag f  once "a" if f  headline = "a"`,
-    `text once  headline = "a"`,
-  )
-
-  expect Grammar.compile(source) fails :invalid(scan.ParseError { line: 1, .. })
-}
-
 fn choice_among(phrases: [Text]) -> Text { phrases.map(phrase => "\"{phrase}\"").join(" | ") }
 
 test "a dozen lists and three slots for offers are counted without listing" {
@@ -468,25 +445,6 @@ test "only the words of a detail matter to a list" {
   source = `text name, brand  once "{brand}"  headline = ["{brand} "] name`
   expect texts(source, branded("A*", "Build a Kite"), 40) == ["Build a Kite"]
   expect texts(source, branded("A+", "Build a Kite"), 40) == ["A+ Build a Kite", "Build a Kite"]
-}
-
-test "a grammar with a mistake in its fallback is refused" {
-  (source, column) = each(
-    (`fallback "a"  fallback "b"  headline = "c"`, 15),
-    (`fallback headline = "a"`, 10),
-    (`fallback ""  headline = "a"`, 10),
-    (`flag f  fallback "a" if f  headline = "b"`, 22),
-    (`flag f  fallback "{f}"  headline = "a"`, 20),
-    (`v = "a"  fallback "{v}"  headline = v`, 21),
-    (`fallback "{brand}"  text brand  headline = "a"`, 12),
-    (`text fallback  headline = "a"`, 6),
-    (`fallback "a"`, 13),
-  )
-
-  expect Grammar.compile(source) fails :invalid(_)
-  _ = Grammar.compile(source) catch error {
-    expect "{error}".starts_with("line 1, column {column}: ")
-  }
 }
 
 const with_fallback =
@@ -684,15 +642,6 @@ test "a claim with a sign needs support in the fallback too" {
 test "a claim may end inside a Korean syllable, and № isn't read as No" {
   expect any_covers(["특가", "№1"], each("특강", "№1 Tent"))
   expect not any_covers(["특가", "№1"], each("특기", "No1 Tent", "No. 1 Tent"))
-}
-
-test "a line break inside braces is accepted in a list and a fallback too" {
-  source = "text name, brand  once \"\{\nbrand\n}\"  fallback \"\{\nbrand\n} Shop\""
-    + `  headline = "{brand} {name}"`
-  expect texts(source, branded("Fjell", "Mug"), 30) == ["Fjell Mug"]
-  expect not got_fallback(source, branded("Fjell", "Mug"), 30)
-  expect texts(source, branded("Fjell", "Fjell Mug"), 30) == ["Fjell Shop"]
-  expect got_fallback(source, branded("Fjell", "Fjell Mug"), 30)
 }
 
 test "of several details of the wrong kind, the one that's declared first is named" {

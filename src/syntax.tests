@@ -1,3 +1,6 @@
+import /adfit { Grammar }
+import ./helpers { branded, got_fallback, mug, texts }
+
 const details = "text name, brand number stock flag a, b, c\n"
 
 fn condition_of(source: Str) -> Condition {
@@ -7,9 +10,13 @@ fn condition_of(source: Str) -> Condition {
   condition
 }
 
-// Returns what's wrong with a grammar's second line, after the column where it is.
+// Returns what a caller is told is wrong with a grammar's second line, from the column on.
 fn mistake_in(line: Str) -> Text {
-  _ = parse(details + line) catch error { return "{error.column}: {error.message}" }
+  _ = Grammar.compile(details + line) catch error {
+    expect error is :invalid(scan.ParseError { line: 2, .. })
+    return "{error}".trim_prefix("line 2, column ")
+  }
+
   "nothing"
 }
 
@@ -100,6 +107,24 @@ test "each line break counts once in a mistake's position" {
     line: 3,
     column: 12,
   }
+}
+
+test "a claim below a comment is kept in a file whose lines end with CR" {
+  source = "flag on_sale\rheadline = \"Sale\"\r# From Legal\rclaim \"sale\" if on_sale\r"
+  expect texts(source, mug(), 30).is_empty()
+}
+
+test "a line break inside a phrase's braces is accepted" {
+  expect texts("text name  headline = \"Shop \{\nname\n} Now\"", mug(), 30) == ["Shop Mug Now"]
+}
+
+test "a line break inside braces is accepted in a list and a fallback too" {
+  source = "text name, brand  once \"\{\nbrand\n}\"  fallback \"\{\nbrand\n} Shop\""
+    + `  headline = "{brand} {name}"`
+  expect texts(source, branded("Fjell", "Mug"), 30) == ["Fjell Mug"]
+  expect not got_fallback(source, branded("Fjell", "Mug"), 30)
+  expect texts(source, branded("Fjell", "Fjell Mug"), 30) == ["Fjell Shop"]
+  expect got_fallback(source, branded("Fjell", "Fjell Mug"), 30)
 }
 
 test "a list's wording is split into words and details, as a phrase is" {
