@@ -177,34 +177,6 @@ test "a product whose name is only a zero-width space gets no headline" {
   expect texts(shop, named("\u{200b}"), 30).is_empty()
 }
 
-// A letter, and some marks that it can take.
-const marked_letters: List<(Text, Text)> = [
-  ("o", "\u{301}\u{302}\u{31b}\u{323}"),
-  ("ค", "\u{e38}\u{e49}"),
-  ("ج", "\u{64e}\u{651}"),
-  ("ש", "\u{5b8}\u{5bc}\u{5bd}\u{5c1}"),
-]
-
-test "a claim matches each order of its marks that means the same, even across phrases" (
-  seed: u64,
-) {
-  var rng = random.new(seed)
-  for (letter, written) in marked_letters {
-    marks = written.chars.map(mark => "{mark}")
-    words = letter + List.filled_by(4, _ => marks[rng.below(marks.size)]).join("")
-    options = marks.map(mark => "\"{mark}\"").join(" | ")
-    source = "flag backed  mark = {options}  headline = \"{letter}\" mark mark mark mark"
-    expect texts("{source} claim \"{words}\" if backed", mug(), 9)
-      == texts(source, mug(), 9).filter(text => unicode.nfc(text) != unicode.nfc(words))
-  }
-}
-
-test "a long row of choices among marks is counted without listing them" {
-  row = " (\"\u{301}\" | \"\u{323}\")".repeat(60)
-  grammar = Grammar.compile(`flag backed  claim "sale" if backed  headline = "o"` + row)
-  expect grammar.headlines(mug(), 61).count() == 1 << 60
-}
-
 test "a blank warranty doesn't support a claim of one" {
   source = `text name, warranty  claim "warranty" if warranty != "none"`
     + ` headline = name [" with Warranty"]`
@@ -637,11 +609,6 @@ test "a claim with a sign needs support in the fallback too" {
   expect texts(source, backed, 30) == ["Shop 5☆ Gear"]
   expect got_fallback(source, backed, 30)
   expect texts(source, product_with([("brand", :text("5 Gear"))]), 30) == ["Shop 5 Gear"]
-}
-
-test "a claim may end inside a Korean syllable, and № isn't read as No" {
-  expect any_covers(["특가", "№1"], each("특강", "№1 Tent"))
-  expect not any_covers(["특가", "№1"], each("특기", "No1 Tent", "No. 1 Tent"))
 }
 
 test "of several details of the wrong kind, the one that's declared first is named" {

@@ -1,0 +1,288 @@
+import random
+import unicode
+import /adfit { Grammar }
+import ./helpers { any_covers, chars_with, covers, mug, texts }
+
+// Whether a text has a wording's words, whole and in a row. It's what `covers` finds, but quick
+// enough to try on each character of a script.
+fn has_words(text: Str, wording: Str) -> Bool {
+  signs = signs_for(wording)
+  spaced(text, signs).contains(spaced(wording, signs))
+}
+
+test covers {
+  "free shipping", "Free shipping"                     => true
+  "free shipping", "Mug: FREE -- Shipping™!"           => true
+  "Free-Shipping", "free\u{a0}ship\u{ad}ping¹"         => true
+  "free shipping", "free\u{200b}shipping"              => false
+  "free shipping", "ｆｒｅｅ 𝐒hipping"                 => true
+  "free shipping", "free free shipping"                => true
+  "free shipping", "carefree shipping"                 => false
+  "free shipping", "free fast shipping"                => false
+  "sale", "Wholesale in Salem"                         => false
+  "sale", "beurre salé"                                => false
+  "soldé", "SOLDE\u{301}"                              => true
+  "% off", "20%off"                                    => true
+  "% off", "Off-road"                                  => false
+  "% off", "20％ off"                                  => true
+  "$5", "Save $5"                                      => true
+  "$5", "Save 5"                                       => false
+  "$5", "Save €5"                                      => false
+  "50% off", "５０％ off"                              => true
+  "50% off", "150% off"                                => false
+  "सेल", "महा सेल"                                       => true
+  "सेल", "सेला चावल"                                     => false
+  "€ off", "5€ off"                                    => true
+  "送料無料", "今なら送料無料です"                     => true
+  "セール", "夏のｾｰﾙ中"                                => true
+  "バーゲン", "夏のハ\u{3099}ーケ\u{3099}ン"           => true
+  "バーゲン", "夏のﾊﾞｰｹﾞﾝ"                             => true
+  "세일", "\u{1109}\u{1166}\u{110b}\u{1175}\u{11af}중" => true
+  "sale", "スーパーSALE"                               => true
+  "値下げ", "値下げ20%"                                => true
+  "ส่งฟรี", "ส่งฟรี24ชม"                                   => true
+  "ส่งฟรี", "วันนี้ส่งฟรีทั่วไทย"                               => true
+  "返金保証", "返\u{2fa6}保証"                         => true
+  "خصم 50%", "خصم 50\u{66a}"                           => true
+  "مجاني", "مج\u{640}\u{640}اني"                       => true
+  "editor's choice", "Editor\u{2bc}s Choice"           => true
+  "sale", "\u{2139}\u{fe0f}Sale"                       => true
+  "vận chuyển", "vâ\u{323}n chuyển"                    => true
+  "คุ้ม", "ค\u{e49}\u{e38}ม"                             => true
+  "sale", "Mug \u{301}Sale"                            => true
+  "indirim", "İNDİRİM"                                 => true
+  "fırsat", "FIRSAT"                                   => true
+  "δωρεάν", "ΔΩΡΕΑΝ"                                   => true
+  "café #1", "Cafe\u{301}#\u{301}1"                    => true
+  "café #1", "Cafe#\u{301}1"                           => false
+  "½ price", "1½ Price"                                => true
+  "½ price", "½ #Price"                                => false
+  "#1 seller", "#1 #Seller"                            => false
+}
+
+test "an empty text has no wording's words" { expect not has_words("", "sale") }
+
+test "in a script without spaces, a claim may begin or end at any letter or mark" {
+  script = each("Han", "Hiragana", "Katakana", "Hangul", "Thai", "Lao", "Khmer", "Myanmar")
+  latin = Set.of(chars_with("scx=Latin"))
+  own = chars_with("scx={script}")
+    .filter(char => not latin.has(char) and not unicode.is_digit(char))
+  expect own.size > 50
+  expect own.filter(char => not has_words("{char}sale{char}", "sale")) == []
+}
+
+test "in other scripts, a letter joins the word that it touches" {
+  script = each("Latin", "Greek", "Cyrillic", "Hebrew", "Devanagari", "Tamil")
+  letters = chars_with("sc={script}").filter(char => unicode.is_letter(char))
+  apart = letters.filter(char => has_words("sale{char}", "sale"))
+
+  // Unicode defines U+037A as a space with a mark under it, ŉ as an apostrophe and an n, and
+  // U+10781 and U+10782 as raised colons.
+  expect apart == match script {
+    "Greek" => ['\u{37a}']
+    "Latin" => ['ŉ', '\u{10781}', '\u{10782}']
+    else => []
+  }
+}
+
+test "a letter of no script only joins a word if it's a form of an ordinary letter" {
+  signs = chars_with("sc=Common").filter(char => {
+    unicode.is_letter(char)
+      and unicode.nfkd("{char}").chars.all(usual => unicode.script(usual) is :common)
+  })
+
+  expect signs.size > 20
+  expect signs.filter(char => not has_words("{char}sale{char}", "sale")) == []
+}
+
+test "an emoji comes between words" {
+  emoji = chars_with("Extended_Pictographic")
+  expect emoji.filter(char => not has_words("a{char}sale{char}a", "sale")) == []
+}
+
+test "a digit of any script joins the word that it touches" {
+  expect chars_with("Decimal_Number").filter(digit => has_words("sale{digit}", "sale")) == []
+}
+
+test "% and each currency sign is a word of its own, which no other sign matches" {
+  for sign in chars_with("Currency_Symbol") + ['%'] {
+    expect has_words("5{sign}off", "{sign} off") and has_words("5{sign}off", "off")
+    expect not has_words("5 off", "{sign} off")
+    expect has_words("5£ off", "{sign} off") == (sign is '£' | '￡')
+  }
+}
+
+test "a wide or small form of one of those signs matches the usual form" {
+  signs = Set.of((chars_with("Currency_Symbol") + ['%']).map(sign => "{sign}"))
+  for char in chars_with("Changes_When_NFKC_Casefolded") {
+    usual = unicode.nfkd("{char}")
+    if signs.has(usual) { expect has_words("5{char} off", "{usual} off") }
+  }
+}
+
+test "each form of an ideograph matches the usual form" {
+  forms = chars_with("Radical") + chars_with("Ideographic")
+  expect forms.filter(
+    char => simplified("{char}", :gaps) != simplified(unicode.nfkd("{char}"), :gaps)
+  ) == []
+}
+
+test "other punctuation, symbols and spaces only come between words" {
+  kind = each("Punctuation", "Math_Symbol", "Modifier_Symbol", "Other_Symbol", "Separator", "Cc")
+  others = chars_with(kind)
+    .filter(char => char is not '%' | '％' | '﹪' | '\u{66a}')
+    .filter(char => char is not '⺟' | '⻳' | '⼀'..='⿕')  // These are forms of ideographs.
+  expect others.filter(char => not has_words("a{char}free{char}shipping{char}a", "free shipping"))
+    == []
+}
+
+test "an invisible character can't hide a claim" {
+  invisible = chars_with("Default_Ignorable_Code_Point")
+  expect invisible.filter(char => not has_words("{char}sa{char}le{char}", "sale")) == []
+}
+
+test "a letter is the same in either case, and whether or not its accents are typed apart" {
+  for letter in chars_with("Cased_Letter") + chars_with("Hiragana") + chars_with("Katakana") {
+    expect simplified(unicode.lower("{letter}"), :gaps) == simplified("{letter}", :gaps)
+    expect simplified(unicode.nfd("{letter}"), :gaps) == simplified("{letter}", :gaps)
+  }
+}
+
+test "each cased letter that isn't an emoji matches its usual form" {
+  letters = chars_with("Cased_Letter")
+  expect letters.filter(
+    char => simplified(unicode.nfkd("{char}"), :gaps) != simplified("{char}", :gaps)
+  ) == ['ℹ']
+}
+
+// How a word is put in capitals. Turkish keeps the dot of an i, and Greek drops its accents.
+fn capital_forms(word: Str) -> List<Text> {
+  usual = unicode.upper(word)
+  if word.chars.all(char => unicode.script(char) is :greek) {
+    letters = unicode.nfd(usual).chars.filter(char => unicode.is_letter(char))
+    [usual, letters.map(letter => "{letter}").join("")]
+  } else {
+    [usual, unicode.upper(word.replace("i", "İ"))]
+  }
+}
+
+test "a letter matches each language's capital for it" {
+  unmatched = chars_with("Cased_Letter").filter(letter => {
+    capital_forms("{letter}")
+      .any(capital => simplified(capital, :gaps) != simplified("{letter}", :gaps))
+  })
+
+  expect unmatched == []
+}
+
+test "in other languages, an accent makes a different letter" {
+  accented = chars_with(each("sc=Latin", "sc=Cyrillic"))
+    .map(letter => unicode.nfd("{letter}"))
+    .filter(parts => parts.char_count() > 1 and parts != unicode.nfd("İ"))
+  expect accented.size > 50
+  expect accented.filter(parts => has_words(parts, "{parts.char_list()[0]}")) == []
+}
+
+test "any character is the same as the parts that Unicode defines it by" {
+  chars = chars_with(each("Mark", "Symbol", "Punctuation", "Number", "Devanagari", "Arabic"))
+  expect chars.count(char => spaced("a{char}a", :gaps) != spaced(unicode.nfd("a{char}a"), :gaps))
+    == 0
+}
+
+// Characters that a reader takes for each other.
+const twins: List<(Text, Text)> = [
+  ("\u{326}", "\u{327}"),
+  ("\u{6cc}", "\u{64a}"),
+  ("\u{6a9}", "\u{643}"),
+  ("₀", "0"),
+  ("₁", "1"),
+  ("₂", "2"),
+  ("₃", "3"),
+  ("₄", "4"),
+  ("₅", "5"),
+  ("₆", "6"),
+  ("₇", "7"),
+  ("₈", "8"),
+  ("₉", "9"),
+]
+
+fn read_the_same(a: Str, b: Str) -> Bool {
+  Signs.all.all(signs => spaced(a, signs) == spaced(b, signs))
+}
+
+test "a character reads as its twin in any text" (before: Text, after: Text) {
+  for (one, twin) in twins {
+    expect read_the_same(before + one + after, before + twin + after)
+  }
+}
+
+test "a character reads as its twin inside each letter or digit that's made from it" {
+  for char in chars_with(each("Letter", "Decimal_Number")) {
+    parts = unicode.nfkd("{char}")
+    for (one, twin) in twins {
+      if parts.contains(one) { expect read_the_same("{char}", parts.replace(one, twin)) }
+      if parts.contains(twin) { expect read_the_same("{char}", parts.replace(twin, one)) }
+    }
+  }
+}
+
+test "a comma below reads as a cedilla beside any other mark, however Unicode orders them" {
+  for mark in chars_with("Mark") {
+    for with_comma in ["t\u{326}{mark}", "t{mark}\u{326}"] {
+      with_cedilla = with_comma.replace("\u{326}", "\u{327}")
+      expect [with_cedilla, unicode.nfc(with_cedilla), unicode.nfc(with_comma)].all(
+        form => read_the_same(form, with_comma)
+      )
+    }
+  }
+}
+
+test "a twin isn't ignored, or taken for one of another pair" {
+  spellings = twins.map(((one, _)) => "t{one}") + ["t"]
+  for spelling in spellings {
+    expect spellings.filter(other => read_the_same(other, spelling)) == [spelling]
+  }
+}
+
+test "a superscript digit marks a footnote, and isn't part of a word" {
+  expect "⁰¹²³⁴⁵⁶⁷⁸⁹".chars.all(digit => read_the_same("sale{digit}", "sale"))
+}
+
+test "a text is simplified the same way in pieces" (a: Text, b: Text, signs: Signs) {
+  first = simplified_after(Pending {}, a, signs)
+  second = simplified_after(first.pending, b, signs)
+  expect simplified(a + b, signs) == (first.text + second.text + second.pending.settled()).bytes
+}
+
+// A letter, and some marks that it can take.
+const marked_letters: List<(Text, Text)> = [
+  ("o", "\u{301}\u{302}\u{31b}\u{323}"),
+  ("ค", "\u{e38}\u{e49}"),
+  ("ج", "\u{64e}\u{651}"),
+  ("ש", "\u{5b8}\u{5bc}\u{5bd}\u{5c1}"),
+]
+
+test "a claim matches each order of its marks that means the same, even across phrases" (
+  seed: u64,
+) {
+  var rng = random.new(seed)
+  for (letter, written) in marked_letters {
+    marks = written.chars.map(mark => "{mark}")
+    words = letter + List.filled_by(4, _ => marks[rng.below(marks.size)]).join("")
+    options = marks.map(mark => "\"{mark}\"").join(" | ")
+    source = "flag backed  mark = {options}  headline = \"{letter}\" mark mark mark mark"
+    expect texts("{source} claim \"{words}\" if backed", mug(), 9)
+      == texts(source, mug(), 9).filter(text => unicode.nfc(text) != unicode.nfc(words))
+  }
+}
+
+test "a long row of choices among marks is counted without listing them" {
+  row = " (\"\u{301}\" | \"\u{323}\")".repeat(60)
+  grammar = Grammar.compile(`flag backed  claim "sale" if backed  headline = "o"` + row)
+  expect grammar.headlines(mug(), 61).count() == 1 << 60
+}
+
+test "a claim may end inside a Korean syllable, and № isn't read as No" {
+  expect any_covers(["특가", "№1"], each("특강", "№1 Tent"))
+  expect not any_covers(["특가", "№1"], each("특기", "No1 Tent", "No. 1 Tent"))
+}
