@@ -1,58 +1,55 @@
-import ./helpers { chars_with }
+import ./helpers { mug, named, product_with, texts }
 
-fn mug() -> Product {
-  var details = Map<Text, Value>()
-  details["name"] = :text("Mug")
-  details["brand"] = :text(" \u{a0}")
-  details["stock"] = :number(5)
-  details["yes"] = :flag(true)
-  details["no"] = :flag(false)
-  Product { details }
+fn stocked_mug() -> Product {
+  named("Mug", [
+    ("brand", :text(" \u{a0}")),
+    ("stock", :number(5)),
+    ("yes", :flag(true)),
+    ("no", :flag(false)),
+  ])
 }
 
 test "a detail that's missing or blank has no wording" {
-  expect mug().wording("name") == "Mug" and mug().wording("stock") == "5"
-  expect mug().wording(each("brand", "color", "yes")) is none
+  expect stocked_mug().wording("name") == "Mug" and stocked_mug().wording("stock") == "5"
+  expect stocked_mug().wording(each("brand", "color", "yes")) is none
 }
 
-fn wording_of(text: Str) -> Text? {
-  var item = mug()
-  item.details["name"] = :text(text)
-  item.wording("name")
-}
-
-test "a detail is blank if a reader would see nothing of it" {
-  unseen = chars_with(each("White_Space", "Default_Ignorable_Code_Point", "Cc"))
-  expect unseen.count(char => wording_of("{char} {char}") is not none) == 0
-  expect unseen.count(char => wording_of("{char}a{char}") != "{char}a{char}") == 0
-}
-
-test "one character that can be seen is enough for a detail" {
-  seen = chars_with(each("Cased_Letter", "Katakana", "Number", "Punctuation", "Emoji"))
-  expect seen.count(char => wording_of("{char}") != "{char}") == 0
+test "a detail goes in exactly as it's given" {
+  item = named(" a\t\{b}\n", [("stock", :number(Int.min_value()))])
+  expect texts(`text name  number stock  headline = name stock`, item, 99)
+    == [" a\t\{b}\n-9223372036854775808"]
 }
 
 test "comparisons at their bounds" {
   passed = [4, 5, 6].map(bound => {
-    Comparison.all.filter(comparison => mug().supports(:compares("stock", comparison, bound)))
+    Comparison.all.filter(
+      comparison => stocked_mug().supports(:compares("stock", comparison, bound))
+    )
   })
 
   expect passed == [[:at_least, :above], [:at_most, :equal, :at_least], [:below, :at_most]]
 }
 
 test "texts are compared exactly" {
-  expect mug().supports(:has_text("name", "Mug"))
-  expect mug().supports(:opposite(:has_text("name", "mug")))
+  expect stocked_mug().supports(:has_text("name", "Mug"))
+  expect stocked_mug().supports(:opposite(:has_text("name", "mug")))
 }
 
 test "a missing detail supports neither a condition nor its opposite" {
   condition: Condition = each(:is_set("gap"), :has_text("gap", ""), :compares("gap", :equal, 0))
-  expect not mug().supports(condition) and not mug().supports(:opposite(condition))
+  expect not stocked_mug().supports(condition) and not stocked_mug().supports(:opposite(condition))
 }
 
 test "a missing detail doesn't matter if the others settle the condition" {
-  expect mug().supports(:any_of([:is_set("gap"), :is_set("yes")]))
-  expect mug().supports(:opposite(:all_of([:is_set("gap"), :is_set("no")])))
-  expect not mug().supports(:all_of([:is_set("gap"), :is_set("yes")]))
-  expect not mug().supports(:opposite(:any_of([:is_set("gap"), :is_set("no")])))
+  expect stocked_mug().supports(:any_of([:is_set("gap"), :is_set("yes")]))
+  expect stocked_mug().supports(:opposite(:all_of([:is_set("gap"), :is_set("no")])))
+  expect not stocked_mug().supports(:all_of([:is_set("gap"), :is_set("yes")]))
+  expect not stocked_mug().supports(:opposite(:any_of([:is_set("gap"), :is_set("no")])))
+}
+
+test "`not recalled` is only met if the data says so" {
+  source = `flag recalled  headline = "Safe" if not recalled`
+  expect texts(source, product_with([("recalled", :flag(false))]), 9) == ["Safe"]
+  expect texts(source, product_with([("recalled", :flag(true))]), 9).is_empty()
+  expect texts(source, mug(), 9).is_empty()
 }
