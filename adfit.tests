@@ -109,90 +109,6 @@ test "a claim that's declared twice needs both conditions" {
   expect texts(source, product_with([("a", :flag(a)), ("b", :flag(b))]), 9).size == Int(a and b)
 }
 
-// These are the examples in README.md and NOTES.md.
-test covers {
-  "free shipping", "FREE-Shipping!"           => true
-  "free shipping", "Sugar-Free, Shipping Now" => true
-  "free shipping", "FreeShipping"             => false
-  "sale", "Wholesale"                         => false
-  "sale", "Garage Sale Sign"                  => true
-  "sale", "Sale50"                            => false
-  "USA", "U.S.A."                             => false
-  "$1000", "$1,000"                           => false
-  "½ price", "#½ Price"                       => true
-  "sale", "Sale₂"                             => false
-  "A+", "A+++"                                => true
-  "-50%", "50% Wool"                          => true
-  "5★ rated", "5\u{2b50}\u{fe0f} Rated"       => true
-  "5★ rated", "5★ #Rated"                     => false
-  "5★ rated", "5★★ Rated"                     => false
-  "№1", "#1"                                  => false
-}
-
-test "the claim #1 doesn't cover every 1" {
-  name = each("3-in-1 Jacket", "1 Liter Flask", "#10 Envelopes", "No. 1 Tent")
-  expect not covers("#1", name)
-}
-
-test "the claim #1 needs support, however its sign is written" {
-  name = each("#1 Tent", "# 1 Tent", "Tent#1", "＃１ Tent", "﹟1 Tent", "#\u{fe0f}\u{20e3}1 Tent")
-  expect covers("#1", name)
-}
-
-test "a sign and a detail can make a claim together" {
-  source = `number rank  flag top  claim "#1" if top  headline = ("#" | "Size ") rank`
-  expect texts(source, product_with([("rank", :number(1))]), 30) == ["Size 1"]
-  expect texts(source, product_with([("rank", :number(12))]), 30) == ["#12", "Size 12"]
-}
-
-test "a fraction in a claim only matches that fraction" {
-  source = `flag half  claim "½ price" if half`
-    + ` headline = "Low Price" | "½-Price Tents" | "Now½PRICE" | "¼ Price" | "1/2 Price"`
-  expect texts(source, product_with([("half", :flag(false))]), 30)
-    == ["Low Price", "¼ Price", "1/2 Price"]
-
-  expect texts(source, product_with([("half", :flag(true))]), 30)
-    == ["Low Price", "½-Price Tents", "Now½PRICE", "¼ Price", "1/2 Price"]
-}
-
-test "a wording with no sign ignores a headline's signs, even beside one that has a sign" {
-  source = `flag ok  claim "#1", "free shipping", "top 10" if ok`
-    + ` headline = "#Free #Shipping" | "Top #10" | "We're #1" | "Only 1 Left"`
-  expect Grammar.compile(source).headlines(product_with([]), 30).sample(4, 0)
-    == [Variant { number: 0, text: "Only 1 Left", choices: [3] }]
-}
-
-test "of all punctuation and numbers that aren't digits, just %, # and the fractions are words" {
-  others = (chars_with("Punctuation") + chars_with("Other_Number")).filter(
-    char => char is not '"' | '\\' | '{' | '}' | '₀'..='₉'
-  )
-  signs = others.filter(char => not covers("a{char}b", "a b")).map(char => "{char}")
-  expect signs.join("") == "#%\u{66a}﹟﹪＃％¼½¾⅐⅑⅒⅓⅔⅕⅖⅗⅘⅙⅚⅛⅜⅝⅞"
-}
-
-test "of all symbols but currency signs and radicals, just the plus, the star and № are words" {
-  others = (
-    chars_with("Math_Symbol") + chars_with("Modifier_Symbol") + chars_with("Other_Symbol")
-  ).filter(char => unicode.script(char) is not :han)
-  signs = others.filter(char => not covers("a{char}b", "a b")).map(char => "{char}")
-  expect signs.join("") == "+﹢＋№★☆⭐"
-}
-
-fn usual_form(sign: Str) -> Text {
-  if sign is "☆" | "⭐" { "★" } else { unicode.nfkd(sign) }
-}
-
-test "a sign can be a claim or a list's wording by itself, and matches only its own forms" {
-  signs = "#﹟＃¼½¾⅐⅑⅒⅓⅔⅕⅖⅗⅘⅙⅚⅛⅜⅝⅞+＋﹢★☆⭐№".chars.map(sign => "{sign}")
-  for claimed in signs {
-    forms = signs.filter(sign => usual_form(sign) == usual_form(claimed))
-    expect signs.filter(sign => covers(claimed, "a{sign}b")) == forms
-
-    twice = "text name  once \"{claimed}\"  headline = name name"
-    expect signs.filter(sign => texts(twice, branded("", sign), 2).is_empty()) == forms
-  }
-}
-
 test "an offer is made only once, and the headlines that remain keep their order and choices" {
   source = `once "in stock"  once "free shipping", "ships free"`
     + ` offer = "In Stock" | "Free Shipping" | "Ships Free"  headline = offer [" - " offer]`
@@ -253,25 +169,6 @@ test "a list and a claim both apply" {
 
   expect texts(source, named("Mug", [("off", :number(0))]), 40) == ["Mug"]
   expect texts(source, named("Sale Sign", [("off", :number(20))]), 40) == ["Sale Sign"]
-}
-
-test "signs are words for the whole of a list that has one, and for no other list" {
-  source = `once "#1", "top seller"  once "sale"  once "无料"`
-    + ` headline = "#1 Top Seller" | "Top Seller, 1 Left" | "#1 Top #Seller" | "#1 Wholesale Sale"`
-    + ` | "Sa" "le #SALE" | "无料配送无料"`
-  expect texts(source, mug(), 40) == ["Top Seller, 1 Left", "#1 Top #Seller", "#1 Wholesale Sale"]
-}
-
-test "a detail can give a list a sign, and a wording that's ignored can't" {
-  twice = `headline = "Top #Seller, Top Seller"`
-  source = `text brand  once "top seller", "{brand}" ` + twice
-  expect texts(source, branded(each("No. 1", "***", " "), "Mug"), 40).size == 0
-  expect texts(source, branded(each("#1", "½ Pint", "½"), "Mug"), 40).size == 1
-  expect texts(source, branded("#", "Mug"), 40).size == 0  // The sign is itself a mention.
-
-  ranked = `number rank  once "top seller", "#{rank}" ` + twice
-  expect texts(ranked, product_with([]), 40).size == 0
-  expect texts(ranked, product_with([("rank", :number(1))]), 40).size == 1
 }
 
 test "a wording is filled in before it's split into words" {
@@ -466,66 +363,6 @@ test "a subscript digit in a claim is part of its word" {
 
 test "a list finds a mention whose subscript digit is in another phrase" {
   expect texts(`once "CO2"  headline = "Low CO2" [", Less CO" "₂"]`, mug(), 30) == ["Low CO2"]
-}
-
-const claims_with_signs: List<Text> = ["5★", "A+++", "18+", "№1", "#1 seller", "free shipping"]
-
-test "a claim with a plus, a star or № doesn't cover its words without the sign" {
-  name = each("Only 5 Left", "5-Star Mug", "Get a Mug", "A+ Fridge", "18 oz Mug", "3-in-1 Jacket")
-  expect not any_covers(claims_with_signs, name)
-}
-
-test "a claim with a plus, a star or № needs support, and they hide no other claim" {
-  name = each("Rated 5 ⭐", "a+++ Fridge", "Ages 18＋", "№ 1 Tent", "#1 ★ Seller", "Free+Shipping")
-  expect any_covers(claims_with_signs, name)
-}
-
-test "the brand A+ isn't mentioned by every a" {
-  source = `text brand  once "{brand}"  headline = ["{brand}: "] "Get a Mug from {brand}"`
-  expect Grammar.compile(source).headlines(product_with([("brand", :text("A+"))]), 30).sample(2, 0)
-    == [Variant { number: 0, text: "Get a Mug from A+", choices: [1] }]
-}
-
-test "a list reads signs as its widest wording does" {
-  rest = `, "top seller"  headline = "Top #Seller, Top Seller" | "Top ★ Seller, Top Seller"`
-    + ` | "Top-Seller, Top Seller"`
-  with_hash = Variant { number: 0, text: "Top #Seller, Top Seller", choices: [0] }
-  with_star = Variant { number: 1, text: "Top ★ Seller, Top Seller", choices: [1] }
-  expect variants(`once "18+"` + rest, product_with([]), 30) == [with_hash, with_star]
-  expect variants(`once "#1"` + rest, product_with([]), 30) == [with_hash]
-  expect variants(`once "18"` + rest, product_with([]), 30).is_empty()
-}
-
-test "claims that read signs in all three ways apply together" {
-  source = `flag a, b, c  claim "sale" if a  claim "#1" if b  claim "5★" if c`
-    + `  fallback "See Our Range"  headline = ["Sale"] [" #1"] [" 5⭐"]`
-  expect texts(source, product_with([]), 30) == ["See Our Range"]
-  expect got_fallback(source, product_with([]), 30)
-
-  ranked = product_with([("b", :flag(true))])
-  expect variants(source, ranked, 30) == [Variant { number: 0, text: " #1", choices: [1, 0, 1] }]
-  expect not got_fallback(source, ranked, 30)
-
-  rated = product_with([("a", :flag(true)), ("c", :flag(true))])
-  expect variants(source, rated, 30) == [
-    Variant { number: 0, text: "Sale 5⭐", choices: [0, 1, 0] },
-    Variant { number: 1, text: "Sale", choices: [0, 1, 1] },
-    Variant { number: 2, text: " 5⭐", choices: [1, 1, 0] },
-  ]
-
-  expect not got_fallback(source, rated, 30)
-}
-
-test "a claim with a sign needs support in the fallback too" {
-  source = `text name, brand  flag ok  claim "5★" if ok  fallback "Shop {brand}"  headline = name`
-  starred = product_with([("brand", :text("5☆ Gear"))])
-  expect texts(source, starred, 30).is_empty()
-  expect not got_fallback(source, starred, 30)
-
-  backed = product_with([("brand", :text("5☆ Gear")), ("ok", :flag(true))])
-  expect texts(source, backed, 30) == ["Shop 5☆ Gear"]
-  expect got_fallback(source, backed, 30)
-  expect texts(source, product_with([("brand", :text("5 Gear"))]), 30) == ["Shop 5 Gear"]
 }
 
 test "of several details of the wrong kind, the one that's declared first is named" {

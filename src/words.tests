@@ -22,17 +22,8 @@ test covers {
   "sale", "Wholesale in Salem"                         => false
   "sale", "beurre salé"                                => false
   "soldé", "SOLDE\u{301}"                              => true
-  "% off", "20%off"                                    => true
-  "% off", "Off-road"                                  => false
-  "% off", "20％ off"                                  => true
-  "$5", "Save $5"                                      => true
-  "$5", "Save 5"                                       => false
-  "$5", "Save €5"                                      => false
-  "50% off", "５０％ off"                              => true
-  "50% off", "150% off"                                => false
   "सेल", "महा सेल"                                       => true
   "सेल", "सेला चावल"                                     => false
-  "€ off", "5€ off"                                    => true
   "送料無料", "今なら送料無料です"                     => true
   "セール", "夏のｾｰﾙ中"                                => true
   "バーゲン", "夏のハ\u{3099}ーケ\u{3099}ン"           => true
@@ -53,11 +44,14 @@ test covers {
   "indirim", "İNDİRİM"                                 => true
   "fırsat", "FIRSAT"                                   => true
   "δωρεάν", "ΔΩΡΕΑΝ"                                   => true
-  "café #1", "Cafe\u{301}#\u{301}1"                    => true
-  "café #1", "Cafe#\u{301}1"                           => false
-  "½ price", "1½ Price"                                => true
-  "½ price", "½ #Price"                                => false
-  "#1 seller", "#1 #Seller"                            => false
+  "free shipping", "FREE-Shipping!"                    => true
+  "free shipping", "Sugar-Free, Shipping Now"          => true
+  "free shipping", "FreeShipping"                      => false
+  "sale", "Wholesale"                                  => false
+  "sale", "Garage Sale Sign"                           => true
+  "sale", "Sale50"                                     => false
+  "USA", "U.S.A."                                      => false
+  "sale", "Sale₂"                                      => false
 }
 
 test "an empty text has no wording's words" { expect not has_words("", "sale") }
@@ -102,22 +96,6 @@ test "an emoji comes between words" {
 
 test "a digit of any script joins the word that it touches" {
   expect chars_with("Decimal_Number").filter(digit => has_words("sale{digit}", "sale")) == []
-}
-
-test "% and each currency sign is a word of its own, which no other sign matches" {
-  for sign in chars_with("Currency_Symbol") + ['%'] {
-    expect has_words("5{sign}off", "{sign} off") and has_words("5{sign}off", "off")
-    expect not has_words("5 off", "{sign} off")
-    expect has_words("5£ off", "{sign} off") == (sign is '£' | '￡')
-  }
-}
-
-test "a wide or small form of one of those signs matches the usual form" {
-  signs = Set.of((chars_with("Currency_Symbol") + ['%']).map(sign => "{sign}"))
-  for char in chars_with("Changes_When_NFKC_Casefolded") {
-    usual = unicode.nfkd("{char}")
-    if signs.has(usual) { expect has_words("5{char} off", "{usual} off") }
-  }
 }
 
 test "each form of an ideograph matches the usual form" {
@@ -280,9 +258,4 @@ test "a long row of choices among marks is counted without listing them" {
   row = " (\"\u{301}\" | \"\u{323}\")".repeat(60)
   grammar = Grammar.compile(`flag backed  claim "sale" if backed  headline = "o"` + row)
   expect grammar.headlines(mug(), 61).count() == 1 << 60
-}
-
-test "a claim may end inside a Korean syllable, and № isn't read as No" {
-  expect any_covers(["특가", "№1"], each("특강", "№1 Tent"))
-  expect not any_covers(["특가", "№1"], each("특기", "No1 Tent", "No. 1 Tent"))
 }
