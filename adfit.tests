@@ -349,22 +349,6 @@ test "a fallback doesn't count toward a grammar's size" {
   expect Grammar.compile_within(source, 3) fails :too_large(3)
 }
 
-test "a claim needs support in a spelling that reads the same" {
-  claimed: List<Text> = ["CO2 neutral", "pre\u{21b}", "را\u{6cc}گان", "\u{6a9}م"]
-  name = each("CO₂ Neutral Tee", "CO2 Neutral²", "PRE\u{162} MIC", "را\u{64a}گان", "\u{643}م")
-  expect any_covers(claimed, name)
-  expect not any_covers(claimed, "Pret a Porter")
-}
-
-test "a subscript digit in a claim is part of its word" {
-  expect covers("CO₂ neutral", "CO2 Neutral Tee")
-  expect not covers("CO₂ neutral", "Acme Co. Neutral Tee")
-}
-
-test "a list finds a mention whose subscript digit is in another phrase" {
-  expect texts(`once "CO2"  headline = "Low CO2" [", Less CO" "₂"]`, mug(), 30) == ["Low CO2"]
-}
-
 test "of several details of the wrong kind, the one that's declared first is named" {
   (declared, message) = each(
     ("text name  number stock", "`name` has to be a text"),

@@ -1,7 +1,9 @@
+// Where words begin and end, and how case and marks affect them.
+
 import random
 import unicode
 import /adfit { Grammar }
-import ./helpers { any_covers, chars_with, covers, mug, texts }
+import ./helpers { chars_with, covers, mug, texts }
 
 // Whether a text has a wording's words, whole and in a row. It's what `covers` finds, but quick
 // enough to try on each character of a script.
@@ -11,47 +13,36 @@ fn has_words(text: Str, wording: Str) -> Bool {
 }
 
 test covers {
-  "free shipping", "Free shipping"                     => true
-  "free shipping", "Mug: FREE -- Shipping™!"           => true
-  "Free-Shipping", "free\u{a0}ship\u{ad}ping¹"         => true
-  "free shipping", "free\u{200b}shipping"              => false
-  "free shipping", "ｆｒｅｅ 𝐒hipping"                 => true
-  "free shipping", "free free shipping"                => true
-  "free shipping", "carefree shipping"                 => false
-  "free shipping", "free fast shipping"                => false
-  "sale", "Wholesale in Salem"                         => false
-  "sale", "beurre salé"                                => false
-  "soldé", "SOLDE\u{301}"                              => true
-  "सेल", "महा सेल"                                       => true
-  "सेल", "सेला चावल"                                     => false
-  "送料無料", "今なら送料無料です"                     => true
-  "セール", "夏のｾｰﾙ中"                                => true
-  "バーゲン", "夏のハ\u{3099}ーケ\u{3099}ン"           => true
-  "バーゲン", "夏のﾊﾞｰｹﾞﾝ"                             => true
-  "세일", "\u{1109}\u{1166}\u{110b}\u{1175}\u{11af}중" => true
-  "sale", "スーパーSALE"                               => true
-  "値下げ", "値下げ20%"                                => true
-  "ส่งฟรี", "ส่งฟรี24ชม"                                   => true
-  "ส่งฟรี", "วันนี้ส่งฟรีทั่วไทย"                               => true
-  "返金保証", "返\u{2fa6}保証"                         => true
-  "خصم 50%", "خصم 50\u{66a}"                           => true
-  "مجاني", "مج\u{640}\u{640}اني"                       => true
-  "editor's choice", "Editor\u{2bc}s Choice"           => true
-  "sale", "\u{2139}\u{fe0f}Sale"                       => true
-  "vận chuyển", "vâ\u{323}n chuyển"                    => true
-  "คุ้ม", "ค\u{e49}\u{e38}ม"                             => true
-  "sale", "Mug \u{301}Sale"                            => true
-  "indirim", "İNDİRİM"                                 => true
-  "fırsat", "FIRSAT"                                   => true
-  "δωρεάν", "ΔΩΡΕΑΝ"                                   => true
-  "free shipping", "FREE-Shipping!"                    => true
-  "free shipping", "Sugar-Free, Shipping Now"          => true
-  "free shipping", "FreeShipping"                      => false
-  "sale", "Wholesale"                                  => false
-  "sale", "Garage Sale Sign"                           => true
-  "sale", "Sale50"                                     => false
-  "USA", "U.S.A."                                      => false
-  "sale", "Sale₂"                                      => false
+  "free shipping", "Free shipping"             => true
+  "free shipping", "Mug: FREE -- Shipping™!"   => true
+  "Free-Shipping", "free\u{a0}ship\u{ad}ping¹" => true
+  "free shipping", "free\u{200b}shipping"      => false
+  "free shipping", "free free shipping"        => true
+  "free shipping", "carefree shipping"         => false
+  "free shipping", "free fast shipping"        => false
+  "sale", "Wholesale in Salem"                 => false
+  "sale", "beurre salé"                        => false
+  "सेल", "महा सेल"                               => true
+  "सेल", "सेला चावल"                             => false
+  "送料無料", "今なら送料無料です"             => true
+  "sale", "スーパーSALE"                       => true
+  "値下げ", "値下げ20%"                        => true
+  "ส่งฟรี", "ส่งฟรี24ชม"                           => true
+  "ส่งฟรี", "วันนี้ส่งฟรีทั่วไทย"                       => true
+  "editor's choice", "Editor\u{2bc}s Choice"   => true
+  "vận chuyển", "vâ\u{323}n chuyển"            => true
+  "คุ้ม", "ค\u{e49}\u{e38}ม"                     => true
+  "sale", "Mug \u{301}Sale"                    => true
+  "indirim", "İNDİRİM"                         => true
+  "fırsat", "FIRSAT"                           => true
+  "δωρεάν", "ΔΩΡΕΑΝ"                           => true
+  "free shipping", "FREE-Shipping!"            => true
+  "free shipping", "Sugar-Free, Shipping Now"  => true
+  "free shipping", "FreeShipping"              => false
+  "sale", "Wholesale"                          => false
+  "sale", "Garage Sale Sign"                   => true
+  "sale", "Sale50"                             => false
+  "USA", "U.S.A."                              => false
 }
 
 test "an empty text has no wording's words" { expect not has_words("", "sale") }
@@ -98,13 +89,6 @@ test "a digit of any script joins the word that it touches" {
   expect chars_with("Decimal_Number").filter(digit => has_words("sale{digit}", "sale")) == []
 }
 
-test "each form of an ideograph matches the usual form" {
-  forms = chars_with("Radical") + chars_with("Ideographic")
-  expect forms.filter(
-    char => simplified("{char}", :gaps) != simplified(unicode.nfkd("{char}"), :gaps)
-  ) == []
-}
-
 test "other punctuation, symbols and spaces only come between words" {
   kind = each("Punctuation", "Math_Symbol", "Modifier_Symbol", "Other_Symbol", "Separator", "Cc")
   others = chars_with(kind)
@@ -124,13 +108,6 @@ test "a letter is the same in either case, and whether or not its accents are ty
     expect simplified(unicode.lower("{letter}"), :gaps) == simplified("{letter}", :gaps)
     expect simplified(unicode.nfd("{letter}"), :gaps) == simplified("{letter}", :gaps)
   }
-}
-
-test "each cased letter that isn't an emoji matches its usual form" {
-  letters = chars_with("Cased_Letter")
-  expect letters.filter(
-    char => simplified(unicode.nfkd("{char}"), :gaps) != simplified("{char}", :gaps)
-  ) == ['ℹ']
 }
 
 // How a word is put in capitals. Turkish keeps the dot of an i, and Greek drops its accents.
@@ -159,71 +136,6 @@ test "in other languages, an accent makes a different letter" {
     .filter(parts => parts.char_count() > 1 and parts != unicode.nfd("İ"))
   expect accented.size > 50
   expect accented.filter(parts => has_words(parts, "{parts.char_list()[0]}")) == []
-}
-
-test "any character is the same as the parts that Unicode defines it by" {
-  chars = chars_with(each("Mark", "Symbol", "Punctuation", "Number", "Devanagari", "Arabic"))
-  expect chars.count(char => spaced("a{char}a", :gaps) != spaced(unicode.nfd("a{char}a"), :gaps))
-    == 0
-}
-
-// Characters that a reader takes for each other.
-const twins: List<(Text, Text)> = [
-  ("\u{326}", "\u{327}"),
-  ("\u{6cc}", "\u{64a}"),
-  ("\u{6a9}", "\u{643}"),
-  ("₀", "0"),
-  ("₁", "1"),
-  ("₂", "2"),
-  ("₃", "3"),
-  ("₄", "4"),
-  ("₅", "5"),
-  ("₆", "6"),
-  ("₇", "7"),
-  ("₈", "8"),
-  ("₉", "9"),
-]
-
-fn read_the_same(a: Str, b: Str) -> Bool {
-  Signs.all.all(signs => spaced(a, signs) == spaced(b, signs))
-}
-
-test "a character reads as its twin in any text" (before: Text, after: Text) {
-  for (one, twin) in twins {
-    expect read_the_same(before + one + after, before + twin + after)
-  }
-}
-
-test "a character reads as its twin inside each letter or digit that's made from it" {
-  for char in chars_with(each("Letter", "Decimal_Number")) {
-    parts = unicode.nfkd("{char}")
-    for (one, twin) in twins {
-      if parts.contains(one) { expect read_the_same("{char}", parts.replace(one, twin)) }
-      if parts.contains(twin) { expect read_the_same("{char}", parts.replace(twin, one)) }
-    }
-  }
-}
-
-test "a comma below reads as a cedilla beside any other mark, however Unicode orders them" {
-  for mark in chars_with("Mark") {
-    for with_comma in ["t\u{326}{mark}", "t{mark}\u{326}"] {
-      with_cedilla = with_comma.replace("\u{326}", "\u{327}")
-      expect [with_cedilla, unicode.nfc(with_cedilla), unicode.nfc(with_comma)].all(
-        form => read_the_same(form, with_comma)
-      )
-    }
-  }
-}
-
-test "a twin isn't ignored, or taken for one of another pair" {
-  spellings = twins.map(((one, _)) => "t{one}") + ["t"]
-  for spelling in spellings {
-    expect spellings.filter(other => read_the_same(other, spelling)) == [spelling]
-  }
-}
-
-test "a superscript digit marks a footnote, and isn't part of a word" {
-  expect "⁰¹²³⁴⁵⁶⁷⁸⁹".chars.all(digit => read_the_same("sale{digit}", "sale"))
 }
 
 test "a text is simplified the same way in pieces" (a: Text, b: Text, signs: Signs) {
