@@ -3,6 +3,7 @@
 
 import random
 import /adfit { Grammar }
+import /src/helpers { variants }
 import /src/product { Product, Value }
 
 type Name = mug | accented | boastful | suggestive | blank
@@ -80,6 +81,14 @@ fn listing_of_choice(options: [Piece]) -> List<Listed> {
 fn choice_of(options: [Piece]) -> Piece {
   source = options.map(option => option.source).join(" | ")
   Piece { source: "({source})", listing: listing_of_choice(options) }
+}
+
+// A row of slots, in each of which any of the phrases may stand.
+fn row_of(slots: Size, options: [Text]) -> Piece {
+  slot = choice_of(options.map(phrase => saying("\"{phrase}\"", phrase)))
+  var row = copy slot
+  for _ in 1..slots { row = joined(row, slot) }
+  row
 }
 
 // A condition, and how true the facts make it. So `and` is the least of its terms, and `or` the
@@ -214,11 +223,8 @@ fn random_grammar(facts: Facts, seed: Int, declarations: Str) -> Piece {
 
 // Lists the library's headlines, in the order of their numbers.
 fn fetch_all(source: Str, facts: Facts, limit: Size) -> List<Listed> {
-  headlines = Grammar.compile(source).headlines(product_of(facts), limit)
-  List.filled_by(headlines.count(), number => {
-    variant = headlines.variant(number) else panic("each number below the count has a headline")
-    Listed { text: variant.text, choices: variant.choices }
-  })
+  variants(source, product_of(facts), limit)
+    .map(found => Listed { text: found.text, choices: found.choices })
 }
 
 test "the headlines are those in a full listing that fit and aren't blank" (
@@ -234,11 +240,15 @@ test "the headlines are those in a full listing that fit and aren't blank" (
   }
 }
 
-test "the random grammars often have some headlines that are blank and others that aren't" {
-  facts = Facts { name: :mug, on_sale: true, ships_free: none, stock: 1 }
-  listings = List.filled_by(500, seed => random_grammar(facts, seed, "").listing)
-  expect listings.count(all => 0 < all.count(listed => listed.text.is_blank()) < all.size) >= 25
+test "an option is offered just when its condition is met" (facts: Facts, seed: u32) {
+  var writer = Writer { facts, rng: random.new(seed) }
+  for _ in 0..30 {
+    piece = guarded(saying(`"a"`, "a"), writer.condition(3))
+    expect fetch_all("{details_declared} headline = {piece.source}", facts, 1) == piece.listing
+  }
 }
+
+// Claims
 
 const claims = `claim "sale" if on_sale  claim "free shipping" if stock > 3`
 
@@ -299,14 +309,6 @@ test "the random grammars often put a claim together from several phrases" {
     >= 10
 }
 
-test "an option is offered just when its condition is met" (facts: Facts, seed: u32) {
-  var writer = Writer { facts, rng: random.new(seed) }
-  for _ in 0..30 {
-    piece = guarded(saying(`"a"`, "a"), writer.condition(3))
-    expect fetch_all("{details_declared} headline = {piece.source}", facts, 1) == piece.listing
-  }
-}
-
 // Some claims, and the words of those that the facts don't support.
 data Claims { source: Text = "", unsupported: List<Text> = [] }
 
@@ -350,39 +352,6 @@ test "random claims remove the headlines that make them unsupported" (facts: Fac
   }
 }
 
-test "claims with and without signs each remove just the headlines that make them" (
-  facts: Facts,
-  seed: u32,
-) {
-  options = ["#", "＃", "½", "⅞", "1", "a ", "-"].map(phrase => saying("\"{phrase}\"", phrase))
-  any_one = choice_of(options)
-  row = joined(any_one, joined(any_one, any_one))
-  declared = random_claims(facts, seed, row.listing)
-  expect fetch_all("{details_declared} {declared.source} headline = {row.source}", facts, 30)
-    == row.listing.filter(listed => declared.allow(listed))
-}
-
-test "a blank detail gives the headlines, numbers and samples that a missing one does" (
-  facts: Facts,
-  seed: u32,
-) {
-  missing = Facts { ..facts, name: none }
-  for round, blank in ["", " ", "\t\n", "\u{a0}\u{200b}"] {
-    piece = random_grammar(missing, Int(seed) * 4 + round, "")
-    declared = random_claims(missing, Int(seed) * 4 + round, piece.listing)
-    lists = random_lists(missing, Int(seed) * 4 + round, piece.listing)
-    fallback = random_fallback(missing, Int(seed) * 4 + round)
-    for ending in ["", lists.source, lists.source + fallback.source] {
-      grammar = Grammar.compile(piece.source + declared.source + ending)
-
-      var item = product_of(missing)
-      expected = grammar.headlines(item, 30).sample(1 << 56, seed)
-      item.details["name"] = :text(blank)
-      expect grammar.headlines(item, 30).sample(1 << 56, seed) == expected
-    }
-  }
-}
-
 test "the random claims often remove some of a grammar's headlines and leave others" {
   facts = Facts { name: :suggestive, on_sale: true, ships_free: none, stock: 1 }
   are_split = List.filled_by(100, seed => {
@@ -393,6 +362,8 @@ test "the random claims often remove some of a grammar's headlines and leave oth
 
   expect are_split.count(is_split => is_split) >= 30
 }
+
+// Lists
 
 // Some lists, and the wordings that each has for the product.
 data Lists { source: Text = "", filled_in: List<List<Text>> = [] }
@@ -460,38 +431,6 @@ test "random lists remove the headlines that repeat, and no others" (facts: Fact
   }
 }
 
-test "lists with and without signs remove just the repeats from a row of slots" (
-  facts: Facts,
-  seed: u32,
-) {
-  any_one = choice_of(["#", "½", "a", "a ", " b "].map(phrase => saying("\"{phrase}\"", phrase)))
-  pair = joined(any_one, any_one)
-  row = joined(pair, pair)
-  lists = random_lists(facts, seed, row.listing)
-  expect fetch_all("{details_declared} {lists.source} headline = {row.source}", facts, 30)
-    == row.listing.filter(listed => lists.allow(listed))
-}
-
-test "any mix of signs is read by each claim and each list in its own way" (
-  facts: Facts,
-  seed: u32,
-) {
-  var rng = random.new(seed)
-  forms = signs + other_forms.map(((form, _)) => form)
-  few = List.filled_by(3, _ => forms[rng.below(forms.size)]) + ["1", "a "]
-  any_one = choice_of(few.map(phrase => saying("\"{phrase}\"", phrase)))
-  row = joined(any_one, joined(any_one, any_one))
-  source = "{details_declared} headline = {row.source}\n"
-
-  claimed = random_claims(facts, seed, row.listing)
-  expect fetch_all(source + claimed.source, facts, 30)
-    == row.listing.filter(listed => claimed.allow(listed))
-
-  lists = random_lists(facts, seed, row.listing)
-  expect fetch_all(source + lists.source, facts, 30)
-    == row.listing.filter(listed => lists.allow(listed))
-}
-
 test "the random lists often remove some of a grammar's headlines and leave others" {
   facts = Facts { name: :suggestive, on_sale: true, ships_free: none, stock: 1 }
   are_split = List.filled_by(100, seed => {
@@ -502,6 +441,8 @@ test "the random lists often remove some of a grammar's headlines and leave othe
 
   expect are_split.count(is_split => is_split) >= 30
 }
+
+// The fallback
 
 // A fallback, and what it says for the product unless it lacks a detail.
 fn random_fallback(facts: Facts, seed: Int) -> Piece {
@@ -592,4 +533,73 @@ test "the random fallbacks are often given, and often withheld for each reason" 
   }
 
   expect outcomes.size == 6 and outcomes.all((_, count) => count >= 5)
+}
+
+// Signs
+
+test "claims with and without signs each remove just the headlines that make them" (
+  facts: Facts,
+  seed: u32,
+) {
+  row = row_of(3, ["#", "＃", "½", "⅞", "1", "a ", "-"])
+  declared = random_claims(facts, seed, row.listing)
+  expect fetch_all("{details_declared} {declared.source} headline = {row.source}", facts, 30)
+    == row.listing.filter(listed => declared.allow(listed))
+}
+
+test "lists with and without signs remove just the repeats from a row of slots" (
+  facts: Facts,
+  seed: u32,
+) {
+  row = row_of(4, ["#", "½", "a", "a ", " b "])
+  lists = random_lists(facts, seed, row.listing)
+  expect fetch_all("{details_declared} {lists.source} headline = {row.source}", facts, 30)
+    == row.listing.filter(listed => lists.allow(listed))
+}
+
+test "any mix of signs is read by each claim and each list in its own way" (
+  facts: Facts,
+  seed: u32,
+) {
+  var rng = random.new(seed)
+  forms = signs + other_forms.map(((form, _)) => form)
+  row = row_of(3, List.filled_by(3, _ => forms[rng.below(forms.size)]) + ["1", "a "])
+  source = "{details_declared} headline = {row.source}\n"
+
+  claimed = random_claims(facts, seed, row.listing)
+  expect fetch_all(source + claimed.source, facts, 30)
+    == row.listing.filter(listed => claimed.allow(listed))
+
+  lists = random_lists(facts, seed, row.listing)
+  expect fetch_all(source + lists.source, facts, 30)
+    == row.listing.filter(listed => lists.allow(listed))
+}
+
+// Blanks
+
+test "a blank detail gives the headlines, numbers and samples that a missing one does" (
+  facts: Facts,
+  seed: u32,
+) {
+  missing = Facts { ..facts, name: none }
+  for round, blank in ["", " ", "\t\n", "\u{a0}\u{200b}"] {
+    piece = random_grammar(missing, Int(seed) * 4 + round, "")
+    declared = random_claims(missing, Int(seed) * 4 + round, piece.listing)
+    lists = random_lists(missing, Int(seed) * 4 + round, piece.listing)
+    fallback = random_fallback(missing, Int(seed) * 4 + round)
+    for ending in ["", lists.source, lists.source + fallback.source] {
+      grammar = Grammar.compile(piece.source + declared.source + ending)
+
+      var item = product_of(missing)
+      expected = grammar.headlines(item, 30).sample(1 << 56, seed)
+      item.details["name"] = :text(blank)
+      expect grammar.headlines(item, 30).sample(1 << 56, seed) == expected
+    }
+  }
+}
+
+test "the random grammars often have some headlines that are blank and others that aren't" {
+  facts = Facts { name: :mug, on_sale: true, ships_free: none, stock: 1 }
+  listings = List.filled_by(500, seed => random_grammar(facts, seed, "").listing)
+  expect listings.count(all => 0 < all.count(listed => listed.text.is_blank()) < all.size) >= 25
 }
