@@ -2,6 +2,7 @@
 // product, and fetches any one by number.
 
 import scan
+import ./src/blank_text { can_be_seen }
 import ./src/blanks
 import ./src/claims { ClaimGroup }
 import ./src/graph { Graph }
@@ -12,7 +13,7 @@ import ./src/meaning {
 }
 import ./src/numbering { Numbering, Variant }
 import ./src/paths { Combination, Paths, wording_of }
-import ./src/product { Condition, Kind, Product, can_be_seen, is_true }
+import ./src/product { Condition, Kind, Product, is_true }
 import ./src/sample
 import ./src/syntax { OnceList, Part, Syntax }
 import ./src/tally

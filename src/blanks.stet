@@ -4,10 +4,10 @@
 
 part blanks_proof
 
+import ./blank_text { can_be_seen, is_blank }
 import ./graph { Graph, Step }
 import ./meaning { unless_blank }
 import ./paths { Combination, Paths, text_from }
-import ./product { can_be_seen, is_blank }
 
 pub fn screen(take paths: Paths) -> Paths {
   claim every path: Combination {

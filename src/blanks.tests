@@ -1,4 +1,4 @@
-// Blank details and blank headlines.
+// Which texts are blank, and what becomes of a blank detail or a blank headline.
 
 import /adfit { Grammar, ProductError, WrongKind }
 import ./helpers { chars_with, mug, named, product_with, texts }

@@ -1,8 +1,9 @@
 // What a grammar says about a product, straight from its patterns. Nothing here runs. It's the
 // definition that the graph, and so each count and headline, is proved against.
 
+import ./blank_text { is_blank }
 import ./paths { Combination }
-import ./product { Product, is_blank }
+import ./product { Product }
 import ./syntax { Claim, OnceList, Part, Pattern, Syntax }
 import ./words { Signs, has_two, makes, reading_for, words_in }
 

@@ -1,7 +1,6 @@
 // A product's data, and the conditions that a grammar puts on it.
 
-import unicode
-import ./words { char_of }
+import ./blank_text { can_be_seen }
 
 // One detail of a product.
 pub type Value = text(Text) | number(Int) | flag(Bool)
@@ -42,27 +41,6 @@ pub fn Product.wording(self, name: Str) -> Text? {
     :number(number) => "{number}"
     :flag(_) => none
   }
-}
-
-// A text that can't be seen is blank, and counts as not known.
-pub fn can_be_seen(text: Str) -> Bool {
-  claim result == not is_blank(text)
-
-  for char in text.chars {
-    invariant is_blank(_rest) == is_blank(text)
-
-    if not is_unseen(char) { return true }
-  }
-
-  false
-}
-
-pub spec fn is_blank(text: [u8]) -> Bool {
-  every code in utf8_chars(text) { is_unseen(char_of(code)) }
-}
-
-fn is_unseen(char: Char) -> Bool {
-  char.is_space() or unicode.is_default_ignorable(char) or unicode.category(char) is :control
 }
 
 // Returns whether the product's data shows that the condition is true.

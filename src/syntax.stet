@@ -1,7 +1,8 @@
 // Reads a grammar's text, and resolves its names. README.md describes the language.
 
 import scan
-import ./product { Comparison, Condition, Kind, can_be_seen }
+import ./blank_text { can_be_seen }
+import ./product { Comparison, Condition, Kind }
 import ./words { has_a_word }
 
 // The smallest piece of a headline. Each product fills it in with some text, or rules it out.

@@ -3,6 +3,7 @@
 part words_proof
 
 import unicode
+import ./code_points { char_of }
 
 // Stands for any run of spaces and punctuation, and for both ends of the headline.
 pub const gap: u8 = ' '

@@ -38,11 +38,6 @@ pub spec fn pending_after(pending: Pending, codes: [Int], signs: Signs) -> Pendi
   pending_after(pending.followed_by(char_of(code), signs).pending, codes[1..], signs)
 }
 
-// Valid text has no code that needs the replacement character.
-pub spec fn char_of(code: Int) -> Char {
-  if 0 <= code <= 0x10ffff and Char.of(u32(code)) is some(char) { char } else { '\u{fffd}' }
-}
-
 pub proof fn simplifies_in_pieces(pending: Pending, first: [u8], rest: [u8], signs: Signs) {
   require is_utf8(first)
   claim simple_after(pending, first + rest, signs)
