@@ -9,15 +9,16 @@ import ./src/graph { Graph }
 import ./src/lists
 import ./src/meaning {
   allowed_fallback, allowed_headline, has_headline, if_allowed, is_within, mentionable,
-  offered_headline, reading_for_all, wordings_for,
+  offered_headline, wordings_for,
 }
 import ./src/numbering { Numbering, Variant }
 import ./src/paths { Combination, Paths, wording_of }
 import ./src/product { Condition, Kind, Product, is_true }
 import ./src/sample
+import ./src/signs { reading_for, reading_for_all }
 import ./src/syntax { OnceList, Part, Syntax }
 import ./src/tally
-import ./src/words { makes, reading_for, words_in }
+import ./src/words { makes, words_in }
 
 // Why a grammar was refused.
 pub type GrammarError = invalid(scan.ParseError) | too_large(Size) | too_deep
@@ -64,9 +65,9 @@ pub type Grammar {
   claim identical(@fallback, @syntax.fallback)
   claim @graph.spells_out(@syntax)
   claim @without_signs.claims
-    == @syntax.claims.filter(declared => reading_for(declared.words) == :gaps)
+    == @syntax.claims.filter(declared => reading_for(declared.words) == :no_signs)
   claim @with_number_signs.claims
-    == @syntax.claims.filter(declared => reading_for(declared.words) == :number_signs)
+    == @syntax.claims.filter(declared => reading_for(declared.words) == :hash_and_fractions)
   claim @with_all_signs.claims
     == @syntax.claims.filter(declared => reading_for(declared.words) == :all_signs)
 
@@ -121,8 +122,8 @@ export fn Grammar.compile_within(source: Str, max_size: Size) -> Grammar fails G
   Grammar {
     syntax: proof_only(parsed),
     kinds: parsed.kinds,
-    without_signs: ClaimGroup.new(parsed.claims, :gaps),
-    with_number_signs: ClaimGroup.new(parsed.claims, :number_signs),
+    without_signs: ClaimGroup.new(parsed.claims, :no_signs),
+    with_number_signs: ClaimGroup.new(parsed.claims, :hash_and_fractions),
     with_all_signs: ClaimGroup.new(parsed.claims, :all_signs),
     once_lists: parsed.lists,
     fallback: parsed.fallback,
@@ -270,16 +271,16 @@ pub proof fn no_headline_repeats(
   require headlines.offers(found), headlines.syntax.lists.has(list)
 
   spec wordings = wordings_for(list, headlines.product)
-  spec signs = reading_for_all(wordings)
-  spec said = words_in(found.text, signs)
-  claim every first in mentionable(wordings, signs) {
-    every second in mentionable(wordings, signs) {
+  spec reading = reading_for_all(wordings)
+  spec said = words_in(found.text, reading)
+  claim every first in mentionable(wordings, reading) {
+    every second in mentionable(wordings, reading) {
       if appears_at(said, first, at) and appears_at(said, second, later) {
         later < at + first.size - 1
       }
     }
   } by {
-    words.separate_mentions_are_two(said, mentionable(wordings, signs), at, later)
+    words.separate_mentions_are_two(said, mentionable(wordings, reading), at, later)
   }
 }
 

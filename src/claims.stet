@@ -5,20 +5,20 @@ import ./meaning { if_supported }
 import ./paths { Combination, Paths }
 import ./product { Product }
 import ./screening
+import ./signs { Reading, reading_for }
 import ./spotter { Spotter }
 import ./syntax { Claim }
-import ./words { Signs, reading_for, signs_for }
 
 pub type ClaimGroup { pub readonly claims: List<Claim>, spotter: Spotter }
   claim @spotter.wordings == @claims.map(declared => declared.words)
-  claim every declared in @claims { reading_for(declared.words) == @spotter.signs }
+  claim every declared in @claims { reading_for(declared.words) == @spotter.reading }
 
 // Picks out the claims that read signs in this way.
-pub fn ClaimGroup.new(all: [Claim], signs: Signs) -> ClaimGroup {
-  claim result.claims == all.filter(declared => reading_for(declared.words) == signs)
+pub fn ClaimGroup.new(all: [Claim], reading: Reading) -> ClaimGroup {
+  claim result.claims == all.filter(declared => reading_for(declared.words) == reading)
 
-  claims = all.filter(declared => signs_for(declared.words) == signs)
-  ClaimGroup { spotter: Spotter.new(claims.map(declared => declared.words), signs), claims }
+  claims = all.filter(declared => Reading.of(declared.words) == reading)
+  ClaimGroup { spotter: Spotter.new(claims.map(declared => declared.words), reading), claims }
 }
 
 // Removes the paths that make one of these claims without the product's support.

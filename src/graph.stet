@@ -4,7 +4,7 @@
 
 part graph_proof
 
-import ./meaning { Reading, are_wordings_for, follow, follow_each, headline_of }
+import ./meaning { Followed, are_wordings_for, follow, follow_each, headline_of }
 import ./paths { Combination, Paths, text_from }
 import ./product { Product }
 import ./syntax { Part, Pattern, Syntax }

@@ -16,13 +16,13 @@ spec fn Walk.may_use(self, steps: [Step]) -> Bool {
   steps.is_prefix_of(@steps) and are_wordings_for(@wordings, @parts, @product)
 }
 
-// Whether walking from `first` says this reading, and then carries on from `next`.
-spec fn Walk.says(self, first: Size, reading: Reading?, next: Size) -> Bool {
-  text_from(@steps, @wordings, first, @choices) == @finished(reading, next)
+// Whether walking from `first` says what a pattern did, and then carries on from `next`.
+spec fn Walk.says(self, first: Size, followed: Followed?, next: Size) -> Bool {
+  text_from(@steps, @wordings, first, @choices) == @finished(followed, next)
 }
 
-spec fn Walk.finished(self, reading: Reading?, next: Size) -> [u8]? {
-  said = try reading
+spec fn Walk.finished(self, followed: Followed?, next: Size) -> [u8]? {
+  said = try followed
   rest = try text_from(@steps, @wordings, next, said.unused)
   said.text + rest
 }
@@ -72,8 +72,8 @@ proof fn goes_through_one_more(
       walk.says(first, follow_each(items, rules, walk.parts, walk.product, walk.choices), next)
     }
   } by {
-    if follow(items[0], rules, walk.parts, walk.product, walk.choices) is some(reading) {
-      rest = Walk { ..walk, choices: reading.unused }
+    if follow(items[0], rules, walk.parts, walk.product, walk.choices) is some(followed) {
+      rest = Walk { ..walk, choices: followed.unused }
       prove rest.may_use(steps)
       prove rest.says(
         second,

@@ -4,8 +4,9 @@
 import ./blank_text { is_blank }
 import ./paths { Combination }
 import ./product { Product }
+import ./signs { Reading, reading_for_all }
 import ./syntax { Claim, OnceList, Part, Pattern, Syntax }
-import ./words { Signs, has_two, makes, reading_for, words_in }
+import ./words { has_two, makes, words_in }
 
 // What these choices give a product, if it fits the limit. The fallback has no choices, and stands
 // in when none of the allowed headlines fits.
@@ -69,20 +70,13 @@ pub spec fn unless_repeated(headline: [u8]?, lists: [OnceList], product: Product
 
 // Whether a headline has two mentions of these wordings that share no word.
 pub spec fn repeats(headline: [u8], wordings: [List<u8>]) -> Bool {
-  signs = reading_for_all(wordings)
-  has_two(words_in(headline, signs), mentionable(wordings, signs))
-}
-
-// A sign that's a word for one of a list's wordings is a word for them all.
-pub spec fn reading_for_all(wordings: [List<u8>]) -> Signs {
-  if any wording in wordings { reading_for(wording) == :all_signs } { return :all_signs }
-  if any wording in wordings { reading_for(wording) == :number_signs } { return :number_signs }
-  :gaps
+  reading = reading_for_all(wordings)
+  has_two(words_in(headline, reading), mentionable(wordings, reading))
 }
 
 // The words of each wording that has any.
-pub spec fn mentionable(wordings: [List<u8>], signs: Signs) -> [List<u8>] {
-  wordings.map(wording => words_in(wording, signs)).filter(said => said.size > 1)
+pub spec fn mentionable(wordings: [List<u8>], reading: Reading) -> [List<u8>] {
+  wordings.map(wording => words_in(wording, reading)).filter(said => said.size > 1)
 }
 
 // A list's wordings for a product, without those that lack a detail.
@@ -103,7 +97,7 @@ pub spec fn headline_of(syntax: Syntax, product: Product, choices: [Size]) -> [u
 }
 
 // What a pattern says, and the choices that are left for those after it.
-pub spec data Reading { text: List<u8>, unused: List<Size> }
+pub spec data Followed { text: List<u8>, unused: List<Size> }
 
 pub spec fn follow(
   pattern: Pattern,
@@ -111,11 +105,11 @@ pub spec fn follow(
   parts: [Part],
   product: Product,
   choices: [Size],
-) -> Reading? {
+) -> Followed? {
   decreases (rules.size, weight(pattern), 0)
 
   match pattern {
-    :part(part) => Reading { text: try said_by(try parts.get(part), product), unused: choices }
+    :part(part) => Followed { text: try said_by(try parts.get(part), product), unused: choices }
     :rule(rule) => follow(try rules.get(rule), rules[..rule], parts, product, choices)
     :choice(options) =>
       follow(try options.get(try choices.first()), rules, parts, product, choices[1..])
@@ -129,13 +123,13 @@ pub spec fn follow_each(
   parts: [Part],
   product: Product,
   choices: [Size],
-) -> Reading? {
+) -> Followed? {
   decreases (rules.size, items.sum(item => weight(item)), 1)
 
-  if items.size == 0 { return Reading { text: [], unused: choices } }
+  if items.size == 0 { return Followed { text: [], unused: choices } }
   first = try follow(items[0], rules, parts, product, choices)
   rest = try follow_each(items[1..], rules, parts, product, first.unused)
-  Reading { text: first.text + rest.text, unused: rest.unused }
+  Followed { text: first.text + rest.text, unused: rest.unused }
 }
 
 // Approved words are used as they are, a detail is the product's own, and a condition lets a

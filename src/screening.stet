@@ -7,10 +7,9 @@ part screening_proof
 
 import ./graph { Graph, Step }
 import ./paths { Combination, Paths, text_from }
+import ./signs { Reading }
 import ./spotter { Progress, Rule, Spotter }
-import ./words {
-  Pending, Piece, Signs, gap, pending_after, simple_after, simplified_after, text_after,
-}
+import ./words { Pending, Piece, gap, pending_after, simple_after, simplified_after, text_after }
 
 // All that has to be remembered about a headline so far.
 data State { matched: Progress, pending: Pending }
@@ -64,7 +63,7 @@ fn find_visits(paths: Paths, claims: Spotter, rule: Rule) -> List<List<Visit>> {
   // Steps only lead downward, so each has all its arrivals by the time that we get to it.
   for at, step in reverse steps {
     invariant are_right(visits, paths, claims, rule)
-    invariant are_simplified(pieces, paths.wordings, claims.signs)
+    invariant are_simplified(pieces, paths.wordings, claims.reading)
 
     states = replace(edit arrivals[at], Set()).keys()
     match step {
@@ -74,11 +73,11 @@ fn find_visits(paths: Paths, claims: Spotter, rule: Rule) -> List<List<Visit>> {
       :say(part, next) if paths.wordings[part] is some(words) => {
         for before in states {
           invariant are_right(visits, paths, claims, rule)
-          invariant are_simplified(pieces, paths.wordings, claims.signs)
+          invariant are_simplified(pieces, paths.wordings, claims.reading)
 
           piece = pieces.get_or_insert_by(
             (part, before.pending),
-            () => simplified_after(before.pending, words, claims.signs),
+            () => simplified_after(before.pending, words, claims.reading),
           )
           after = claims.advance(before.matched, piece.text, rule)
             .map(matched => State { matched, pending: piece.pending })

@@ -27,18 +27,18 @@ spec fn state_after_text(text: [u8], before: State, claims: Spotter, rule: Rule)
   State {
     matched: try claims.after(
       before.matched,
-      text_after(before.pending, codes, claims.signs),
+      text_after(before.pending, codes, claims.reading),
       rule,
     ),
-    pending: pending_after(before.pending, codes, claims.signs),
+    pending: pending_after(before.pending, codes, claims.reading),
   }
 }
 
-spec fn are_simplified(pieces: Pieces, wordings: [Text?], signs: Signs) -> Bool {
+spec fn are_simplified(pieces: Pieces, wordings: [Text?], reading: Reading) -> Bool {
   every key, piece in pieces {
     wordings.get(key.0) is some(some(said))
-      and piece.text.bytes == text_after(key.1, utf8_chars(said), signs)
-      and piece.pending == pending_after(key.1, utf8_chars(said), signs)
+      and piece.text.bytes == text_after(key.1, utf8_chars(said), reading)
+      and piece.pending == pending_after(key.1, utf8_chars(said), reading)
   }
 }
 
@@ -103,7 +103,7 @@ spec fn Copies.agree_with(self, origins: [Origin]) -> Bool {
 
 // The rest of a headline, unless the spotter would object on reading it from this state.
 spec fn if_passed(rest: [u8]?, state: State, claims: Spotter, rule: Rule) -> [u8]? {
-  ending = simple_after(state.pending, try rest, claims.signs) + [gap]
+  ending = simple_after(state.pending, try rest, claims.reading) + [gap]
   if claims.after(state.matched, ending, rule) is none { none } else { rest }
 }
 
@@ -113,13 +113,13 @@ proof fn passes_in_pieces(first: Text, rest: [u8], state: State, claims: Spotter
       and if_passed(rest, next, claims, rule) is not none)
 
   // Neither simplifying nor the spotter minds where one phrase ends and the next begins.
-  beginning = text_after(state.pending, utf8_chars(first), claims.signs)
+  beginning = text_after(state.pending, utf8_chars(first), claims.reading)
   ending = simple_after(
-    pending_after(state.pending, utf8_chars(first), claims.signs),
+    pending_after(state.pending, utf8_chars(first), claims.reading),
     rest,
-    claims.signs,
+    claims.reading,
   ) + [gap]
-  words.simplifies_in_pieces(state.pending, first, rest, claims.signs)
+  words.simplifies_in_pieces(state.pending, first, rest, claims.reading)
   spotter.reads_in_pieces(claims, state.matched, beginning, ending, rule)
 }
 

@@ -2,7 +2,8 @@
 
 import unicode
 import ./helpers { any_covers, chars_with, covers, mug, texts }
-import ./words { Signs, simplified, spaced }
+import ./signs { Reading }
+import ./words { simplified, spaced }
 
 test covers {
   "free shipping", "ｆｒｅｅ 𝐒hipping"                 => true
@@ -52,7 +53,7 @@ const twins: List<(Text, Text)> = [
 ]
 
 fn read_the_same(a: Str, b: Str) -> Bool {
-  Signs.all.all(signs => spaced(a, signs) == spaced(b, signs))
+  Reading.all.all(reading => spaced(a, reading) == spaced(b, reading))
 }
 
 test "a character reads as its twin in any text" (before: Text, after: Text) {
@@ -96,21 +97,22 @@ test "a superscript digit marks a footnote, and isn't part of a word" {
 test "each form of an ideograph matches the usual form" {
   forms = chars_with("Radical") + chars_with("Ideographic")
   expect forms.filter(
-    char => simplified("{char}", :gaps) != simplified(unicode.nfkd("{char}"), :gaps)
+    char => simplified("{char}", :no_signs) != simplified(unicode.nfkd("{char}"), :no_signs)
   ) == []
 }
 
 test "each cased letter that isn't an emoji matches its usual form" {
   letters = chars_with("Cased_Letter")
   expect letters.filter(
-    char => simplified(unicode.nfkd("{char}"), :gaps) != simplified("{char}", :gaps)
+    char => simplified(unicode.nfkd("{char}"), :no_signs) != simplified("{char}", :no_signs)
   ) == ['ℹ']
 }
 
 test "any character is the same as the parts that Unicode defines it by" {
   chars = chars_with(each("Mark", "Symbol", "Punctuation", "Number", "Devanagari", "Arabic"))
-  expect chars.count(char => spaced("a{char}a", :gaps) != spaced(unicode.nfd("a{char}a"), :gaps))
-    == 0
+  expect chars.count(
+    char => spaced("a{char}a", :no_signs) != spaced(unicode.nfd("a{char}a"), :no_signs)
+  ) == 0
 }
 
 test "an Arabic mark that has a tatweel built in splits its word" {

@@ -4,7 +4,8 @@
 
 part spotter_proof
 
-import ./words { Signs, extended, gap, has_one, has_two, simple, with_byte, words_in }
+import ./signs { Reading }
+import ./words { extended, gap, has_one, has_two, simple, with_byte, words_in }
 
 // What a headline may say of a spotter's wordings.
 pub type Rule =
@@ -21,12 +22,12 @@ pub data Progress { state: State, has_mention: Bool }
 // claim can begin. State 0 has matched nothing, and state 1 just the gap before a first word.
 pub type Spotter {
   nodes: List<Node>,
-  pub readonly signs: Signs,  // How the text that it reads has to be simplified.
+  pub readonly reading: Reading,  // How the text that it reads has to be simplified.
   pub readonly wordings: ProofOnly<List<Text>>,
   prefixes: ProofOnly<List<Prefix>>,
 }
   claim @nodes.size == @prefixes.size
-    and are_nodes(patterns_of(@wordings, @signs), @prefixes, @nodes)
+    and are_nodes(patterns_of(@wordings, @reading), @prefixes, @nodes)
   claim @prefixes.size >= 2 and @nodes[0].next[gap] == 1 and @prefixes[1].text == [gap]
 
 type Node {
@@ -43,10 +44,10 @@ type Prefix {
   fallback: State,     // The state for the longest of its endings that has one.
 }
 
-pub fn Spotter.new(wordings: [Text], signs: Signs) -> Spotter {
-  claim result.wordings == wordings and result.signs == signs
+pub fn Spotter.new(wordings: [Text], reading: Reading) -> Spotter {
+  claim result.wordings == wordings and result.reading == reading
 
-  patterns = wordings.map(wording => words.spaced(wording, signs))
+  patterns = wordings.map(wording => words.spaced(wording, reading))
   var nodes: List<Node> = [Node {}]
   nodes[0].next[gap] = 1
 
@@ -69,8 +70,8 @@ pub fn Spotter.new(wordings: [Text], signs: Signs) -> Spotter {
     nodes.push(next_node(patterns, nodes, edit prefixes))
   }
 
-  prove patterns == patterns_of(wordings, signs)
-  Spotter { nodes, signs, wordings: proof_only(wordings), prefixes: proof_only(prefixes) }
+  prove patterns == patterns_of(wordings, reading)
+  Spotter { nodes, reading, wordings: proof_only(wordings), prefixes: proof_only(prefixes) }
 }
 
 // Builds the node of the first state that has none, and adds the states that are one byte longer.
@@ -154,18 +155,18 @@ fn Rule.restricts(self, wording: Size) -> Bool {
 pub spec fn Spotter.can_check(self, rule: Rule) -> Bool {
   match rule {
     :if_supported(is_supported) => is_supported.size == @wordings.size
-    :once => every wording in @wordings { words_in(wording, @signs).size > 1 }
+    :once => every wording in @wordings { words_in(wording, @reading).size > 1 }
   }
 }
 
 // Whether a headline keeps the rule, by a plain search.
 pub spec fn Spotter.accepts(self, headline: [u8], rule: Rule) -> Bool {
-  said = words_in(headline, @signs)
+  said = words_in(headline, @reading)
   match rule {
     :if_supported(is_supported) => every i, wording in @wordings {
-      is_supported.get(i) == true or not said.contains(words_in(wording, @signs))
+      is_supported.get(i) == true or not said.contains(words_in(wording, @reading))
     }
-    :once => not has_two(said, patterns_of(@wordings, @signs))
+    :once => not has_two(said, patterns_of(@wordings, @reading))
   }
 }
 

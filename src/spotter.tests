@@ -3,11 +3,12 @@ import ./words { simplified }
 
 // Returns whether a whole headline makes only claims that are supported.
 fn Spotter.allows(self, headline: Str, is_supported: [Bool]) -> Bool {
-  @advance(@start(), simplified(headline, @signs) + [gap], :if_supported(is_supported)) is not none
+  @advance(@start(), simplified(headline, @reading) + [gap], :if_supported(is_supported))
+    is not none
 }
 
 test "with no claims, anything is allowed" (headline: Text) {
-  expect Spotter.new([], :gaps).allows(headline, [])
+  expect Spotter.new([], :no_signs).allows(headline, [])
 }
 
 // What a reader sees in some text, worked out by hand.
@@ -50,7 +51,7 @@ test "it agrees with a plain search of what a reader sees" (seed: u64) {
       .filled_by(3, _ => List.filled_by(1 + rng.below(3), _ => few[rng.below(4)]))
       .filter(pieces => not as_seen(pieces).is_blank())
 
-    spotter = Spotter.new(claims.map(pieces => as_written(pieces)), :gaps)
+    spotter = Spotter.new(claims.map(pieces => as_written(pieces)), :no_signs)
     for unsupported, pieces in claims {
       is_supported = List.filled_by(claims.size, i => i != unsupported)
       expect spotter.allows(as_written(headline), is_supported)
@@ -73,12 +74,12 @@ test "it agrees with a plain search" (claims: List<(Word, List<Word>, Bool)>, wo
     if not is_supported[i] and " {sentence(words)} ".contains(" {wording} ") { is_clean = false }
   }
 
-  expect Spotter.new(wordings, :gaps).allows(sentence(words), is_supported) == is_clean
+  expect Spotter.new(wordings, :no_signs).allows(sentence(words), is_supported) == is_clean
 }
 
 fn is_repeated(headline: Str, wordings: [Text]) -> Bool {
-  spotter = Spotter.new(wordings, :gaps)
-  spotter.advance(spotter.start(), simplified(headline, :gaps) + [gap], :once) is none
+  spotter = Spotter.new(wordings, :no_signs)
+  spotter.advance(spotter.start(), simplified(headline, :no_signs) + [gap], :once) is none
 }
 
 test is_repeated {

@@ -4,8 +4,8 @@
 
 part of spotter
 
-spec fn patterns_of(wordings: [Text], signs: Signs) -> [List<u8>] {
-  wordings.map(wording => words_in(wording, signs))
+spec fn patterns_of(wordings: [Text], reading: Reading) -> [List<u8>] {
+  wordings.map(wording => words_in(wording, reading))
 }
 
 spec fn is_ending(ending: [u8], text: [u8]) -> Bool {
@@ -104,7 +104,7 @@ proof fn contains_one_more(text: [u8], byte: u8, pattern: [u8]) {
 proof fn follows_the_text(spotter: Spotter, text: [u8], is_supported: List<Bool>) {
   decreases text.size
 
-  spec patterns = patterns_of(spotter.wordings, spotter.signs)
+  spec patterns = patterns_of(spotter.wordings, spotter.reading)
   spec so_far = extended([gap], text)
   claim match spotter.after(spotter.start(), text, :if_supported(is_supported)) {
     some(progress) => stands_for(patterns, spotter.prefixes, progress.state, so_far)
@@ -176,7 +176,7 @@ proof fn first_mention_is_enough(said: [u8], patterns: [List<u8>]) {
 }
 
 proof fn notices_a_mention(spotter: Spotter, state: State, said: [u8], byte: u8) {
-  spec patterns = patterns_of(spotter.wordings, spotter.signs)
+  spec patterns = patterns_of(spotter.wordings, spotter.reading)
 
   require stands_for(patterns, spotter.prefixes, state, said), not has_one(said, patterns)
 
@@ -208,7 +208,7 @@ proof fn counts_the_mentions(spotter: Spotter, text: [u8]) {
   require spotter.can_check(:once)
   decreases text.size
 
-  spec patterns = patterns_of(spotter.wordings, spotter.signs)
+  spec patterns = patterns_of(spotter.wordings, spotter.reading)
   spec so_far = extended([gap], text)
   spec recent = since_first_mention(so_far, patterns)
   claim match spotter.after(spotter.start(), text, :once) {
@@ -231,14 +231,14 @@ proof fn counts_the_mentions(spotter: Spotter, text: [u8]) {
 pub proof fn agrees_with_a_search(spotter: Spotter, headline: [u8], rule: Rule) {
   require spotter.can_check(rule)
 
-  spec text = simple(headline, spotter.signs) + [gap]
+  spec text = simple(headline, spotter.reading) + [gap]
   claim (spotter.after(spotter.start(), text, rule) is not none) == spotter.accepts(headline, rule)
 
   match rule {
     :if_supported(is_supported) => follows_the_text(spotter, text, is_supported)
     :once => {
       counts_the_mentions(spotter, text)
-      first_mention_is_enough(extended([gap], text), patterns_of(spotter.wordings, spotter.signs))
+      first_mention_is_enough(extended([gap], text), patterns_of(spotter.wordings, spotter.reading))
     }
   }
 }

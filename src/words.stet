@@ -4,67 +4,19 @@ part words_proof
 
 import unicode
 import ./code_points { char_of }
+import ./signs { Reading, reading_for }
 
 // Stands for any run of spaces and punctuation, and for both ends of the headline.
 pub const gap: u8 = ' '
 
-// Which signs are read as words. The rest are gaps.
-pub type Signs =
-  | gaps          // None of them.
-  | number_signs  // Just # and the one-character fractions.
-  | all_signs     // Those, and the symbols: the plus, the star and №.
-
-// Signs only matter to a wording that has one. So "#1" doesn't cover "Only 1 Left", and yet
-// "free shipping" covers "#Free #Shipping". Likewise "#1 seller" covers "#1 ★ Seller".
-pub fn signs_for(wording: Str) -> Signs {
-  claim result == reading_for(wording)
-
-  var signs: Signs = :gaps
-  for char in wording.chars {
-    invariant signs != :all_signs and has_symbol(wording) == has_symbol(_rest)
-    invariant has_number_sign(wording) == (signs == :number_signs or has_number_sign(_rest))
-
-    if symbol_of(char) is not none { return :all_signs }
-    if number_sign_of(char) is not none { signs = :number_signs }
-  }
-
-  signs
-}
-
-// Returns a sign in its usual form if it's read as a word, or none for any other character.
-fn sign_of(char: Char, signs: Signs) -> Char? {
-  match signs {
-    :gaps => none
-    :number_signs => number_sign_of(char)
-    :all_signs => number_sign_of(char) else symbol_of(char)
-  }
-}
-
-fn number_sign_of(char: Char) -> Char? {
-  match char {
-    '#' | '＃' | '﹟' => '#'
-    '¼' | '½' | '¾' | '\u{2150}'..='\u{215e}' => char
-    else => none
-  }
-}
-
-fn symbol_of(char: Char) -> Char? {
-  match char {
-    '+' | '＋' | '﹢' => '+'
-    '★' | '☆' | '⭐' => '★'
-    '№' => char
-    else => none
-  }
-}
-
 pub fn has_a_word(wording: Str) -> Bool {
-  simplified(wording, signs_for(wording)).any(byte => byte != gap)
+  simplified(wording, Reading.of(wording)).any(byte => byte != gap)
 }
 
 // A headline makes a claim if it has the claim's words, whole and in a row.
 pub spec fn makes(headline: [u8], wording: [u8]) -> Bool {
-  signs = reading_for(wording)
-  words_in(headline, signs).contains(words_in(wording, signs))
+  reading = reading_for(wording)
+  words_in(headline, reading).contains(words_in(wording, reading))
 }
 
 // Whether some words have two mentions that share no word. All are as `words_in` gives them, so the
@@ -80,10 +32,10 @@ pub spec fn has_one(said: [u8], wordings: [List<u8>]) -> Bool {
 }
 
 // The simplified words, with one gap between them and one at each end.
-pub spec fn words_in(text: [u8], signs: Signs) -> [u8] {
+pub spec fn words_in(text: [u8], reading: Reading) -> [u8] {
   claim result.first() == gap and result.last() == gap
 
-  extended([gap], simple(text, signs) + [gap])
+  extended([gap], simple(text, reading) + [gap])
 }
 
 // Adds some bytes to a text, leaving out each gap that follows another.
@@ -99,11 +51,11 @@ pub spec fn with_byte(text: [u8], byte: u8) -> [u8] {
 }
 
 // Returns the simplified words, with one gap between them and one at each end.
-pub fn spaced(text: Str, signs: Signs) -> List<u8> {
-  claim result == words_in(text, signs)
+pub fn spaced(text: Str, reading: Reading) -> List<u8> {
+  claim result == words_in(text, reading)
 
   var bytes: List<u8> = [gap]
-  for byte in simplified(text, signs) + [gap] {
+  for byte in simplified(text, reading) + [gap] {
     if byte != gap or bytes.last() != gap { bytes.push(byte) }
   }
 
@@ -139,26 +91,26 @@ pub data Piece { text: Text, pending: Pending }
 const max_pending_marks = 4
 
 // Removes the differences that don't change what a text claims.
-pub fn simplified(text: Str, signs: Signs) -> List<u8> {
-  claim result == simple(text, signs)
+pub fn simplified(text: Str, reading: Reading) -> List<u8> {
+  claim result == simple(text, reading)
 
-  piece = simplified_after(Pending {}, text, signs)
+  piece = simplified_after(Pending {}, text, reading)
   (piece.text + piece.pending.settled()).into_bytes()
 }
 
 // Simplifies one piece of a headline, given what the pieces before it have left pending.
-pub fn simplified_after(pending: Pending, text: Str, signs: Signs) -> Piece {
-  claim result.text.bytes == text_after(pending, utf8_chars(text), signs)
-  claim result.pending == pending_after(pending, utf8_chars(text), signs)
+pub fn simplified_after(pending: Pending, text: Str, reading: Reading) -> Piece {
+  claim result.text.bytes == text_after(pending, utf8_chars(text), reading)
+  claim result.pending == pending_after(pending, utf8_chars(text), reading)
 
   var piece = Piece { text: "", pending }
   for char in text.chars {
-    invariant piece.text.bytes + text_after(piece.pending, utf8_chars(_rest), signs)
-      == text_after(pending, utf8_chars(text), signs)
-    invariant pending_after(piece.pending, utf8_chars(_rest), signs)
-      == pending_after(pending, utf8_chars(text), signs)
+    invariant piece.text.bytes + text_after(piece.pending, utf8_chars(_rest), reading)
+      == text_after(pending, utf8_chars(text), reading)
+    invariant pending_after(piece.pending, utf8_chars(_rest), reading)
+      == pending_after(pending, utf8_chars(text), reading)
 
-    next = piece.pending.followed_by(char, signs)
+    next = piece.pending.followed_by(char, reading)
     piece.text.add(next.text)
     piece.pending = next.pending
   }
@@ -166,8 +118,8 @@ pub fn simplified_after(pending: Pending, text: Str, signs: Signs) -> Piece {
   piece
 }
 
-fn Pending.followed_by(self, char: Char, signs: Signs) -> Piece {
-  if sign_of(char, signs) is some(sign) {
+fn Pending.followed_by(self, char: Char, reading: Reading) -> Piece {
+  if reading.sign_of(char) is some(sign) {
     return Piece { text: "{@settled()} {sign} ", pending: Pending {} }
   }
 

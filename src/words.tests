@@ -8,8 +8,8 @@ import ./helpers { chars_with, covers, mug, texts }
 // Whether a text has a wording's words, whole and in a row. It's what `covers` finds, but quick
 // enough to try on each character of a script.
 fn has_words(text: Str, wording: Str) -> Bool {
-  signs = signs_for(wording)
-  spaced(text, signs).contains(spaced(wording, signs))
+  reading = Reading.of(wording)
+  spaced(text, reading).contains(spaced(wording, reading))
 }
 
 test covers {
@@ -105,8 +105,8 @@ test "an invisible character can't hide a claim" {
 
 test "a letter is the same in either case, and whether or not its accents are typed apart" {
   for letter in chars_with("Cased_Letter") + chars_with("Hiragana") + chars_with("Katakana") {
-    expect simplified(unicode.lower("{letter}"), :gaps) == simplified("{letter}", :gaps)
-    expect simplified(unicode.nfd("{letter}"), :gaps) == simplified("{letter}", :gaps)
+    expect simplified(unicode.lower("{letter}"), :no_signs) == simplified("{letter}", :no_signs)
+    expect simplified(unicode.nfd("{letter}"), :no_signs) == simplified("{letter}", :no_signs)
   }
 }
 
@@ -124,7 +124,7 @@ fn capital_forms(word: Str) -> List<Text> {
 test "a letter matches each language's capital for it" {
   unmatched = chars_with("Cased_Letter").filter(letter => {
     capital_forms("{letter}")
-      .any(capital => simplified(capital, :gaps) != simplified("{letter}", :gaps))
+      .any(capital => simplified(capital, :no_signs) != simplified("{letter}", :no_signs))
   })
 
   expect unmatched == []
@@ -138,10 +138,10 @@ test "in other languages, an accent makes a different letter" {
   expect accented.filter(parts => has_words(parts, "{parts.char_list()[0]}")) == []
 }
 
-test "a text is simplified the same way in pieces" (a: Text, b: Text, signs: Signs) {
-  first = simplified_after(Pending {}, a, signs)
-  second = simplified_after(first.pending, b, signs)
-  expect simplified(a + b, signs) == (first.text + second.text + second.pending.settled()).bytes
+test "a text is simplified the same way in pieces" (a: Text, b: Text, reading: Reading) {
+  first = simplified_after(Pending {}, a, reading)
+  second = simplified_after(first.pending, b, reading)
+  expect simplified(a + b, reading) == (first.text + second.text + second.pending.settled()).bytes
 }
 
 // A letter, and some marks that it can take.

@@ -3,60 +3,46 @@
 
 part of words
 
-// What `signs_for` returns.
-pub spec fn reading_for(wording: [u8]) -> Signs {
-  if has_symbol(wording) { return :all_signs }
-  if has_number_sign(wording) { :number_signs } else { :gaps }
-}
-
-spec fn has_symbol(text: [u8]) -> Bool {
-  any code in utf8_chars(text) { symbol_of(char_of(code)) is not none }
-}
-
-spec fn has_number_sign(text: [u8]) -> Bool {
-  any code in utf8_chars(text) { number_sign_of(char_of(code)) is not none }
-}
-
 // What `simplified` returns.
-pub spec fn simple(text: [u8], signs: Signs) -> [u8] { simple_after(Pending {}, text, signs) }
+pub spec fn simple(text: [u8], reading: Reading) -> [u8] { simple_after(Pending {}, text, reading) }
 
 // The rest of a simplified headline, if this is pending and the text is all that follows.
-pub spec fn simple_after(pending: Pending, text: [u8], signs: Signs) -> [u8] {
+pub spec fn simple_after(pending: Pending, text: [u8], reading: Reading) -> [u8] {
   opaque
-  text_after(pending, utf8_chars(text), signs)
-    + pending_after(pending, utf8_chars(text), signs).settled().bytes
+  text_after(pending, utf8_chars(text), reading)
+    + pending_after(pending, utf8_chars(text), reading).settled().bytes
 }
 
-pub spec fn text_after(pending: Pending, codes: [Int], signs: Signs) -> [u8] {
+pub spec fn text_after(pending: Pending, codes: [Int], reading: Reading) -> [u8] {
   code = codes.first() else return []
-  next = pending.followed_by(char_of(code), signs)
-  next.text.bytes + text_after(next.pending, codes[1..], signs)
+  next = pending.followed_by(char_of(code), reading)
+  next.text.bytes + text_after(next.pending, codes[1..], reading)
 }
 
-pub spec fn pending_after(pending: Pending, codes: [Int], signs: Signs) -> Pending {
+pub spec fn pending_after(pending: Pending, codes: [Int], reading: Reading) -> Pending {
   code = codes.first() else return pending
-  pending_after(pending.followed_by(char_of(code), signs).pending, codes[1..], signs)
+  pending_after(pending.followed_by(char_of(code), reading).pending, codes[1..], reading)
 }
 
-pub proof fn simplifies_in_pieces(pending: Pending, first: [u8], rest: [u8], signs: Signs) {
+pub proof fn simplifies_in_pieces(pending: Pending, first: [u8], rest: [u8], reading: Reading) {
   require is_utf8(first)
-  claim simple_after(pending, first + rest, signs)
-    == text_after(pending, utf8_chars(first), signs)
-      + simple_after(pending_after(pending, utf8_chars(first), signs), rest, signs)
+  claim simple_after(pending, first + rest, reading)
+    == text_after(pending, utf8_chars(first), reading)
+      + simple_after(pending_after(pending, utf8_chars(first), reading), rest, reading)
 
-  reads_in_pieces(pending, utf8_chars(first), utf8_chars(rest), signs)
+  reads_in_pieces(pending, utf8_chars(first), utf8_chars(rest), reading)
 }
 
-proof fn reads_in_pieces(pending: Pending, first: [Int], rest: [Int], signs: Signs) {
+proof fn reads_in_pieces(pending: Pending, first: [Int], rest: [Int], reading: Reading) {
   decreases first.size
 
-  spec between = pending_after(pending, first, signs)
-  claim text_after(pending, first + rest, signs)
-    == text_after(pending, first, signs) + text_after(between, rest, signs)
-  claim pending_after(pending, first + rest, signs) == pending_after(between, rest, signs)
+  spec between = pending_after(pending, first, reading)
+  claim text_after(pending, first + rest, reading)
+    == text_after(pending, first, reading) + text_after(between, rest, reading)
+  claim pending_after(pending, first + rest, reading) == pending_after(between, rest, reading)
 
   if first.first() is some(code) {
-    reads_in_pieces(pending.followed_by(char_of(code), signs).pending, first[1..], rest, signs)
+    reads_in_pieces(pending.followed_by(char_of(code), reading).pending, first[1..], rest, reading)
   }
 }
 
