@@ -4,7 +4,7 @@
 import scan
 import ./src/blank_text { can_be_seen }
 import ./src/blanks
-import ./src/claims { ClaimGroup }
+import ./src/claims { Claims }
 import ./src/graph { Graph }
 import ./src/lists
 import ./src/meaning {
@@ -15,7 +15,7 @@ import ./src/numbering { Numbering, Variant }
 import ./src/paths { Combination, Paths, wording_of }
 import ./src/product { Condition, Kind, Product, is_true }
 import ./src/sample
-import ./src/signs { reading_for, reading_for_all }
+import ./src/signs { reading_for_all }
 import ./src/syntax { OnceList, Part, Syntax }
 import ./src/tally
 import ./src/words { makes, words_in }
@@ -52,9 +52,7 @@ ProductError is Shown {
 // A compiled grammar. Compile it once, and use it for every product.
 pub type Grammar {
   kinds: Map<Text, Kind>,
-  without_signs: ClaimGroup,
-  with_number_signs: ClaimGroup,
-  with_all_signs: ClaimGroup,
+  claims: Claims,
   once_lists: List<OnceList>,
   fallback: List<Part>?,
   parts: List<Part>,
@@ -64,12 +62,7 @@ pub type Grammar {
   claim identical((@kinds, @once_lists, @parts), (@syntax.kinds, @syntax.lists, @syntax.parts))
   claim identical(@fallback, @syntax.fallback)
   claim @graph.spells_out(@syntax)
-  claim @without_signs.claims
-    == @syntax.claims.filter(declared => reading_for(declared.words) == :no_signs)
-  claim @with_number_signs.claims
-    == @syntax.claims.filter(declared => reading_for(declared.words) == :hash_and_fractions)
-  claim @with_all_signs.claims
-    == @syntax.claims.filter(declared => reading_for(declared.words) == :all_signs)
+  claim @claims.declared == @syntax.claims
 
 // The headlines that one product may have within one limit.
 pub type Headlines {
@@ -122,9 +115,7 @@ export fn Grammar.compile_within(source: Str, max_size: Size) -> Grammar fails G
   Grammar {
     syntax: proof_only(parsed),
     kinds: parsed.kinds,
-    without_signs: ClaimGroup.new(parsed.claims, :no_signs),
-    with_number_signs: ClaimGroup.new(parsed.claims, :hash_and_fractions),
-    with_all_signs: ClaimGroup.new(parsed.claims, :all_signs),
+    claims: Claims.new(parsed.claims),
     once_lists: parsed.lists,
     fallback: parsed.fallback,
     parts: parsed.parts,
@@ -192,9 +183,7 @@ fn Grammar.screen(self, take paths: Paths, item: Product) -> Paths {
   }
 
   var remaining = blanks.screen(paths)
-  remaining = @without_signs.screen(remaining, item)
-  remaining = @with_number_signs.screen(remaining, item)
-  remaining = @with_all_signs.screen(remaining, item)
+  remaining = @claims.screen(remaining, item)
   lists.screen(remaining, @once_lists, item)
 }
 
