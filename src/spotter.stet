@@ -1,6 +1,6 @@
-// Spots claims such as "free shipping" in a headline that's read a piece at a time. Claims match as
-// whole words, whatever their case and whatever punctuation comes between the words. A `once`
-// list's wordings match in the same way, so they count as claims here.
+// Spots wordings such as "free shipping" in a headline that's read a piece at a time. They may be
+// those of some claims, or of a `once` list. They match as whole words, whatever their case and
+// whatever punctuation comes between the words.
 
 part spotter_proof
 
@@ -8,18 +8,18 @@ import ./signs { Reading }
 import ./words { extended, gap, has_one, has_two, simple, with_byte, words_in }
 
 // What a headline may say of a spotter's wordings.
-pub type Rule =
+pub type Restriction =
   | if_supported(List<Bool>)  // Only those that are marked true.
   | once                      // Any, but not two mentions that share no word.
 
-// How much of a claim the text so far ends with.
+// How much of a wording the text so far ends with.
 pub type State = u32
 
 // All that has to be remembered about the text so far.
 pub data Progress { state: State, has_mention: Bool }
 
 // An Aho-Corasick automaton over the bytes of simplified text. It has a state for each way that a
-// claim can begin. State 0 has matched nothing, and state 1 just the gap before a first word.
+// wording can begin. State 0 has matched nothing, and state 1 just the gap before a first word.
 pub type Spotter {
   nodes: List<Node>,
   pub readonly reading: Reading,  // How the text that it reads has to be simplified.
@@ -32,7 +32,7 @@ pub type Spotter {
 
 type Node {
   next: [State; 256] = [0; 256],
-  claims: List<Size> = [],  // Those that have just been made, on reaching this node.
+  ended: List<Size> = [],  // The positions of the wordings that the text so far ends with.
 }
 
 // What a state has matched.
@@ -40,8 +40,8 @@ type Prefix {
   text: ProofOnly<List<u8>>,
   size: Size,
   last: u8,
-  claims: List<Size>,  // Those that begin with it.
-  fallback: State,     // The state for the longest of its endings that has one.
+  begun: List<Size>,   // The positions of the wordings that begin with it.
+  suffix_link: State,  // The state for the longest of its endings that has one.
 }
 
 pub fn Spotter.new(wordings: [Text], reading: Reading) -> Spotter {
@@ -52,17 +52,17 @@ pub fn Spotter.new(wordings: [Text], reading: Reading) -> Spotter {
   nodes[0].next[gap] = 1
 
   var prefixes: List<Prefix> = [
-    Prefix { text: proof_only([]), size: 0, last: 0, claims: [], fallback: 0 },
+    Prefix { text: proof_only([]), size: 0, last: 0, begun: [], suffix_link: 0 },
     Prefix {
       text: proof_only([gap]),
       size: 1,
       last: gap,
-      claims: List.filled_by(patterns.size, i => i),
-      fallback: 0,
+      begun: List.filled_by(patterns.size, i => i),
+      suffix_link: 0,
     },
   ]
 
-  // A state's fallback always comes before it, and so has its node already.
+  // A state's suffix link always comes before it, and so has its node already.
   while nodes.size < prefixes.size {
     // Each node that's been added is finished.
     invariant are_prefixes(patterns, prefixes) and are_nodes(patterns, prefixes, nodes)
@@ -83,9 +83,9 @@ fn next_node(patterns: [List<u8>], nodes: [Node], edit prefixes: List<Prefix>) -
 
   prefix = copy prefixes[nodes.size]
 
-  // Where no claim goes on, a state does as its fallback does.
-  var node = copy nodes[prefix.fallback]
-  node.claims.extend(prefix.claims.filter(i => patterns[i].size == prefix.size))
+  // Where no wording goes on, a state does as its suffix link does.
+  var node = copy nodes[prefix.suffix_link]
+  node.ended.extend(prefix.begun.filter(i => patterns[i].size == prefix.size))
   for code in 0..256 {
     invariant (old prefixes).is_prefix_of(prefixes) and are_prefixes(patterns, prefixes)
     invariant every b in 0..code {
@@ -93,11 +93,11 @@ fn next_node(patterns: [List<u8>], nodes: [Node], edit prefixes: List<Prefix>) -
     }
 
     byte = u8(code)
-    going_on = prefix.claims.filter(i => patterns[i].get(prefix.size) == byte)
+    going_on = prefix.begun.filter(i => patterns[i].get(prefix.size) == byte)
     proof reads_a_byte(
       patterns,
       prefix.text[1..],
-      prefixes[prefix.fallback].text,
+      prefixes[prefix.suffix_link].text,
       prefixes[node.next[byte]].text,
       byte,
     )
@@ -108,8 +108,8 @@ fn next_node(patterns: [List<u8>], nodes: [Node], edit prefixes: List<Prefix>) -
         text: proof_only(prefix.text + [byte]),
         size: prefix.size + 1,
         last: byte,
-        claims: going_on,
-        fallback: node.next[byte],
+        begun: going_on,
+        suffix_link: node.next[byte],
       })
 
       node.next[byte] = State(prefixes.size - 1)
@@ -123,17 +123,18 @@ pub fn Spotter.start(self) -> Progress {
   Progress { state: @nodes[0].next[gap], has_mention: false }
 }
 
-// Reads more simplified text. Returns none if that breaks the rule.
-pub fn Spotter.advance(self, from: Progress, text: [u8], rule: Rule) -> Progress? {
-  claim result == @after(from, text, rule)
+// Reads more simplified text. Returns none if that breaks the restriction.
+pub fn Spotter.advance(self, from: Progress, text: [u8], restriction: Restriction) -> Progress? {
+  claim result == @after(from, text, restriction)
 
   var progress = from
   for done, byte in text {
-    invariant @after(from, text[..done], rule) == progress
+    invariant @after(from, text[..done], restriction) == progress
 
     progress.state = @nodes[progress.state].next[byte]
-    if byte == gap and @nodes[progress.state].claims.any(made => rule.restricts(made)) {
-      if rule is not :once or progress.has_mention { return none }
+    if byte == gap
+        and @nodes[progress.state].ended.any(wording => restriction.applies_to(wording)) {
+      if restriction is not :once or progress.has_mention { return none }
 
       // The mention that ends first leaves the most room for another. Starting again from this gap
       // passes over those that share a word with it.
@@ -144,25 +145,25 @@ pub fn Spotter.advance(self, from: Progress, text: [u8], rule: Rule) -> Progress
   progress
 }
 
-fn Rule.restricts(self, wording: Size) -> Bool {
+fn Restriction.applies_to(self, wording: Size) -> Bool {
   match self {
     :if_supported(is_supported) => not is_supported[wording]
     :once => true
   }
 }
 
-// Whether the rule says something about each of these wordings, and they can all be counted.
-pub spec fn Spotter.can_check(self, rule: Rule) -> Bool {
-  match rule {
+// Whether the restriction says something about each of these wordings, and they can all be counted.
+pub spec fn Spotter.can_check(self, restriction: Restriction) -> Bool {
+  match restriction {
     :if_supported(is_supported) => is_supported.size == @wordings.size
     :once => every wording in @wordings { words_in(wording, @reading).size > 1 }
   }
 }
 
-// Whether a headline keeps the rule, by a plain search.
-pub spec fn Spotter.accepts(self, headline: [u8], rule: Rule) -> Bool {
+// Whether a headline keeps the restriction, by a plain search.
+pub spec fn Spotter.accepts(self, headline: [u8], restriction: Restriction) -> Bool {
   said = words_in(headline, @reading)
-  match rule {
+  match restriction {
     :if_supported(is_supported) => every i, wording in @wordings {
       is_supported.get(i) == true or not said.contains(words_in(wording, @reading))
     }
@@ -171,16 +172,16 @@ pub spec fn Spotter.accepts(self, headline: [u8], rule: Rule) -> Bool {
 }
 
 // What `advance` returns, for the unbounded texts of a proof.
-pub spec fn Spotter.after(self, from: Progress, text: [u8], rule: Rule) -> Progress? {
+pub spec fn Spotter.after(self, from: Progress, text: [u8], restriction: Restriction) -> Progress? {
   byte = text.last() else return from
-  before = try @after(from, text[..text.size - 1], rule)
+  before = try @after(from, text[..text.size - 1], restriction)
   state = (try @nodes.get(before.state)).next[byte]
-  is_restricted = any made in (try @nodes.get(state)).claims {
-    not (rule is :if_supported(is_supported) and is_supported.get(made) == true)
+  is_restricted = any wording in (try @nodes.get(state)).ended {
+    not (restriction is :if_supported(is_supported) and is_supported.get(wording) == true)
   }
 
   if byte != gap or not is_restricted { return Progress { ..before, state } }
-  if rule is :once and not before.has_mention {
+  if restriction is :once and not before.has_mention {
     Progress { state: 1, has_mention: true }
   } else {
     none

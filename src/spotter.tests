@@ -1,13 +1,13 @@
 import random
 import ./words { simplified }
 
-// Returns whether a whole headline makes only claims that are supported.
+// Returns whether a whole headline has only the wordings that are supported.
 fn Spotter.allows(self, headline: Str, is_supported: [Bool]) -> Bool {
   @advance(@start(), simplified(headline, @reading) + [gap], :if_supported(is_supported))
     is not none
 }
 
-test "with no claims, anything is allowed" (headline: Text) {
+test "with no wordings, anything is allowed" (headline: Text) {
   expect Spotter.new([], :no_signs).allows(headline, [])
 }
 
@@ -60,7 +60,7 @@ test "it agrees with a plain search of what a reader sees" (seed: u64) {
   }
 }
 
-// So few words that claims often overlap and contain each other.
+// So few words that wordings often overlap and contain each other.
 type Word = a | b | ab
 
 fn sentence(words: [Word]) -> Text { words.map(word => word.name).join(" ") }

@@ -1,5 +1,5 @@
 // Why the automaton agrees with a plain search. After any text, its state is the longest ending of
-// that text with which a claim begins. So a claim that has just been made is an ending of the
+// that text with which a wording begins. So a wording that has just been said is an ending of the
 // state.
 
 part of spotter
@@ -12,7 +12,7 @@ spec fn is_ending(ending: [u8], text: [u8]) -> Bool {
   ending.size <= text.size and text[text.size - ending.size..] == ending
 }
 
-// Whether no claim begins with a longer ending of the text than this one. A final gap always
+// Whether no wording begins with a longer ending of the text than this one. A final gap always
 // counts.
 spec fn is_longest(patterns: [List<u8>], ending: [u8], text: [u8]) -> Bool {
   is_ending(ending, text)
@@ -26,17 +26,17 @@ spec fn stands_for(patterns: [List<u8>], prefixes: [Prefix], state: State, text:
   state < prefixes.size and is_longest(patterns, prefixes[state].text, text)
 }
 
-spec fn lists(claims: [Size], i: Int) -> Bool {
-  any listed in claims { listed == i }
+spec fn is_among(positions: [Size], i: Int) -> Bool {
+  any position in positions { position == i }
 }
 
-spec fn has_claims(patterns: [List<u8>], text: [u8], claims: [Size]) -> Bool {
-  (every i in claims { i < patterns.size })
-    and every i, pattern in patterns { lists(claims, i) == is_ending(pattern, text) }
+spec fn are_ended(patterns: [List<u8>], text: [u8], ended: [Size]) -> Bool {
+  (every i in ended { i < patterns.size })
+    and every i, pattern in patterns { is_among(ended, i) == is_ending(pattern, text) }
 }
 
 spec fn is_node(patterns: [List<u8>], prefixes: [Prefix], text: [u8], node: Node) -> Bool {
-  has_claims(patterns, text, node.claims) and every b in 0..256 {
+  are_ended(patterns, text, node.ended) and every b in 0..256 {
     stands_for(patterns, prefixes, node.next[b], with_byte(text, u8(b)))
   }
 }
@@ -49,15 +49,19 @@ spec fn are_nodes(patterns: [List<u8>], prefixes: [Prefix], nodes: [Node]) -> Bo
 spec fn Prefix.is_right(self, patterns: [List<u8>]) -> Bool {
   @text.size == @size
     and @text.last() == @last
-    and (every i in @claims { i < patterns.size })
-    and every i, pattern in patterns { lists(@claims, i) == @text.is_prefix_of(pattern) }
+    and (every i in @begun { i < patterns.size })
+    and every i, pattern in patterns { is_among(@begun, i) == @text.is_prefix_of(pattern) }
 }
 
 spec fn are_prefixes(patterns: [List<u8>], prefixes: [Prefix]) -> Bool {
   every state in 1..prefixes.size {
     prefixes[state].is_right(patterns)
-      and prefixes[state].fallback < state
-      and is_longest(patterns, prefixes[prefixes[state].fallback].text, prefixes[state].text[1..])
+      and prefixes[state].suffix_link < state
+      and is_longest(
+        patterns,
+        prefixes[prefixes[state].suffix_link].text,
+        prefixes[state].text[1..],
+      )
   }
 }
 
@@ -77,16 +81,17 @@ pub proof fn reads_in_pieces(
   from: Progress,
   first: [u8],
   rest: [u8],
-  rule: Rule,
+  restriction: Restriction,
 ) {
   decreases rest.size
-  claim spotter.after(from, first + rest, rule) == match spotter.after(from, first, rule) {
-    some(progress) => spotter.after(progress, rest, rule)
-    none => none
-  }
+  claim spotter.after(from, first + rest, restriction)
+    == match spotter.after(from, first, restriction) {
+      some(progress) => spotter.after(progress, rest, restriction)
+      none => none
+    }
 
   if rest.size > 0 {
-    reads_in_pieces(spotter, from, first, rest[..rest.size - 1], rule)
+    reads_in_pieces(spotter, from, first, rest[..rest.size - 1], restriction)
   }
 }
 
@@ -100,7 +105,7 @@ proof fn contains_one_more(text: [u8], byte: u8, pattern: [u8]) {
     == (text.contains(pattern) or is_ending(pattern, with_byte(text, byte)))
 }
 
-// A claim of no words is made before anything is read, and is only noticed at the first gap.
+// A wording of no words is said before anything is read, and is only noticed at the first gap.
 proof fn follows_the_text(spotter: Spotter, text: [u8], is_supported: List<Bool>) {
   decreases text.size
 
@@ -131,10 +136,8 @@ proof fn follows_the_text(spotter: Spotter, text: [u8], is_supported: List<Bool>
       next = spotter.prefixes[spotter.nodes[state].next[byte]].text
       reads_a_byte(patterns, extended([gap], before), spotter.prefixes[state].text, next, byte)
       ends_the_same(patterns, so_far, next)
-      prove every made in spotter.nodes[spotter.nodes[state].next[byte]].claims {
-        made < patterns.size
-          and is_ending(patterns[made], so_far)
-          and so_far.contains(patterns[made])
+      prove every i in spotter.nodes[spotter.nodes[state].next[byte]].ended {
+        i < patterns.size and is_ending(patterns[i], so_far) and so_far.contains(patterns[i])
       }
     }
   }
@@ -183,7 +186,7 @@ proof fn notices_a_mention(spotter: Spotter, state: State, said: [u8], byte: u8)
   spec next = spotter.nodes[state].next[byte]
   claim stands_for(patterns, spotter.prefixes, next, with_byte(said, byte))
   claim has_one(with_byte(said, byte), patterns)
-    == (byte == gap and spotter.nodes[next].claims.size > 0)
+    == (byte == gap and spotter.nodes[next].ended.size > 0)
 
   reads_a_byte(patterns, said, spotter.prefixes[state].text, spotter.prefixes[next].text, byte)
   ends_the_same(patterns, with_byte(said, byte), spotter.prefixes[next].text)
@@ -193,8 +196,8 @@ proof fn notices_a_mention(spotter: Spotter, state: State, said: [u8], byte: u8)
     contains_one_more(said, byte, pattern)
   }
 
-  if spotter.nodes[next].claims.first() is some(made) {
-    prove is_ending(patterns[made], with_byte(said, byte))
+  if spotter.nodes[next].ended.first() is some(i) {
+    prove is_ending(patterns[i], with_byte(said, byte))
   }
 }
 
@@ -228,13 +231,14 @@ proof fn counts_the_mentions(spotter: Spotter, text: [u8]) {
   }
 }
 
-pub proof fn agrees_with_a_search(spotter: Spotter, headline: [u8], rule: Rule) {
-  require spotter.can_check(rule)
+pub proof fn agrees_with_a_search(spotter: Spotter, headline: [u8], restriction: Restriction) {
+  require spotter.can_check(restriction)
 
   spec text = simple(headline, spotter.reading) + [gap]
-  claim (spotter.after(spotter.start(), text, rule) is not none) == spotter.accepts(headline, rule)
+  claim (spotter.after(spotter.start(), text, restriction) is not none)
+    == spotter.accepts(headline, restriction)
 
-  match rule {
+  match restriction {
     :if_supported(is_supported) => follows_the_text(spotter, text, is_supported)
     :once => {
       counts_the_mentions(spotter, text)
