@@ -12,7 +12,7 @@ import ./src/meaning {
   offered_headline, wordings_for,
 }
 import ./src/numbering { Numbering, Variant }
-import ./src/paths { Combination, Paths, wording_of }
+import ./src/paths { Combination, Paths, text_of }
 import ./src/product { Condition, Kind, Product, is_true }
 import ./src/sample
 import ./src/signs { reading_for_all }
@@ -155,8 +155,7 @@ export fn Grammar.headlines(self, product: Product, limit: Size) -> Headlines fa
     }
   }
 
-  wordings = @parts.map(part => wording_of(part, product))
-  paths = Paths { graph: @graph, wordings }
+  paths = Paths { graph: @graph, texts: @parts.map(part => text_of(part, product)) }
   proof graph.paths_are_headlines(paths, @syntax, product)
 
   allowed = @screen(paths, product)

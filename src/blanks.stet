@@ -27,7 +27,7 @@ pub fn screen(take paths: Paths) -> Paths {
     invariant copies.size == at
 
     if reach.has_step[at] {
-      steps.push(relinked(step, paths.wordings, copies))
+      steps.push(relinked(step, paths.texts, copies))
       copies.push(steps.size - 1)
     } else {
       copies.push(none)
@@ -36,7 +36,7 @@ pub fn screen(take paths: Paths) -> Paths {
 
   larger = Graph { steps, start: copy_of(paths.graph.start, copies) }
   proof keeps_what_can_be_seen(paths, copies, larger)
-  Paths { graph: larger, wordings: paths.wordings }
+  Paths { graph: larger, texts: paths.texts }
 }
 
 // Where a headline can get to before it has anything to see.
@@ -54,7 +54,7 @@ fn reach_while_blank(paths: Paths) -> Reach {
     if not reach.has_step[at] { continue }
     match step {
       :end => reach.has_end = true
-      :say(part, next) => if says_a_blank(paths.wordings[part]) { reach.has_step[next] = true }
+      :say(part, next) => if says_a_blank(paths.texts[part]) { reach.has_step[next] = true }
       :choose(options) => {
         for option in options { reach.has_step[option] = true }
       }
@@ -64,13 +64,13 @@ fn reach_while_blank(paths: Paths) -> Reach {
   reach
 }
 
-fn says_a_blank(wording: Text?) -> Bool { wording is some(words) and not can_be_seen(words) }
+fn says_a_blank(text: Text?) -> Bool { text is some(words) and not can_be_seen(words) }
 
 // Returns a copy of the step for a headline that's blank so far. A choice of nothing is a dead end.
-fn relinked(step: Step, wordings: [Text?], copies: [Size?]) -> Step {
+fn relinked(step: Step, texts: [Text?], copies: [Size?]) -> Step {
   match step {
     :end => :choose([])
-    :say(part, next) if says_a_blank(wordings[part]) => :say(part, copy_of(next, copies))
+    :say(part, next) if says_a_blank(texts[part]) => :say(part, copy_of(next, copies))
     :say(_, _) => step
     :choose(options) => :choose(options.map(option => copy_of(option, copies)))
   }

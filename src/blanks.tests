@@ -7,13 +7,13 @@ import ./product { Kind }
 
 test "a detail is blank if a reader would see nothing of it" {
   unseen = chars_with(each("White_Space", "Default_Ignorable_Code_Point", "Cc"))
-  expect unseen.count(char => named("{char} {char}").wording("name") is not none) == 0
-  expect unseen.count(char => named("{char}a{char}").wording("name") != "{char}a{char}") == 0
+  expect unseen.count(char => named("{char} {char}").text_for("name") is not none) == 0
+  expect unseen.count(char => named("{char}a{char}").text_for("name") != "{char}a{char}") == 0
 }
 
 test "one character that can be seen is enough for a detail" {
   seen = chars_with(each("Cased_Letter", "Katakana", "Number", "Punctuation", "Emoji"))
-  expect seen.count(char => named("{char}").wording("name") != "{char}") == 0
+  expect seen.count(char => named("{char}").text_for("name") != "{char}") == 0
 }
 
 test "a product whose name is only a zero-width space gets no headline" {

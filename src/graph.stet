@@ -4,7 +4,7 @@
 
 part graph_proof
 
-import ./meaning { Followed, are_wordings_for, follow, follow_each, headline_of }
+import ./meaning { Followed, are_texts_for, follow, follow_each, headline_of }
 import ./paths { Combination, Paths, text_from }
 import ./product { Product }
 import ./syntax { Part, Pattern, Syntax }
@@ -43,14 +43,14 @@ pub fn Graph.of(syntax: Syntax, max_size: Size) -> Graph {
 // grammar.
 pub spec fn Graph.spells_out(self, syntax: Syntax) -> Bool {
   every use: Use {
-    if are_wordings_for(use.wordings, syntax.parts, use.product) {
-      text_from(@steps, use.wordings, @start, use.choices)
+    if are_texts_for(use.texts, syntax.parts, use.product) {
+      text_from(@steps, use.texts, @start, use.choices)
         == headline_of(syntax, use.product, use.choices)
     }
   }
 }
 
-pub spec data Use { product: Product, wordings: List<Text?>, choices: List<Size> }
+pub spec data Use { product: Product, texts: List<Text?>, choices: List<Size> }
 
 type Builder { max_size: Size, steps: List<Step>, patterns_added: Size = 0 }
 

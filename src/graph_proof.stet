@@ -8,22 +8,22 @@ spec data Walk {
   steps: List<Step>,
   parts: List<Part>,
   product: Product,
-  wordings: List<Text?>,
+  texts: List<Text?>,
   choices: List<Size>,
 }
 
 spec fn Walk.may_use(self, steps: [Step]) -> Bool {
-  steps.is_prefix_of(@steps) and are_wordings_for(@wordings, @parts, @product)
+  steps.is_prefix_of(@steps) and are_texts_for(@texts, @parts, @product)
 }
 
 // Whether walking from `first` says what a pattern did, and then carries on from `next`.
 spec fn Walk.says(self, first: Size, followed: Followed?, next: Size) -> Bool {
-  text_from(@steps, @wordings, first, @choices) == @finished(followed, next)
+  text_from(@steps, @texts, first, @choices) == @finished(followed, next)
 }
 
 spec fn Walk.finished(self, followed: Followed?, next: Size) -> [u8]? {
   said = try followed
-  rest = try text_from(@steps, @wordings, next, said.unused)
+  rest = try text_from(@steps, @texts, next, said.unused)
   said.text + rest
 }
 
@@ -126,8 +126,8 @@ proof fn goes_through_headline(graph: Graph, syntax: Syntax) {
   claim graph.spells_out(syntax)
 
   prove every use: Use {
-    if are_wordings_for(use.wordings, syntax.parts, use.product) {
-      text_from(graph.steps, use.wordings, graph.start, use.choices)
+    if are_texts_for(use.texts, syntax.parts, use.product) {
+      text_from(graph.steps, use.texts, graph.start, use.choices)
         == headline_of(syntax, use.product, use.choices)
     }
   } by {
@@ -135,7 +135,7 @@ proof fn goes_through_headline(graph: Graph, syntax: Syntax) {
       steps: graph.steps,
       parts: syntax.parts,
       product: use.product,
-      wordings: use.wordings,
+      texts: use.texts,
       choices: use.choices,
     }
 
@@ -149,12 +149,12 @@ proof fn goes_through_headline(graph: Graph, syntax: Syntax) {
 }
 
 pub proof fn paths_are_headlines(paths: Paths, syntax: Syntax, product: Product) {
-  require paths.graph.spells_out(syntax), are_wordings_for(paths.wordings, syntax.parts, product)
+  require paths.graph.spells_out(syntax), are_texts_for(paths.texts, syntax.parts, product)
   claim every path: Combination {
     paths.headline(path.choices) == headline_of(syntax, product, path.choices)
   } by {
-    use = Use { product, wordings: paths.wordings, choices: path.choices }
-    prove text_from(paths.graph.steps, use.wordings, paths.graph.start, use.choices)
+    use = Use { product, texts: paths.texts, choices: path.choices }
+    prove text_from(paths.graph.steps, use.texts, paths.graph.start, use.choices)
       == headline_of(syntax, use.product, use.choices)
   }
 }

@@ -137,17 +137,17 @@ pub spec fn follow_each(
 pub spec fn said_by(part: Part, product: Product) -> [u8]? {
   match part {
     :words(words) => words.bytes
-    :detail(name) => product.spelling(name)
+    :detail(name) => product.written(name)
     :only_if(condition) => if product.verdict(condition) == true { some([]) } else { none }
   }
 }
 
-pub spec fn are_wordings_for(wordings: [Text?], parts: [Part], product: Product) -> Bool {
-  wordings.size == parts.size
-    and every i, part in parts { bytes_of(wordings[i]) == said_by(part, product) }
+pub spec fn are_texts_for(texts: [Text?], parts: [Part], product: Product) -> Bool {
+  texts.size == parts.size
+    and every i, part in parts { bytes_of(texts[i]) == said_by(part, product) }
 }
 
-pub spec fn bytes_of(wording: Text?) -> [u8]? { (try wording).bytes }
+pub spec fn bytes_of(text: Text?) -> [u8]? { (try text).bytes }
 
 // How many patterns this one is made of, which shows that following it comes to an end.
 spec fn weight(pattern: Pattern) -> Int {

@@ -34,13 +34,13 @@ pub fn merge_equal_steps(take paths: Paths) -> Paths {
 
   smaller = Graph { steps, start: moved_to[paths.graph.start] }
   prove every path: Combination {
-    text_from(smaller.steps, paths.wordings, smaller.start, path.choices)
+    text_from(smaller.steps, paths.texts, smaller.start, path.choices)
       == paths.headline(path.choices)
   } by {
     says_the_same(paths, moved_to, smaller, paths.graph.start, path.choices)
   }
 
-  Paths { graph: smaller, wordings: paths.wordings }
+  Paths { graph: smaller, texts: paths.texts }
 }
 
 fn relinked(step: Step, moved_to: [Size]) -> Step {

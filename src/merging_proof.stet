@@ -22,8 +22,8 @@ spec fn are_moved(original: [Step], moved_to: [Size], steps: [Step]) -> Bool {
 proof fn says_the_same(paths: Paths, moved_to: [Size], smaller: Graph, at: Size, choices: [Size]) {
   require are_moved(paths.graph.steps, moved_to, smaller.steps), at < moved_to.size
   decreases at
-  claim text_from(smaller.steps, paths.wordings, moved_to[at], choices)
-    == text_from(paths.graph.steps, paths.wordings, at, choices)
+  claim text_from(smaller.steps, paths.texts, moved_to[at], choices)
+    == text_from(paths.graph.steps, paths.texts, at, choices)
 
   match paths.graph.steps[at] {
     :end => {}

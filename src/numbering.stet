@@ -35,8 +35,7 @@ fn next_tally(paths: Paths, limit: Size, tallies: [Tally]) -> Tally {
 
   match paths.graph.steps[tallies.size] {
     :end => Tally.one()
-    :say(part, next) if paths.wordings[part] is some(words) =>
-      tallies[next].after(words.char_count())
+    :say(part, next) if paths.texts[part] is some(words) => tallies[next].after(words.char_count())
     :say(_, _) => Tally.zero()
     :choose(options) => {
       sum = Tally.of_choice(tallies, options, limit)
@@ -85,7 +84,7 @@ pub fn Numbering.variant(self, number: Int) -> Variant {
         return Variant { number, text, choices }
       }
       :say(part, next) => {
-        words = @paths.wordings[part] else panic("a part that's ruled out counts for nothing")
+        words = @paths.texts[part] else panic("a part that's ruled out counts for nothing")
         proof arrives_by_saying(
           @paths,
           @limit,

@@ -5,8 +5,7 @@ part of numbering
 
 // Whether the choices are a path from this step to the end, which says at most `room` characters.
 spec fn fits(paths: Paths, at: Size, room: Int, choices: [Size]) -> Bool {
-  text_from(paths.graph.steps, paths.wordings, at, choices) is some(text)
-    and text.char_count() <= room
+  text_from(paths.graph.steps, paths.texts, at, choices) is some(text) and text.char_count() <= room
 }
 
 // How many paths from this step fit, with no ceiling.
@@ -18,7 +17,7 @@ spec fn ways(paths: Paths, at: Size, room: Int) -> Int {
   match paths.graph.steps[at] {
     :end => 1
     :say(part, next) => {
-      some(some(words)) = paths.wordings.get(part) else return 0
+      some(some(words)) = paths.texts.get(part) else return 0
       if next < at { ways(paths, next, room - words.bytes.char_count()) } else { 0 }
     }
     :choose(options) => ways_before(paths, at, options, options.size, room)
@@ -44,7 +43,7 @@ spec fn rank(paths: Paths, at: Size, room: Int, choices: [Size]) -> Int {
   match paths.graph.steps[at] {
     :end => 0
     :say(part, next) => {
-      some(some(words)) = paths.wordings.get(part) else return 0
+      some(some(words)) = paths.texts.get(part) else return 0
       if next < at { rank(paths, next, room - words.bytes.char_count(), choices) } else { 0 }
     }
     :choose(options) => {
@@ -102,7 +101,7 @@ proof fn rank_is_below_ways(paths: Paths, at: Size, room: Int, choices: [Size]) 
   match paths.graph.steps[at] {
     :end => {}
     :say(part, next) => {
-      if paths.wordings[part] is some(words) {
+      if paths.texts[part] is some(words) {
         rank_is_below_ways(paths, next, room - words.bytes.char_count(), choices)
       }
     }
@@ -120,7 +119,7 @@ proof fn ranks_differ(paths: Paths, at: Size, room: Int, a: [Size], b: [Size]) {
   match paths.graph.steps[at] {
     :end => {}
     :say(part, next) => {
-      if paths.wordings[part] is some(words) {
+      if paths.texts[part] is some(words) {
         ranks_differ(paths, next, room - words.bytes.char_count(), a, b)
       }
     }
@@ -145,7 +144,7 @@ spec fn with_rank(paths: Paths, at: Size, room: Int, number: Int) -> [Size] {
   match paths.graph.steps[at] {
     :end => []
     :say(part, next) => {
-      some(some(words)) = paths.wordings.get(part) else return []
+      some(some(words)) = paths.texts.get(part) else return []
       if next < at {
         with_rank(paths, next, room - words.bytes.char_count(), number)
       } else {
@@ -193,7 +192,7 @@ proof fn each_rank_is_taken(paths: Paths, at: Size, room: Int, number: Int) {
   match paths.graph.steps[at] {
     :end => {}
     :say(part, next) => {
-      if paths.wordings[part] is some(words) {
+      if paths.texts[part] is some(words) {
         each_rank_is_taken(paths, next, room - words.bytes.char_count(), number)
       }
     }
@@ -228,7 +227,7 @@ spec fn continues(
   at: Size,
   rest: Combination,
 ) -> Bool {
-  ending = text_from(paths.graph.steps, paths.wordings, at, rest.choices) else return true
+  ending = text_from(paths.graph.steps, paths.texts, at, rest.choices) else return true
   paths.headline(choices + rest.choices) == some(text + ending)
     and rank(paths, paths.graph.start, limit, choices + rest.choices)
       == skipped + rank(paths, at, limit - text.char_count(), rest.choices)
@@ -247,7 +246,7 @@ proof fn arrives_by_saying(
   require arrives(paths, limit, choices, text, skipped, at), next < at
   require paths.graph.steps.get(at) is some(:say(part, to))
     and to == next
-    and paths.wordings.get(part) == some(some(words))
+    and paths.texts.get(part) == some(some(words))
   claim arrives(paths, limit, choices, text + words.bytes, skipped, next)
 }
 

@@ -7,14 +7,14 @@ import ./syntax { Part }
 
 pub data Paths {
   graph: Graph,
-  wordings: List<Text?>,  // What each part says, or none if the product rules that part out.
+  texts: List<Text?>,  // What each part says, or none if the product rules that part out.
 }
 
 // Returns what a part says for this product, or none if no headline for it may use the part.
-pub fn wording_of(part: Part, product: Product) -> Text? {
+pub fn text_of(part: Part, product: Product) -> Text? {
   match part {
     :words(words) => words
-    :detail(name) => product.wording(name)
+    :detail(name) => product.text_for(name)
     :only_if(condition) => if product.supports(condition) { "" } else { none }
   }
 }
@@ -27,7 +27,7 @@ pub fn fill_in(parts: [Part], item: Product) -> Text? {
   for done, part in parts {
     invariant filled_in(parts[..done], item) == some(text.bytes)
 
-    text.add(try wording_of(part, item))
+    text.add(try text_of(part, item))
   }
 
   text
@@ -40,7 +40,7 @@ pub fn Paths.of_phrase(parts: [Part], item: Product) -> Paths {
       == if path.choices.size == 0 { filled_in(parts, item) } else { none }
   }
 
-  Paths { graph: Graph { steps: [:end, :say(0, 0)], start: 1 }, wordings: [fill_in(parts, item)] }
+  Paths { graph: Graph { steps: [:end, :say(0, 0)], start: 1 }, texts: [fill_in(parts, item)] }
 }
 
 // Lets a claim speak of every list of choices, of any length.
@@ -49,24 +49,24 @@ pub spec data Combination { choices: List<Size> }
 // The headline that these choices build, or none if they aren't a whole path, or if they use a part
 // that's ruled out.
 pub spec fn Paths.headline(self, choices: [Size]) -> [u8]? {
-  text_from(@graph.steps, @wordings, @graph.start, choices)
+  text_from(@graph.steps, @texts, @graph.start, choices)
 }
 
-pub spec fn text_from(steps: [Step], wordings: [Text?], at: Size, choices: [Size]) -> [u8]? {
+pub spec fn text_from(steps: [Step], texts: [Text?], at: Size, choices: [Size]) -> [u8]? {
   decreases at
 
   match try steps.get(at) {
     :end => if choices.size == 0 { some([]) } else { none }
     :say(part, next) => {
-      some(some(words)) = wordings.get(part) else return none
+      some(some(words)) = texts.get(part) else return none
       if next >= at { return none }
-      rest = try text_from(steps, wordings, next, choices)
+      rest = try text_from(steps, texts, next, choices)
       words.bytes + rest
     }
     :choose(options) => {
       next = try options.get(try choices.first())
       if next >= at { return none }
-      text_from(steps, wordings, next, choices[1..])
+      text_from(steps, texts, next, choices[1..])
     }
   }
 }

@@ -30,8 +30,8 @@ pub fn Value.kind(self) -> Kind {
 }
 
 // Returns a detail as a headline would show it, or none if that would leave a hole in the headline.
-pub fn Product.wording(self, name: Str) -> Text? {
-  claim match @spelling(name) {
+pub fn Product.text_for(self, name: Str) -> Text? {
+  claim match @written(name) {
     some(bytes) => result is some(text) and text.bytes == bytes
     none => result is none
   }
@@ -133,7 +133,7 @@ pub spec fn is_true(condition: Condition, real: Product) -> Bool {
 }
 
 // What a headline says for a detail: a text as it's given, unless it's blank, or a number's digits.
-pub spec fn Product.spelling(self, name: Str) -> [u8]? {
+pub spec fn Product.written(self, name: Str) -> [u8]? {
   match @details.get(name) {
     some(:text(text)) if can_be_seen(text) => text.bytes
     some(:number(number)) => signed_decimal(number)

@@ -9,9 +9,9 @@ fn stocked_mug() -> Product {
   ])
 }
 
-test "a detail that's missing or blank has no wording" {
-  expect stocked_mug().wording("name") == "Mug" and stocked_mug().wording("stock") == "5"
-  expect stocked_mug().wording(each("brand", "color", "yes")) is none
+test "a detail that's missing or blank has no text" {
+  expect stocked_mug().text_for("name") == "Mug" and stocked_mug().text_for("stock") == "5"
+  expect stocked_mug().text_for(each("brand", "color", "yes")) is none
 }
 
 test "a detail goes in exactly as it's given" {

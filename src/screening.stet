@@ -46,7 +46,7 @@ pub fn screen(take paths: Paths, spotter: Spotter, restriction: Restriction) -> 
   visits = find_visits(paths, spotter, restriction)
   copied = copy_for_each_visit(paths.graph, visits, Context.first(spotter))
   proof keeps_the_accepted_paths(copied, paths, spotter, restriction, visits)
-  Paths { graph: copied, wordings: paths.wordings }
+  Paths { graph: copied, texts: paths.texts }
 }
 
 pub spec fn if_accepted(headline: [u8]?, spotter: Spotter, restriction: Restriction) -> [u8]? {
@@ -66,17 +66,17 @@ fn find_visits(paths: Paths, spotter: Spotter, restriction: Restriction) -> List
   // Steps only lead downward, so each has all its arrivals by the time that we get to it.
   for at, step in reverse steps {
     invariant are_right(visits, paths, spotter, restriction)
-    invariant are_simplified(pieces, paths.wordings, spotter.reading)
+    invariant are_simplified(pieces, paths.texts, spotter.reading)
 
     contexts = replace(edit arrivals[at], Set()).keys()
     match step {
       :end => visits[at] = contexts.map(before => {
         Visit { before, after: if before.may_end(spotter, restriction) { before } else { none } }
       })
-      :say(part, next) if paths.wordings[part] is some(words) => {
+      :say(part, next) if paths.texts[part] is some(words) => {
         for before in contexts {
           invariant are_right(visits, paths, spotter, restriction)
-          invariant are_simplified(pieces, paths.wordings, spotter.reading)
+          invariant are_simplified(pieces, paths.texts, spotter.reading)
 
           piece = pieces.get_or_insert_by(
             (part, before.pending),

@@ -8,7 +8,7 @@ part of screening
 spec fn context_after(
   step: Step,
   before: Context,
-  wordings: [Text?],
+  texts: [Text?],
   spotter: Spotter,
   restriction: Restriction,
 ) -> Context? {
@@ -17,7 +17,7 @@ spec fn context_after(
       ending = before.pending.settled().bytes + [gap]
       if spotter.after(before.matched, ending, restriction) is none { none } else { before }
     }
-    :say(part, _) => context_after_text(try try wordings.get(part), before, spotter, restriction)
+    :say(part, _) => context_after_text(try try texts.get(part), before, spotter, restriction)
     :choose(_) => before
   }
 }
@@ -39,9 +39,9 @@ spec fn context_after_text(
   }
 }
 
-spec fn are_simplified(pieces: Pieces, wordings: [Text?], reading: Reading) -> Bool {
+spec fn are_simplified(pieces: Pieces, texts: [Text?], reading: Reading) -> Bool {
   every key, piece in pieces {
-    wordings.get(key.0) is some(some(said))
+    texts.get(key.0) is some(some(said))
       and piece.text.bytes == text_after(key.1, utf8_chars(said), reading)
       and piece.pending == pending_after(key.1, utf8_chars(said), reading)
   }
@@ -55,7 +55,7 @@ spec fn are_right(
 ) -> Bool {
   visits.size == paths.graph.steps.size and every at, step in paths.graph.steps {
     every visit in visits[at] {
-      visit.after == context_after(step, visit.before, paths.wordings, spotter, restriction)
+      visit.after == context_after(step, visit.before, paths.texts, spotter, restriction)
     }
   }
 }
@@ -159,17 +159,17 @@ proof fn says_what_passes(
   decreases position
 
   spec origin = origins[position]
-  spec rest = text_from(paths.graph.steps, paths.wordings, origin.at, choices)
-  claim text_from(copied.steps, paths.wordings, position, choices)
+  spec rest = text_from(paths.graph.steps, paths.texts, origin.at, choices)
+  claim text_from(copied.steps, paths.texts, position, choices)
     == if_passed(rest, origin.visit.before, spotter, restriction)
 
   step = paths.graph.steps[origin.at]
   prove origin.visit.after
-    == context_after(step, origin.visit.before, paths.wordings, spotter, restriction)
+    == context_after(step, origin.visit.before, paths.texts, spotter, restriction)
   prove mirrors(copied.steps[position], step, origin.visit.after, origins)
   if step is :say(part, next)
-      and paths.wordings.get(part) is some(some(said))
-      and text_from(paths.graph.steps, paths.wordings, next, choices) is some(ending) {
+      and paths.texts.get(part) is some(some(said))
+      and text_from(paths.graph.steps, paths.texts, next, choices) is some(ending) {
     passes_in_pieces(said, ending, origin.visit.before, spotter, restriction)
   }
 
@@ -205,12 +205,12 @@ proof fn keeps_the_accepted_paths(
   }
 
   claim every path: Combination {
-    text_from(copied.steps, paths.wordings, copied.start, path.choices)
+    text_from(copied.steps, paths.texts, copied.start, path.choices)
       == if_accepted(paths.headline(path.choices), spotter, restriction)
   } by {
     prove every mapping: Origins {
       if is_copy_of(copied, paths.graph, visits, Context.first(spotter), mapping) {
-        text_from(copied.steps, paths.wordings, copied.start, path.choices)
+        text_from(copied.steps, paths.texts, copied.start, path.choices)
           == if_passed(paths.headline(path.choices), Context.first(spotter), spotter, restriction)
       }
     } by {
