@@ -1,10 +1,12 @@
-// What counts as the words of a headline or a claim.
+// What counts as the words of a headline or a wording. signs.stet says which signs are words, and
+// spellings.stet which characters are read as the same one.
 
 part words_proof
 
 import unicode
 import ./code_points { char_of }
 import ./signs { Reading, reading_for }
+import ./spellings { goes_before_other_marks, parts_of, twin_of }
 
 // Stands for any run of spaces and punctuation, and for both ends of the headline.
 pub const gap: u8 = ' '
@@ -127,7 +129,7 @@ fn Pending.followed_by(self, char: Char, reading: Reading) -> Piece {
   if Int(char) < 128 {
     piece.add(char)
   } else {
-    for plain in plainer_form(char).chars { piece.add(plain) }
+    for part in parts_of(char).chars { piece.add(twin_of(part)) }
   }
 
   piece
@@ -142,10 +144,7 @@ pub fn Pending.settled(self) -> Text {
 
 fn Piece.add(edit self, char: Char) {
   if role_of(char) is :invisible { return }
-
-  // A comma below is read as a cedilla. Unicode lets one or the other change places with each mark
-  // that can be pending, so they go ahead of them all.
-  if char is '\u{326}' | '\u{327}' { return @write('\u{327}') }
+  if goes_before_other_marks(char) { return @write(char) }
 
   if may_change_places(char) and @pending.marks.char_count() < max_pending_marks {
     @pending.marks.push_char(char)
@@ -164,9 +163,7 @@ fn Piece.settle(edit self) {
 // Case is dropped last, since that turns one mark, Greek's subscript iota, into a letter.
 fn Piece.write(edit self, char: Char) {
   if Int(char) < 128 { return @write_caseless(char.lower_ascii()) }
-  if char == 'ı' { return @write_caseless('i') }              // Either may be the small form of I.
-  if char == '\u{6cc}' { return @write_caseless('\u{64a}') }  // Persian's yeh is read as Arabic's,
-  if char == '\u{6a9}' { return @write_caseless('\u{643}') }  // and so is its kaf.
+  if char == 'ı' { return @write_caseless('i') }  // Either may be the small form of I.
   for caseless in unicode.fold_full("{char}").chars { @write_caseless(caseless) }
 }
 
@@ -185,24 +182,6 @@ fn Piece.write_caseless(edit self, char: Char) {
   }
 
   @pending.base = if role is :in_word { base_for(char) } else { :no_letter }
-}
-
-fn plainer_form(char: Char) -> Text {
-  match char {
-    '\u{640}' => ""   // Arabic's tatweel only stretches a word.
-    '\u{66a}' => "%"  // Arabic's percent sign.
-    'ℹ' => " "        // The one emoji that Unicode calls a letter.
-    else => if may_have_usual_form(char) { unicode.nfkd("{char}") } else { unicode.nfd("{char}") }
-  }
-}
-
-// Other symbols keep their forms, or "shipping™" would become "shippingtm".
-fn may_have_usual_form(char: Char) -> Bool {
-  unicode.is_letter(char)
-    or unicode.is_digit(char)
-    or char is '₀'..='₉'             // Not the superscripts, which mark footnotes.
-    or unicode.script(char) is :han  // A radical is a symbol, but looks just like its ideograph.
-    or char is '％' | '﹪' | '＄' | '﹩' | '￠' | '￡' | '￥' | '￦'
 }
 
 fn is_mark(char: Char) -> Bool { unicode.category(char) is :nonspacing_mark | :spacing_mark }
