@@ -126,20 +126,14 @@ fn Parser.claimed_words(edit self) -> Text {
 fn Parser.once_statement(edit self) {
   var wordings: List<List<Part>> = [@listed_wording()]
   while @input.eat_token(",") { wordings.push(@listed_wording()) }
-
-  start = @token_start()
-  if @peek_name() == "if" { fail @input.error_at(start, "a list can't have an `if`") }
+  @refuse_an_if("a list")
   @lists.push(OnceList { wordings })
 }
 
 fn Parser.listed_wording(edit self) -> List<Part> {
   start = @token_start()
-  if not @input.eat("\"") {
-    fail @input.error("a list needs a wording in straight quotes")
-  }
-
-  parts = @phrase_without_rules("a list")
-  if parts is [:words(words)] and not has_a_word(words) {
+  parts = @phrase_without_rules("a list", "a wording")
+  if parts.all(part => part is :words(words) and not has_a_word(words)) {
     fail @input.error_at(start, "a wording needs a word or a detail")
   }
 
@@ -151,37 +145,31 @@ fn Parser.fallback_statement(edit self) {
   _ = @input.eat_word(name_bytes)
 
   start = @token_start()
-  if not @input.eat("\"") {
-    fail @input.error("a fallback needs a phrase in straight quotes")
-  }
-
-  parts = @phrase_without_rules("a fallback")
-  if parts is [:words("")] { fail @input.error_at(start, "a fallback can't be empty") }
-
-  next_start = @token_start()
-  if @peek_name() == "if" {
-    fail @input.error_at(next_start, "a fallback can't have an `if`")
-  }
-
+  parts = @phrase_without_rules("a fallback", "a phrase")
+  if parts.is_empty() { fail @input.error_at(start, "a fallback can't be empty") }
+  @refuse_an_if("a fallback")
   @fallback = parts
 }
 
-// Reads the words and details that follow an opening quote. `subject` is what a mistake's message
-// says they belong to.
-fn Parser.phrase_without_rules(edit self, subject: Str) -> List<Part> {
-  var parts: List<Part> = [:words(@words())]
-  while not @phrase_ends() {
-    name_start = @token_start()
-    if @rule_positions.has(@peek_name()) {
-      fail @input.error_at(name_start, "`{@peek_name()}` is a rule, which {subject} can't use")
-    }
+// Reads a phrase of words and details, with its quotes. A mistake's message says that it belongs to
+// `owner`, and calls it `noun`.
+fn Parser.phrase_without_rules(edit self, owner: Str, noun: Str) -> List<Part> {
+  if not @input.eat_token("\"") { fail @input.error("{owner} needs {noun} in straight quotes") }
+  @phrase((_, words) => Part.words(words), parser => parser.detail_in(owner))
+}
 
-    parts.push(@detail())
-    @input.expect_token("}")
-    parts.push(:words(@words()))
+fn Parser.detail_in(edit self, owner: Str) -> Part {
+  start = @token_start()
+  if @rule_positions.has(@peek_name()) {
+    fail @input.error_at(start, "`{@peek_name()}` is a rule, which {owner} can't use")
   }
 
-  parts
+  @detail()
+}
+
+fn Parser.refuse_an_if(edit self, owner: Str) {
+  start = @token_start()
+  if @peek_name() == "if" { fail @input.error_at(start, "{owner} can't have an `if`") }
 }
 
 // Names
@@ -255,7 +243,10 @@ fn Parser.option(edit self) -> Pattern {
 
 // Returns none at the end of an option.
 fn Parser.item(edit self) -> Pattern? {
-  if @input.eat_token("\"") { return @phrase() }
+  if @input.eat_token("\"") {
+    items = @phrase((parser, words) => parser.add_part(:words(words)), parser => parser.reference())
+    return :sequence(items)
+  }
 
   if @input.eat_token("(") {
     options = @options()
@@ -297,25 +288,24 @@ fn Parser.detail(edit self) -> Part {
   :detail(name)
 }
 
-// Reads what follows an opening quote.
-fn Parser.phrase(edit self) -> Pattern {
-  var items = List<Pattern>()
+// Reads what follows an opening quote. It makes an item of each run of words that isn't empty, and
+// has `read_name` read what's in each pair of braces.
+fn Parser.phrase<Item: Owned>(
+  edit self,
+  item_of: fn(edit Parser, take Text) -> Item,
+  read_name: fn(edit Parser) -> Item fails scan.ParseError,
+) -> List<Item> {
+  var items = List<Item>()
   loop {
     words = @words()
-    if not words.is_empty() { items.push(@add_part(:words(words))) }
-    if @phrase_ends() { return :sequence(items) }
+    if not words.is_empty() { items.push(item_of(edit self, words)) }
+    if @input.eat("\"") { return items }
+    if @input.peek() == '}' { fail @input.error(`write \} for a brace`) }
+    if not @input.eat("\{") { fail @input.error("the phrase has no closing quote") }
 
-    items.push(@reference())
+    items.push(read_name(edit self))
     @input.expect_token("}")
   }
-}
-
-// Reads the closing quote after a phrase's own text, or else the brace that opens a name.
-fn Parser.phrase_ends(edit self) -> Bool {
-  if @input.eat("\"") { return true }
-  if @input.peek() == '}' { fail @input.error(`write \} for a brace`) }
-  if not @input.eat("\{") { fail @input.error("the phrase has no closing quote") }
-  false
 }
 
 // Reads a phrase's own text, up to a quote, a brace or the end of the line.

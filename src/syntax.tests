@@ -130,8 +130,8 @@ test "a line break inside braces is accepted in a list and a fallback too" {
 test "a list's wording is split into words and details, as a phrase is" {
   syntax = parse(details + `once "#", "\{{ brand }\"{stock}" headline = name once "{name}"`)
   expect syntax.lists.map(list => list.wordings) == [
-    [[:words("#")], [:words("\{"), :detail("brand"), :words(`"`), :detail("stock"), :words("")]],
-    [[:words(""), :detail("name"), :words("")]],
+    [[:words("#")], [:words("\{"), :detail("brand"), :words(`"`), :detail("stock")]],
+    [[:detail("name")]],
   ]
 }
 
@@ -153,6 +153,7 @@ test "a mistake in a list is refused where it is" {
   expect mistake_in(`once "a", ""`) == "11: a wording needs a word or a detail"
   expect mistake_in(`once "{a}"`) == "8: `a` is a flag, which has no wording"
   expect mistake_in(`v = "a" once "{v}"`) == "16: `v` is a rule, which a list can't use"
+  expect mistake_in(`v = "a" once "{v`) == "16: `v` is a rule, which a list can't use"
   expect mistake_in(`once "{color}" text color`) == "8: `color` isn't defined above"
   expect mistake_in(`once "a" if a`) == "10: a list can't have an `if`"
   expect mistake_in(`once "a}"`) == `8: write \} for a brace`
