@@ -86,20 +86,30 @@ fn with_plain_line_breaks(source: Str) -> Text {
   lines.join("\r\n")
 }
 
+// Statements
+
+// Each kind of statement reads its own first word.
 fn Parser.statement(edit self) {
-  if @input.eat_keyword("claim", name_bytes) { return @claim_statement() }
-  if @input.eat_keyword("once", name_bytes) { return @once_statement() }
-  if @peek_name() == "fallback" { return @fallback_statement() }
-
-  if Kind.from_name(@peek_name()) is some(kind) {
-    _ = @input.eat_word(name_bytes)
-    loop {
-      name = @new_name()
-      @kinds[name] = kind
-      if not @input.eat_token(",") { return }
-    }
+  first_word = @peek_name()
+  match first_word {
+    "claim" => @claim_statement()
+    "once" => @once_statement()
+    "fallback" => @fallback_statement()
+    _ if Kind.from_name(first_word) is some(kind) => @details_statement(kind)
+    else => @rule_statement()
   }
+}
 
+fn Parser.details_statement(edit self, kind: Kind) {
+  @skip_keyword()
+  loop {
+    name = @new_name()
+    @kinds[name] = kind
+    if not @input.eat_token(",") { return }
+  }
+}
+
+fn Parser.rule_statement(edit self) {
   name = @new_name()
   @input.expect_token("=")
   pattern = choice_of(@options())
@@ -108,6 +118,7 @@ fn Parser.statement(edit self) {
 }
 
 fn Parser.claim_statement(edit self) {
+  @skip_keyword()
   var wordings: List<Text> = [@claimed_words()]
   while @input.eat_token(",") { wordings.push(@claimed_words()) }
   if not @input.eat_keyword("if", name_bytes) { fail @input.error("a claim needs an `if`") }
@@ -124,6 +135,7 @@ fn Parser.claimed_words(edit self) -> Text {
 }
 
 fn Parser.once_statement(edit self) {
+  @skip_keyword()
   var wordings: List<List<Part>> = [@listed_wording()]
   while @input.eat_token(",") { wordings.push(@listed_wording()) }
   @refuse_an_if("a list")
@@ -142,7 +154,7 @@ fn Parser.listed_wording(edit self) -> List<Part> {
 
 fn Parser.fallback_statement(edit self) {
   if @fallback is not none { fail @input.error("a grammar can only have one fallback") }
-  _ = @input.eat_word(name_bytes)
+  @skip_keyword()
 
   start = @token_start()
   parts = @phrase_without_rules("a fallback", "a phrase")
@@ -178,6 +190,8 @@ fn Parser.peek_name(self) -> Text {
   var ahead = copy @input
   ahead.eat_word(name_bytes)
 }
+
+fn Parser.skip_keyword(edit self) { _ = @input.eat_word(name_bytes) }
 
 // Returns where the next token begins, for an error that's only found after reading it.
 fn Parser.token_start(edit self) -> Size {
@@ -382,8 +396,8 @@ fn Parser.quoted_text(edit self) -> Text {
   text
 }
 
-// A sign comes before any that it begins with.
-const signs: List<(Text, Comparison)> = [
+// An operator comes before any that it begins with.
+const comparison_operators: List<(Text, Comparison)> = [
   ("<=", :at_most),
   (">=", :at_least),
   ("<", :below),
@@ -393,8 +407,8 @@ const signs: List<(Text, Comparison)> = [
 
 fn Parser.number_test(edit self, name: Str) -> Condition {
   if @input.eat_token("!=") { return :opposite(:compares(name, :equal, @number())) }
-  for (sign, comparison) in signs {
-    if @input.eat_token(sign) { return :compares(name, comparison, @number()) }
+  for (operator, comparison) in comparison_operators {
+    if @input.eat_token(operator) { return :compares(name, comparison, @number()) }
   }
 
   fail @input.error("`{name}` is a number, so it needs <, <=, ==, !=, >= or >")
