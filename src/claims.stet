@@ -39,7 +39,7 @@ pub fn Claims.screen(self, take paths: Paths, item: Product) -> Paths {
       )
     }
 
-    remaining = group.screen(remaining, item)
+    if not group.claims.is_empty() { remaining = group.screen(remaining, item) }
   }
 
   remaining
