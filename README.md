@@ -284,6 +284,9 @@ lists and three slots, and took 2.5 ms a product, or 0.14 ms without its lists.
 A product's `Headlines` took about 25 KB with winter.grammar, or 5 GB if 200,000 are kept, and 700
 KB with offers.grammar.
 
+**A large sample from one very wide choice is slow,** though counting it is quick. Sampling all of
+100,000 options took 5 s, and all of 300,000 took about a minute.
+
 **Lists cost the most when many of them can each be mentioned in many slots.** Counting has to tell
 apart each set of lists that a headline may have mentioned so far and could mention again. A short
 limit doesn't help, but giving each slot its own offers does. These times are for one product, with
