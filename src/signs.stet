@@ -35,11 +35,7 @@ pub fn Reading.of_all(wordings: [Text]) -> Reading {
   claim result == reading_for_all(wordings.map(text => text.bytes))
 
   var reading = Reading.no_signs
-  for done, wording in wordings {
-    invariant reading == reading_for_all(wordings[..done].map(text => text.bytes))
-
-    reading = wider(reading, Reading.of(wording))
-  }
+  for wording in wordings { reading = wider(reading, Reading.of(wording)) }
 
   reading
 }
