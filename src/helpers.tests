@@ -42,7 +42,7 @@ pub fn got_fallback(source: Str, item: Product, limit: Size) -> Bool {
 // does.
 pub fn any_covers(wordings: [Text], name: Str) -> Bool {
   quoted = wordings.map(wording => "\"{wording}\"").join(", ")
-  source = "text name  flag ok  claim {quoted} if ok  headline = [\"Shop \"] name"
+  source = "text name  flag ok  claim {quoted} if ok  headline = \"Shop \" name | name"
   both: List<Text> = ["Shop {name}", name]
   expect texts(source, named(name, [("ok", :flag(true))]), 99) == both
 
